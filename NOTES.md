@@ -1,0 +1,18 @@
+# Notes
+
+## Open questions
+- **Should a repeated key in an ordered section be reported?** SPEC.md makes no exception, so it is.
+  A dialogue that uses speakers' names as keys will get a report for each repeat.
+- **Should duplicates be put in order among themselves?** They keep the input's order, because a
+  program that reads the file may let the first or the last one win. So two exports that list the
+  same duplicates in different orders still differ after sorting.
+- **Should duplicates fail the run?** They don't: the output is complete, and the exit code is 0.
+
+## Rules that must always hold
+1. No entry is lost, repeated or changed, and each keeps its parent and its comments.
+2. Exports that differ only in order sort to the same file, but an ordered section keeps its sequence.
+3. Every duplicate key is kept, and I'm told about it.
+4. Sorting the output again changes nothing.
+5. The command stays within its memory budget, and the budget never changes the output.
+6. Only oversized sections go to disk, and deep text isn't copied again at every level.
+7. A run that fails never damages my file, or passes off part of a result as the whole.
