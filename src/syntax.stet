@@ -1,0 +1,84 @@
+// Says what one line of a translation file is. README.md describes the format.
+must not panic
+
+pub const byte_order_mark: [u8] = [0xef, 0xbb, 0xbf]
+
+const blanks = ascii_set(" \t\r")
+const key_enders = ascii_set("=\{}[]\n")
+
+// What happens to a section's children.
+pub table Order | closer: Str {
+  sorted        | "}"
+  kept          | "]"
+}
+
+// Where a key is in its line.
+pub data Key { start: Size, end: Size }
+
+pub type Line =
+  | blank
+  | comment
+  | header
+  | continuation
+  | entry(Key)
+  | opener(Key, Order)
+  | closer(Order)
+
+pub table Mistake    | message: Str {
+  unknown_line       | "expected `key = text`, a section's bracket or a comment"
+  missing_key        | "the key is missing"
+  text_by_bracket    | "a key can't contain a bracket, and nothing may follow a section's bracket"
+  stray_mark         | "a byte-order mark may only start the file"
+  long_key           | "the key or its indentation is too long for this --memory"
+  stray_header       | "a `!` line may only be at the top of the file"
+  stray_continuation | "a `|` line has to come right after an entry"
+  stray_closer       | "there's no open section to close"
+  wrong_closer       | "this bracket doesn't match the one that opened the section"
+  never_closed       | "this section is never closed"
+}
+
+// `line` ends with its line feed. If it doesn't, it's just the start of a long line, which is
+// enough for the kinds of line that end in free text.
+pub fn classify(line: [u8]) -> Line fails Mistake {
+  claim if succeeds and result is :entry(key) { is_key_of(line, key) }
+  claim if succeeds and result is :opener(key, _) { is_key_of(line, key) }
+
+  start = line.skip(0, blanks)
+  first = line.get(start) else fail :long_key
+  match first {
+    '\n' => return :blank
+    '#' => return :comment
+    '!' => return :header
+    '|' => return :continuation
+    else => {}
+  }
+
+  stop = start + line[start..].find_in_or_end(key_enders)
+  sign = line.get(stop) else fail :long_key
+  if sign == '\n' { fail :unknown_line }
+  if sign == '=' { return :entry(key_between(line, start, stop)) }
+
+  after = line.get(line.skip(stop + 1, blanks)) else fail :long_key
+  if after != '\n' { fail :text_by_bracket }
+  order: Order = if sign is '{' | '}' { :sorted } else { :kept }
+  if sign is '{' | '[' { return :opener(key_between(line, start, stop), order) }
+  if stop > start { fail :text_by_bracket }
+  :closer(order)
+}
+
+spec fn is_key_of(line: [u8], key: Key) -> Bool { key.start < key.end < line.size }
+
+inline fn key_between(line: [u8], start: Size, stop: Size) -> Key fails Mistake {
+  require start <= stop < line.size
+
+  var end = stop
+  while end > start and blanks.has(line[end - 1]) { end -= 1 }
+  if end == start { fail :missing_key }
+
+  // If such a key were sorted to the top, the next run would take the mark for the file's own.
+  if line[start] == byte_order_mark[0] and line[start..].starts_with(byte_order_mark) {
+    fail :stray_mark
+  }
+
+  Key { start, end }
+}
