@@ -1,0 +1,99 @@
+// The sections that are in memory. Their text stays where it was first put, in the input's order.
+// It's divided into spans, and sorting a section only changes which span follows which.
+import ./syntax { Key, Order }
+
+// What an entry or a section is sorted by. The key's offsets count from its first comment.
+pub data Label { key: Key, line: Int }
+
+// An entry, or a section's opening or closing line, with the comments above it.
+data Span { start: u32, end: u32, next: u32 }
+
+// An entry or a section. Its spans are those from `first` to `last`. Sorting only rearranges the
+// ones between, since a section's brackets stay where they are.
+pub type Node { key_start: u32, key_end: u32, first: u32, last: u32, pub readonly line: Int }
+
+// A section that's still being read. Its node has just its opening span so far.
+pub type Open { pub readonly node: Node, pub readonly order: Order, first_child: u32 }
+
+pub type Tree {
+  text: List<u8> = [],
+  pending_start: u32 = 0,  // the text from here on is in no span yet
+  spans: List<Span> = [],
+  pub readonly children: List<Node> = [],  // those of the outermost open section come first
+  pub readonly open: List<Open> = [],
+}
+
+pub fn Tree.new() -> Tree { Tree {} }
+
+pub fn Tree.pending(self) -> [u8] { @text[@pending_start..] }
+
+pub fn Tree.key(self, node: Node) -> [u8] { @text[node.key_start..node.key_end] }
+
+// The text is pending until one of the next three calls says what it belongs to.
+pub fn Tree.add_text(edit self, bytes: [u8]) { @text.extend(bytes) }
+
+pub fn Tree.add_entry(edit self, label: Label) {
+  node = @new_node(label)
+  @children.push(node)
+}
+
+pub fn Tree.open_section(edit self, label: Label, order: Order) {
+  node = @new_node(label)
+  @open.push(Open { node, order, first_child: u32(@children.size) })
+}
+
+// Sorts the innermost open section, and makes it a child of the one around it.
+pub fn Tree.close_section(edit self) {
+  section = @open.pop() else panic("no section is open")
+  last = @end_span()
+  if section.order is :sorted {
+    @sort_children(section.first_child, @children.size)
+    var previous = section.node.first
+    for child in @children[section.first_child..] {
+      @spans[previous].next = child.first
+      previous = child.last
+    }
+
+    @spans[previous].next = last
+  }
+
+  @children.truncate(section.first_child)
+  @children.push(Node { ..section.node, last })
+}
+
+// Keys are compared byte by byte, and equal ones keep their order.
+fn Tree.sort_children(edit self, start: Int, end: Int) {
+  @children[start..end].sort_by(node => @text[node.key_start..node.key_end])
+}
+
+// Passes on all of a node's text, in its final order.
+pub fn Tree.each_text<E>(self, node: Node, add: fn([u8]) fails E) {
+  var at = node.first, start = @spans[at].start
+  while at != node.last {
+    span = @spans[at]
+
+    // Spans that are still neighbors go out together.
+    if span.next != at + 1 {
+      add(@text[start..span.end])
+      start = @spans[span.next].start
+    }
+
+    at = span.next
+  }
+
+  add(@text[start..@spans[at].end])
+}
+
+fn Tree.new_node(edit self, label: Label) -> Node {
+  key_start = u32(@pending_start + label.key.start)
+  key_end = u32(@pending_start + label.key.end)
+  span = @end_span()
+  Node { key_start, key_end, first: span, last: span, line: label.line }
+}
+
+fn Tree.end_span(edit self) -> u32 {
+  index = u32(@spans.size)
+  @spans.push(Span { start: @pending_start, end: u32(@text.size), next: index + 1 })
+  @pending_start = u32(@text.size)
+  index
+}
