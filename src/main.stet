@@ -2,6 +2,7 @@
 import cli
 import io
 import system
+import ./duplicates { Duplicates, Report }
 import ./sorter { BadLine, Sorter }
 
 // Sorts every level of a nested translation file.
@@ -20,7 +21,9 @@ fn run(options: Options) {
 
 fn main() -> u8 {
   options = cli.read<Options>("nestsort") catch e { return cli.report(e) }
-  run(options) catch e {
+  var report = Report.new()
+  with Duplicates = edit report { run(options) } catch e {
+    _ = report.finish()
     return match e {
       BadLine(bad) => {
         io.report(1, "nestsort: line {bad.line}: {system.unquoted_line(bad.mistake.message)}")
@@ -29,5 +32,6 @@ fn main() -> u8 {
     }
   }
 
-  0
+  // Standard error itself has failed, so there's nowhere to say why.
+  if report.finish() { 0 } else { 2 }
 }

@@ -48,3 +48,14 @@ test "a reader that goes away ends the tool with 141" with scenarios {
     expect process.wait_for_exit(1m) == 141
   })
 }
+
+test "duplicates are reported on standard error" with scenarios {
+  with_tool(() => {
+    expect run_command("", input: "b = 2\na = 0\nb = 1\n") == CommandResult {
+      stdout: "a = 0\nb = 2\nb = 1\n",
+      stderr: "nestsort: line 3: duplicate key \"b\", first on line 1\n",
+    }
+
+    expect run_command("", input: "a=\n".repeat(1000)).stderr.lines().size == 999
+  })
+}

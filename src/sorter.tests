@@ -1,3 +1,5 @@
+import ./duplicates { Duplicates }
+
 fn sort(input: [u8]) -> Text {
   var sorter = Sorter.new(), output = List<u8>()
   sorter.feed(input)
@@ -37,4 +39,11 @@ test "a mistake is refused with its line" {
   expect sort("a=\n}\n") fails BadLine { line: 2, mistake: :stray_closer }
   expect sort("a [\n}\n") fails BadLine { line: 2, mistake: :wrong_closer }
   expect sort("a \{\nb [\nc [\n]\n") fails BadLine { line: 2, mistake: :never_closed }
+}
+
+test "duplicates are kept in their order, and reported in any kind of section" {
+  expect sort("b=2\na=\nb \{\nb=\n}\nb =1\ns [\nx=\ny=\nx=\n]\n")
+    == "a=\nb=2\nb \{\nb=\n}\nb =1\ns [\nx=\ny=\nx=\n]\n"
+  expect Duplicates.found.calls.map(call => (call.args.line, call.args.first_line))
+    == [(10, 8), (3, 1), (6, 1)]
 }

@@ -1,5 +1,6 @@
 // The sections that are in memory. Their text stays where it was first put, in the input's order.
 // It's divided into spans, and sorting a section only changes which span follows which.
+import ./duplicates { Duplicates }
 import ./syntax { Key, Order }
 
 // What an entry or a section is sorted by. The key's offsets count from its first comment.
@@ -46,8 +47,11 @@ pub fn Tree.open_section(edit self, label: Label, order: Order) {
 pub fn Tree.close_section(edit self) {
   section = @open.pop() else panic("no section is open")
   last = @end_span()
+
+  // An ordered section's children are sorted too, but only to find its duplicates.
+  @sort_children(section.first_child, @children.size)
+  @report_duplicates(@children[section.first_child..])
   if section.order is :sorted {
-    @sort_children(section.first_child, @children.size)
     var previous = section.node.first
     for child in @children[section.first_child..] {
       @spans[previous].next = child.first
@@ -64,6 +68,17 @@ pub fn Tree.close_section(edit self) {
 // Keys are compared byte by byte, and equal ones keep their order.
 fn Tree.sort_children(edit self, start: Int, end: Int) {
   @children[start..end].sort_by(node => @text[node.key_start..node.key_end])
+}
+
+fn Tree.report_duplicates(self, sorted: [Node]) {
+  var first = 0
+  for at in 1..sorted.size {
+    if @key(sorted[at]) == @key(sorted[first]) {
+      Duplicates.found(@key(sorted[at]), sorted[at].line, sorted[first].line)
+    } else {
+      first = at
+    }
+  }
 }
 
 // Passes on all of a node's text, in its final order.
