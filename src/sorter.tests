@@ -1,4 +1,6 @@
+import random
 import ./duplicates { Duplicates }
+import ./model
 
 fn sort(input: [u8]) -> Text {
   var sorter = Sorter.new(), output = List<u8>()
@@ -46,4 +48,26 @@ test "duplicates are kept in their order, and reported in any kind of section" {
     == "a=\nb=2\nb \{\nb=\n}\nb =1\ns [\nx=\ny=\nx=\n]\n"
   expect Duplicates.found.calls.map(call => (call.args.line, call.args.first_line))
     == [(10, 8), (3, 1), (6, 1)]
+}
+
+fn reported() -> List<model.Duplicate> {
+  Duplicates.found.calls.map(call => model.Duplicate {
+    key: call.args.key.utf8_lossy(),
+    line: call.args.line,
+    first_line: call.args.first_line,
+  })
+}
+
+test "the output and the report match a plain model's" (seed: Int) {
+  file = model.made_up_file(seed, 20)
+  expect sort(model.text(file)) == model.text(model.sorted(file))
+  expect reported() == model.duplicates(file)
+}
+
+test "two exports sort to the same file, which a further sort leaves alone" (seed: Int) {
+  var rng = random.new(seed)
+  file = model.made_up_file(seed, 20)
+  output = sort(model.text(file))
+  expect sort(model.text(model.shuffled(file, edit rng))) == output
+  expect sort(output) == output
 }

@@ -1,0 +1,115 @@
+// Makes up translation files, and sorts them in the plainest way. It uses none of the program's
+// code.
+import random
+
+// An entry is all in its `top`. A section's `bottom` has its last comments and its closing line.
+pub data Item {
+  key: Text,
+  comments: Text = "",
+  top: Text,
+  children: List<Item> = [],
+  bottom: Text = "",
+  is_ordered: Bool = false,
+}
+
+pub data Duplicate { key: Text, line: Int, first_line: Int }
+
+pub fn text(item: Item) -> Text {
+  item.comments + item.top + item.children.map(child => text(child)).join("") + item.bottom
+}
+
+pub fn sorted(item: Item) -> Item {
+  var children = List<Item>()
+  for child in item.children {
+    at = if item.is_ordered { children.size } else { children.count(c => c.key <= child.key) }
+    children.insert(at, sorted(child))
+  }
+
+  Item { ..item, children }
+}
+
+// Another export of the same strings. Duplicates stay in their order, since it's part of their
+// meaning.
+pub fn shuffled(item: Item, edit rng: random.Rng) -> Item {
+  var children = List<Item>(), keys = Set.of(item.children.map(child => child.key)).keys()
+  for child in item.children { children.push(shuffled(child, edit rng)) }
+  rng.shuffle(edit keys)
+  if not item.is_ordered {
+    children.sort_by(child => keys.find(child.key) else panic("it's there"))
+  }
+
+  Item { ..item, children }
+}
+
+// Lists the duplicates in `item`, which starts after `lines_above` lines.
+pub fn duplicates(item: Item, lines_above: Int = 0) -> List<Duplicate> {
+  var inner = List<Duplicate>(), own = List<Duplicate>(), first_lines = Map<Text, Int>()
+  var above = lines_above + item.comments.count("\n") + item.top.count("\n")
+  for child in item.children {
+    line = above + child.comments.count("\n") + 1
+    first_line = first_lines.get_or_insert(child.key, line)
+    if first_line != line { own.push(Duplicate { key: child.key, line, first_line }) }
+    inner.append(duplicates(child, above))
+    above += text(child).count("\n")
+  }
+
+  inner + own.sorted_by(duplicate => duplicate.key)
+}
+
+// `nesting` is the percentage of items that are sections, and `max_text` the longest text or
+// comment.
+type Maker { rng: random.Rng, items_left: Int, nesting: Int, width: Int, max_text: Int }
+
+pub fn made_up_file(seed: Int, max_text: Int) -> Item {
+  var rng = random.new(seed)
+  items_left = rng.below(120)
+  nesting = [0, 10, 40, 90][rng.below(4)]
+  width = [2, 5, 40][rng.below(3)]
+  var maker = Maker { rng, items_left, nesting, width, max_text }
+  top = maker.pick(["", "\u{feff}"]) + maker.pick(["", "! v1\n", "!{maker.words()}\n\n"])
+  var children = List<Item>()
+  while maker.items_left > 0 { children.push(maker.item(0)) }
+  Item { key: "", top, children, bottom: maker.comments() }
+}
+
+fn Maker.item(edit self, depth: Int) -> Item {
+  @items_left -= 1
+
+  // These have long shared starts, keys that start others, and bytes that look like padding.
+  key = @pick(["k", "menu.", "menu.file.recent.", "é"])
+    + @pick(["", "a", "b", "a b", "a\u{0}", "abc"])
+    + @pick(["", "", "1", "2", "\u{0}"])
+  comments = @comments()
+  start = @pick(["", "  ", "\t"]) + key + @pick(["", " "])
+  if depth == 40 or @rng.below(100) >= @nesting {
+    var top = "{start}={@words()}{@ending()}"
+    while @rng.below(5) == 0 { top.add(" |{@words()}{@ending()}") }
+    return Item { key, comments, top }
+  }
+
+  is_ordered = @rng.below(3) == 0
+  (opener, closer) = if is_ordered { ("[", "]") } else { ("\{", "}") }
+  var children = List<Item>()
+  for _ in 0..@rng.below(@width + 1) {
+    if @items_left > 0 { children.push(@item(depth + 1)) }
+  }
+
+  top = "{start}{opener}{@ending()}"
+  Item { key, comments, top, children, bottom: "{@comments()} {closer}{@ending()}", is_ordered }
+}
+
+// They never start with a blank line, which at the top of a file would belong to the header.
+fn Maker.comments(edit self) -> Text {
+  var comments = ""
+  while @rng.below(4) == 0 { comments.add("#{@words()}{@ending()}{@pick(["", " \n"])}") }
+  comments
+}
+
+fn Maker.words(edit self) -> Text {
+  size = @rng.below(if @rng.below(10) == 0 { @max_text } else { 8 })
+  @pick(["", " ", "= }", "# ["]) + "x".repeat(size) + "{@rng.below(1000)}"
+}
+
+fn Maker.ending(edit self) -> Text { @pick(["\n", "\n", "\r\n", " \n"]) }
+
+fn Maker.pick(edit self, choices: [Str]) -> Text { choices[@rng.below(choices.size)] }
