@@ -19,7 +19,8 @@ pub type Sorter { cutter: Cutter, builder: Builder }
 type Builder { tree: Tree, pending: Pending = :header, line: Int = 0, depth: Int = 0 }
 
 pub fn Sorter.new() -> Sorter {
-  Sorter { cutter: Cutter.new(1 << 20), builder: Builder { tree: Tree.new() } }
+  capacity = tree.Capacity { text: 1 << 20, spans: 1 << 16, children: 1 << 16, open: 1 << 10 }
+  Sorter { cutter: Cutter.new(1 << 20), builder: Builder { tree: Tree.new(capacity) } }
 }
 
 pub fn Sorter.feed(edit self, chunk: [u8]) {

@@ -16,7 +16,14 @@ pub type Node { key_start: u32, key_end: u32, first: u32, last: u32, pub readonl
 // A section that's still being read. Its node has just its opening span so far.
 pub type Open { pub readonly node: Node, pub readonly order: Order, first_child: u32 }
 
+// How many bytes of text a tree may hold, and how many items in each of its lists.
+pub data Capacity { text: Size, spans: Size, children: Size, open: Size }
+
+// One line may end the entry above it, and also open or close a section.
+const max_items_per_line = 2
+
 pub type Tree {
+  capacity: Capacity,
   text: List<u8> = [],
   pending_start: u32 = 0,  // the text from here on is in no span yet
   spans: List<Span> = [],
@@ -24,11 +31,29 @@ pub type Tree {
   pub readonly open: List<Open> = [],
 }
 
-pub fn Tree.new() -> Tree { Tree {} }
+// The lists never grow, since that would hold an old and a new copy at once. Memory that's reserved
+// costs nothing until it's used.
+pub fn Tree.new(capacity: Capacity) -> Tree {
+  var tree = Tree { capacity }
+  tree.text.reserve_exact(capacity.text)
+  tree.spans.reserve_exact(capacity.spans)
+  tree.children.reserve_exact(capacity.children)
+  tree.open.reserve_exact(capacity.open)
+  tree
+}
+
+pub fn Tree.has_room_for_line(self, size: Size) -> Bool {
+  @text.size + size <= @capacity.text
+    and @spans.size + max_items_per_line <= @capacity.spans
+    and @children.size + max_items_per_line <= @capacity.children
+    and @open.size + max_items_per_line <= @capacity.open
+}
 
 pub fn Tree.pending(self) -> [u8] { @text[@pending_start..] }
 
 pub fn Tree.key(self, node: Node) -> [u8] { @text[node.key_start..node.key_end] }
+
+pub fn Tree.text_size(self, node: Node) -> Size { @spans[node.last].end - @spans[node.first].start }
 
 // The text is pending until one of the next three calls says what it belongs to.
 pub fn Tree.add_text(edit self, bytes: [u8]) { @text.extend(bytes) }
@@ -66,7 +91,7 @@ pub fn Tree.close_section(edit self) {
 }
 
 // Keys are compared byte by byte, and equal ones keep their order.
-fn Tree.sort_children(edit self, start: Int, end: Int) {
+pub fn Tree.sort_children(edit self, start: Int, end: Int) {
   @children[start..end].sort_by(node => @text[node.key_start..node.key_end])
 }
 
@@ -97,6 +122,58 @@ pub fn Tree.each_text<E>(self, node: Node, add: fn([u8]) fails E) {
   }
 
   add(@text[start..@spans[at].end])
+}
+
+// A section is oversized once it takes up over half of any of the tree's capacities. Those around
+// it are larger still, so this counts from the outermost.
+pub fn Tree.count_oversized(self) -> Size {
+  var count = 0
+  while count < @open.size and @is_oversized(count) { count += 1 }
+  count
+}
+
+fn Tree.is_oversized(self, depth: Size) -> Bool {
+  section = @open[depth]
+  @text.size - @spans[section.node.first].start > @capacity.text / 2
+    or @spans.size - section.node.first > @capacity.spans / 2
+    or @children.size - section.first_child > @capacity.children / 2
+    or @open.size - depth > @capacity.open / 2
+}
+
+// Returns how many of the children are outside the open section at this depth. Past the innermost,
+// that's all of them.
+pub fn Tree.children_outside(self, depth: Size) -> Size {
+  if depth < @open.size { @open[depth].first_child } else { @children.size }
+}
+
+// Drops everything that comes before the open section at this depth, or else before the pending
+// text.
+pub fn Tree.drop_outside(edit self, depth: Size) {
+  spans = u32(if depth < @open.size { @open[depth].node.first } else { @spans.size })
+  text = if spans < @spans.size { @spans[spans].start } else { @pending_start }
+  children = u32(@children_outside(depth))
+  @text.remove_range(0, text)
+  @spans.remove_range(0, spans)
+  @children.remove_range(0, children)
+  @open.remove_range(0, depth)
+
+  @pending_start -= text
+  for edit span in @spans {
+    span = Span { start: span.start - text, end: span.end - text, next: span.next - spans }
+  }
+
+  for edit child in @children { child.move_down(text, spans) }
+  for edit section in @open {
+    section.node.move_down(text, spans)
+    section.first_child -= children
+  }
+}
+
+fn Node.move_down(edit self, text: u32, spans: u32) {
+  @key_start -= text
+  @key_end -= text
+  @first -= spans
+  @last -= spans
 }
 
 fn Tree.new_node(edit self, label: Label) -> Node {

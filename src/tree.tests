@@ -1,6 +1,5 @@
 // Each word is an entry, an opener such as `a{` or `a[`, or a closer. Its first letter is its key.
-fn tree_of(words: Str) -> Tree {
-  var tree = Tree.new()
+fn add_words(edit tree: Tree, words: Str) {
   for index, word in words.words().list() {
     label = Label { key: Key { start: 0, end: 1 }, line: index + 1 }
     tree.add_text("{word} ")
@@ -11,7 +10,13 @@ fn tree_of(words: Str) -> Tree {
       else => tree.add_entry(label)
     }
   }
+}
 
+const roomy = Capacity { text: 100, spans: 100, children: 100, open: 100 }
+
+fn tree_of(words: Str, capacity: Capacity = roomy) -> Tree {
+  var tree = Tree.new(capacity)
+  add_words(edit tree, words)
   tree
 }
 
@@ -36,4 +41,26 @@ test sorted {
 
 test "sorting leaves the text where it is" {
   expect tree_of(`r{ z{ b a } c }`).text == `r{ z{ b a } c } `.bytes
+}
+
+test "a section is oversized when it takes over half of any capacity" {
+  words = `r{ a s{ b c t{ d`
+  expect tree_of(words).count_oversized() == 0
+  expect tree_of(words, Capacity { ..roomy, text: 24 }).count_oversized() == 1
+  expect tree_of(words, Capacity { ..roomy, text: 23 }).count_oversized() == 2
+  expect tree_of(words, Capacity { ..roomy, spans: 9 }).count_oversized() == 2
+  expect tree_of(words, Capacity { ..roomy, children: 6 }).count_oversized() == 1
+  expect tree_of(words, Capacity { ..roomy, open: 4 }).count_oversized() == 1
+}
+
+test "a section can be finished after what's outside it has been dropped" {
+  var tree = tree_of(`r{ q{ b a } s{ z{ y x } t{ d`)
+  tree.drop_outside(1)
+  add_words(edit tree, `c } }`)
+  expect tree.children.size == 1 and tree.open.is_empty()
+  expect text_of(tree, tree.children[0]) == `s{ t{ c d } z{ x y } }`
+
+  tree.add_text("# next")
+  tree.drop_outside(0)
+  expect tree.text == "# next".bytes and tree.pending() == "# next".bytes
 }
