@@ -1,7 +1,9 @@
 // The command: its options, its files and its exit codes.
 import cli
 import io
+import settings
 import system
+import ./budget { Budget }
 import ./duplicates { Duplicates, Report }
 import ./sorter { BadLine, Sorter }
 
@@ -9,20 +11,28 @@ import ./sorter { BadLine, Sorter }
 data Options {
   file: cli.FileOrDash?,  // the file to sort, or else standard input
   out: cli.FileOrDash?,   // where to save the result, which may be the same file
+  memory: Text = "64M",   // the most memory to use, from 4M up
 }
 
-Options is cli.Cli { file as "FILE", out as "-o --out FILE" }
+Options is cli.Cli {
+  file as "FILE", out as "-o --out FILE", memory as "-m --memory SIZE"
+}
 
-fn run(options: Options) {
-  var sorter = Sorter.new()
+fn run(options: Options, memory: Budget) {
+  var sorter = Sorter.new(memory, io.temp_folder())
   for chunk in io.reader_or_stdin(options.file?.path()) { sorter.feed(chunk) }
   io.save_or_print(options.out?.path(), add => sorter.finish(add))
 }
 
 fn main() -> u8 {
   options = cli.read<Options>("nestsort") catch e { return cli.report(e) }
+  memory = settings.SizeBase.binary.parse_size(options.memory)
+  if memory is not some(bytes) or bytes < budget.min_memory {
+    return cli.report(cli.invalid("nestsort", "--memory has to be a size of at least 4M"))
+  }
+
   var report = Report.new()
-  with Duplicates = edit report { run(options) } catch e {
+  with Duplicates = edit report { run(options, Budget.of(bytes)) } catch e {
     _ = report.finish()
     return match e {
       BadLine(bad) => {

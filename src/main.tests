@@ -14,6 +14,7 @@ test "it sorts a file or standard input, and prints or saves the result" with sc
   with_tool(() => {
     expect run_command("in") == CommandResult { stdout: sorted }
     expect run_command("", input: unsorted) == CommandResult { stdout: sorted }
+    expect run_command("in --memory 4M") == CommandResult { stdout: sorted }
     expect run_command("in -o in") == CommandResult {}
     expect read_file("in") == sorted
   })
@@ -34,6 +35,9 @@ test "a missing file or a wrong option exits with 2" with scenarios {
     expect run_command("x")
       == CommandResult { exit_code: 2, stderr: "nestsort: \"x\": no such file or folder\n" }
     expect run_command("--fast").exit_code == 2
+    for size in ["3M", "4194303", "lots"] {
+      expect run_command("in --memory {size}").stderr.contains("a size of at least 4M")
+    }
   })
 }
 

@@ -1,5 +1,7 @@
 // Reads a translation file piece by piece, and then gives it back in order.
+import ./budget { Budget }
 import ./lines { Cutter, Part }
+import ./oversized { Oversized }
 import ./syntax { Key, Mistake, Order }
 import ./tree { Label, Tree }
 
@@ -16,11 +18,19 @@ const file_label = Label { key: Key { start: 0, end: 0 }, line: 0 }
 
 pub type Sorter { cutter: Cutter, builder: Builder }
 
-type Builder { tree: Tree, pending: Pending = :header, line: Int = 0, depth: Int = 0 }
+// The open sections are those in `oversized`, and then those in `tree`. `depth` leaves out the
+// file.
+type Builder {
+  tree: Tree,
+  oversized: Oversized,
+  pending: Pending = :header,
+  line: Int = 0,
+  depth: Int = 0,
+}
 
-pub fn Sorter.new() -> Sorter {
-  capacity = tree.Capacity { text: 1 << 20, spans: 1 << 16, children: 1 << 16, open: 1 << 10 }
-  Sorter { cutter: Cutter.new(1 << 20), builder: Builder { tree: Tree.new(capacity) } }
+pub fn Sorter.new(budget: Budget, temp_folder: Path) -> Sorter {
+  builder = Builder { tree: Tree.new(budget.tree), oversized: Oversized.new(budget, temp_folder) }
+  Sorter { cutter: Cutter.new(budget.max_part), builder }
 }
 
 pub fn Sorter.feed(edit self, chunk: [u8]) {
@@ -34,6 +44,7 @@ pub fn Sorter.finish<E>(edit self, add: fn([u8]) fails E) {
 }
 
 fn Builder.add_part(edit self, part: Part, bytes: [u8]) {
+  @make_room(bytes.size)
   match part {
     :mark | :rest => @tree.add_text(bytes)
     :start => {
@@ -84,17 +95,29 @@ fn Builder.close_section(edit self, order: Order) {
   if @depth == 0 { fail Mistake.stray_closer }
   if order != @innermost().order { fail Mistake.wrong_closer }
   @depth -= 1
-  @tree.close_section()
+  if @tree.open.is_empty() { @oversized.close_section(edit @tree) } else { @tree.close_section() }
 }
 
-fn Builder.innermost(self) -> tree.Open { @tree.open.last() else panic("no section is open") }
+data Opening { line: Int, order: Order }
+
+fn Builder.innermost(self) -> Opening {
+  if @tree.open.last() is some(open) { return Opening { line: open.node.line, order: open.order } }
+  section = @oversized.innermost else panic("the file itself is open")
+  Opening { line: section.line, order: section.order }
+}
+
+fn Builder.make_room(edit self, size: Size) {
+  if not @tree.has_room_for_line(size) { @oversized.take_from(edit @tree) }
+}
 
 fn Builder.finish<E>(edit self, add: fn([u8]) fails E) {
+  @make_room(0)
   @end_pending()
   if @depth > 0 {
-    fail BadLine { line: @innermost().node.line, mistake: :never_closed }
+    fail BadLine { line: @innermost().line, mistake: :never_closed }
   }
 
+  if @tree.open.is_empty() { return @oversized.finish(edit @tree, add) }
   @tree.close_section()
   @tree.each_text(@tree.children[0], add)
 }

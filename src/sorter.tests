@@ -1,9 +1,32 @@
 import random
+import system { FakeDisk }
 import ./duplicates { Duplicates }
 import ./model
+import ./runs { MergeLimits }
+import ./tree { Capacity }
 
-fn sort(input: [u8]) -> Text {
-  var sorter = Sorter.new(), output = List<u8>()
+with Fs, Disk, FileInfo, FileControl = FakeDisk.new()
+
+// With budgets this small, a few lines go through every path that a huge file does.
+fn tiny_budget(text: Size = 128, spans: Size = 16, children: Size = 16, open: Size = 8) -> Budget {
+  Budget {
+    tree: Capacity { text, spans, children, open },
+    merge: MergeLimits { memory: 3 * (72 + runs.cursor_overhead), min_buffer: 16, max_buffer: 72 },
+    max_part: 32,
+    max_inline: 40,
+    buffer_size: 256,
+    page_size: 2,
+  }
+}
+
+fn any_budget(seed: Int) -> Budget {
+  var rng = random.stream(seed, 1)
+  sizes = List.filled_by(4, _ => [4, 5, 9, 30, 1000][rng.below(5)])
+  tiny_budget(16 * sizes[0], sizes[1], sizes[2], sizes[3])
+}
+
+fn sort(input: [u8], memory: Budget = Budget.of(budget.min_memory)) -> Text {
+  var sorter = Sorter.new(memory, "."), output = List<u8>()
   sorter.feed(input)
   sorter.finish(bytes => output.extend(bytes))
   output.utf8_lossy()
@@ -34,13 +57,14 @@ test "the mark and the header stay at the top" {
 }
 
 test "a mistake is refused with its line" {
-  expect sort("a=\nb\n") fails BadLine { line: 2, mistake: :unknown_line }
-  expect sort("#\n! late\n") fails BadLine { line: 2, mistake: :stray_header }
-  expect sort("a=\n\n| b\n") fails BadLine { line: 3, mistake: :stray_continuation }
-  expect sort("a \{\n}\n| b\n") fails BadLine { line: 3, mistake: :stray_continuation }
-  expect sort("a=\n}\n") fails BadLine { line: 2, mistake: :stray_closer }
-  expect sort("a [\n}\n") fails BadLine { line: 2, mistake: :wrong_closer }
-  expect sort("a \{\nb [\nc [\n]\n") fails BadLine { line: 2, mistake: :never_closed }
+  memory = each(Budget.of(budget.min_memory), tiny_budget(spans: 4, open: 4))
+  expect sort("a=\nb\n", memory) fails BadLine { line: 2, mistake: :unknown_line }
+  expect sort("#\n! late\n", memory) fails BadLine { line: 2, mistake: :stray_header }
+  expect sort("a=\n\n| b\n", memory) fails BadLine { line: 3, mistake: :stray_continuation }
+  expect sort("a \{\n}\n| b\n", memory) fails BadLine { line: 3, mistake: :stray_continuation }
+  expect sort("a=\n}\n", memory) fails BadLine { line: 2, mistake: :stray_closer }
+  expect sort("a [\n}\n", memory) fails BadLine { line: 2, mistake: :wrong_closer }
+  expect sort("a \{\nb [\nc [\n]\n", memory) fails BadLine { line: 2, mistake: :never_closed }
 }
 
 test "duplicates are kept in their order, and reported in any kind of section" {
@@ -58,16 +82,17 @@ fn reported() -> List<model.Duplicate> {
   })
 }
 
-test "the output and the report match a plain model's" (seed: Int) {
+test "the output and the report match a plain model's, whatever the budget" (seed: Int) {
   file = model.made_up_file(seed, 20)
-  expect sort(model.text(file)) == model.text(model.sorted(file))
+  memory = each(Budget.of(budget.min_memory), any_budget(seed))
+  expect sort(model.text(file), memory) == model.text(model.sorted(file))
   expect reported() == model.duplicates(file)
 }
 
 test "two exports sort to the same file, which a further sort leaves alone" (seed: Int) {
   var rng = random.new(seed)
   file = model.made_up_file(seed, 20)
-  output = sort(model.text(file))
+  output = sort(model.text(file), any_budget(seed))
   expect sort(model.text(model.shuffled(file, edit rng))) == output
-  expect sort(output) == output
+  expect sort(output, tiny_budget()) == output
 }

@@ -1,16 +1,17 @@
 // Says what one line of a translation file is. README.md describes the format.
 must not panic
 
+import bytes { Bytes }
+
 pub const byte_order_mark: [u8] = [0xef, 0xbb, 0xbf]
 
 const blanks = ascii_set(" \t\r")
 const key_enders = ascii_set("=\{}[]\n")
 
 // What happens to a section's children.
-pub table Order | closer: Str {
-  sorted        | "}"
-  kept          | "]"
-}
+pub type Order = sorted | kept
+
+pub Order is Bytes
 
 // Where a key is in its line.
 pub data Key { start: Size, end: Size }

@@ -55,8 +55,10 @@ pub fn Tree.key(self, node: Node) -> [u8] { @text[node.key_start..node.key_end] 
 
 pub fn Tree.text_size(self, node: Node) -> Size { @spans[node.last].end - @spans[node.first].start }
 
-// The text is pending until one of the next three calls says what it belongs to.
+// The text is pending until it's dropped, or a call says which entry or section it belongs to.
 pub fn Tree.add_text(edit self, bytes: [u8]) { @text.extend(bytes) }
+
+pub fn Tree.drop_pending(edit self) { @text.truncate(@pending_start) }
 
 pub fn Tree.add_entry(edit self, label: Label) {
   node = @new_node(label)

@@ -1,0 +1,71 @@
+// Shares out the memory that the user allows.
+must not panic
+
+import ./runs { MergeLimits }
+import ./tree { Capacity }
+
+const kib = 1024
+const mib = 1024 * kib
+
+pub const min_memory = 4 * mib
+
+// The program's code, its stack, and the buffers whose size is fixed.
+const fixed_memory = 2 * mib
+
+// The tree's offsets have 32 bits, so it couldn't use more than this.
+const max_useful_memory = 8192 * mib
+
+// What one item of each of the tree's lists takes. A child also needs room to be sorted.
+const span_bytes = 12
+const child_bytes = 24 + 48
+const open_bytes = 32
+
+// How many copies of the longest key there can be outside the tree and the merge, with spare
+// capacity.
+const key_copies = 16
+
+pub data Budget {
+  tree: Capacity,
+  merge: MergeLimits,
+  max_part: Size,     // the most of one line that's handled at once, which has to include its key
+  max_inline: Size,   // a larger child is left out of its run, and replaced by a reference
+  buffer_size: Size,  // for writing the spill file, and for stitching
+  page_size: Size,    // see `Stitcher`
+}
+
+pub fn Budget.of(memory: Int) -> Budget {
+  require memory >= min_memory
+
+  // The shares never add up to more than the user allowed.
+  claim fixed_memory + shared_bytes(result) <= memory
+
+  // Once half of the tree has been cleared, any part of a line fits, and so does its offset.
+  claim result.max_part <= result.tree.text / 2 and result.tree.text < 1 << 32
+
+  // A merge can always hold two of the longest records.
+  claim 2 * (result.max_part + result.max_inline + runs.cursor_overhead) <= result.merge.memory
+
+  share = (min(memory, max_useful_memory) - fixed_memory) / 16
+  Budget {
+    tree: Capacity {
+      text: 5 * share,
+      spans: share / span_bytes * 3 / 2,
+      children: 6 * share / child_bytes,
+      open: share / open_bytes / 2,
+    },
+    merge: MergeLimits { memory: 2 * share, min_buffer: 8 * kib, max_buffer: 64 * kib },
+    max_part: share / key_copies,
+    max_inline: 16 * kib,
+    buffer_size: 64 * kib,
+    page_size: 512,
+  }
+}
+
+spec fn shared_bytes(budget: Budget) -> Int {
+  budget.tree.text
+    + budget.tree.spans * span_bytes
+    + budget.tree.children * child_bytes
+    + budget.tree.open * open_bytes
+    + budget.merge.memory
+    + budget.max_part * key_copies
+}
