@@ -26,6 +26,7 @@ pub type Oversized {
   spill: Spill,
   pub readonly innermost: Section? = none,
   outer: Pile<Section> = Pile.new(),
+  pending_start: Int? = none,  // see `store_pending`
 }
 
 pub fn Oversized.new(budget: Budget, temp_folder: Path) -> Oversized {
@@ -48,7 +49,7 @@ pub fn Oversized.take_from(edit self, edit tree: Tree) {
   tree.drop_outside(count)
 }
 
-fn Oversized.open_section(edit self, key: [u8], line: Int, order: Order, top: Extent) {
+pub fn Oversized.open_section(edit self, key: [u8], line: Int, order: Order, top: Extent) {
   if @innermost.take() is some(parent) { @outer.push(edit @spill, parent) }
   @innermost = Section { key, line, order, top }
 }
@@ -107,7 +108,7 @@ fn store_node(edit spill: Spill, tree: Tree, node: Node) -> Extent {
 }
 
 // Adds a child that's already in the spill file, as a run by itself.
-fn Oversized.add_stored_child(edit self, key: [u8], line: Int, block: Extent) {
+pub fn Oversized.add_stored_child(edit self, key: [u8], line: Int, block: Extent) {
   edit section = @innermost else panic("a child has a parent")
   var piece = Piece.reference(block)
   if section.order is :kept {
@@ -144,17 +145,29 @@ type Ending { section: Section, merge: Merge, bottom: Extent }
 
 fn Oversized.end_innermost(edit self, edit tree: Tree) -> Ending {
   @take_from(edit tree)
-  bottom = @store_pending(edit tree)
+  bottom = @end_pending(edit tree)
   section = replace(edit @innermost, @outer.pop(@spill)) else panic("no section is open")
   merge = section.runs.start_merge(edit @spill, @budget.merge)
   Ending { section, merge, bottom }
 }
 
-fn Oversized.store_pending(edit self, edit tree: Tree) -> Extent {
-  start = @spill.size()
+// Moves the tree's pending text to the end of a block, which grows until `end_pending`. That's how
+// one entry, or its comments, can be larger than the budget. The tree has nothing else by then, so
+// nothing else is added to the spill file meanwhile.
+pub fn Oversized.store_pending(edit self, edit tree: Tree) {
+  require tree.open.is_empty(), tree.children.is_empty()
+
+  @pending_start = @pending_start else @spill.size()
   blocks.add_piece(edit @spill, :text(tree.pending()))
   tree.drop_pending()
-  @spill.since(start)
+}
+
+pub fn Oversized.has_pending(self) -> Bool { @pending_start is not none }
+
+// Returns a block with all of the pending text.
+pub fn Oversized.end_pending(edit self, edit tree: Tree) -> Extent {
+  @store_pending(edit tree)
+  @spill.since(@pending_start.take() else panic("it was just set"))
 }
 
 // Gives the section's pieces in their final order, and reports its duplicates on the way.

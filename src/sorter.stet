@@ -9,9 +9,10 @@ pub data BadLine { line: Int, mistake: Mistake }
 
 // What the text that was read last will belong to.
 type Pending =
-  | header        // the top of the file
-  | comments      // whatever comes next. There may be none so far
-  | entry(Label)  // this entry, which may still be continued
+  | header                                // the top of the file
+  | comments                              // whatever comes next. There may be none so far
+  | entry(Label)                          // this entry, which may still be continued
+  | long_entry(key: List<u8>, line: Int)  // the same, once its line has left the tree
 
 // The whole file is treated as one sorted section, which its header opens.
 const file_label = Label { key: Key { start: 0, end: 0 }, line: 0 }
@@ -58,7 +59,9 @@ fn Builder.add_line(edit self, bytes: [u8]) {
   kind = syntax.classify(bytes)
   match kind {
     :header => if @pending is not :header { fail Mistake.stray_header }
-    :continuation => if @pending is not :entry(_) { fail Mistake.stray_continuation }
+    :continuation => if @pending is not :entry(_) | :long_entry(_, _) {
+      fail Mistake.stray_continuation
+    }
     :blank => if @pending is not :header { @end_pending() }
     :comment | :entry(_) | :opener(_, _) | :closer(_) => @end_pending()
   }
@@ -69,7 +72,7 @@ fn Builder.add_line(edit self, bytes: [u8]) {
     :header | :continuation | :blank | :comment => {}
     :entry(key) => @pending = :entry(@label(key, offset))
     :opener(key, order) => {
-      @tree.open_section(@label(key, offset), order)
+      @open_section(@label(key, offset), order)
       @depth += 1
     }
     :closer(order) => @close_section(order)
@@ -83,12 +86,32 @@ fn Builder.label(self, key: Key, offset: Size) -> Label {
 // Ends the header or an entry. Comments go on waiting for what they describe.
 fn Builder.end_pending(edit self) {
   match @pending {
-    :header => @tree.open_section(file_label, :sorted)
-    :entry(label) => @tree.add_entry(label)
+    :header => @open_section(file_label, :sorted)
+    :entry(label) if not @oversized.has_pending() => @tree.add_entry(label)
+    :entry(label) => @add_long_entry(@pending_key(label), label.line)
+    :long_entry(key, line) => @add_long_entry(key, line)
     :comments => {}
   }
 
   @pending = :comments
+}
+
+fn Builder.pending_key(self, label: Label) -> List<u8> {
+  copy @tree.pending()[label.key.start..label.key.end]
+}
+
+fn Builder.add_long_entry(edit self, key: [u8], line: Int) {
+  block = @oversized.end_pending(edit @tree)
+  @oversized.add_stored_child(key, line, block)
+}
+
+fn Builder.open_section(edit self, label: Label, order: Order) {
+  if not @oversized.has_pending() { return @tree.open_section(label, order) }
+
+  // Its comments alone have made it oversized.
+  key = @pending_key(label)
+  top = @oversized.end_pending(edit @tree)
+  @oversized.open_section(key, label.line, order, top)
 }
 
 fn Builder.close_section(edit self, order: Order) {
@@ -106,8 +129,13 @@ fn Builder.innermost(self) -> Opening {
   Opening { line: section.line, order: section.order }
 }
 
+// This leaves the tree at most half full, so it's a while before it's needed again.
 fn Builder.make_room(edit self, size: Size) {
-  if not @tree.has_room_for_line(size) { @oversized.take_from(edit @tree) }
+  if @tree.has_room_for_line(size) { return }
+  @oversized.take_from(edit @tree)
+  if not @tree.is_pending_oversized() { return }
+  if @pending is :entry(label) { @pending = :long_entry(@pending_key(label), label.line) }
+  @oversized.store_pending(edit @tree)
 }
 
 fn Builder.finish<E>(edit self, add: fn([u8]) fails E) {

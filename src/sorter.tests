@@ -25,11 +25,15 @@ fn any_budget(seed: Int) -> Budget {
   tiny_budget(16 * sizes[0], sizes[1], sizes[2], sizes[3])
 }
 
-fn sort(input: [u8], memory: Budget = Budget.of(budget.min_memory)) -> Text {
+fn sort_bytes(input: [u8], memory: Budget) -> List<u8> {
   var sorter = Sorter.new(memory, "."), output = List<u8>()
   sorter.feed(input)
   sorter.finish(bytes => output.extend(bytes))
-  output.utf8_lossy()
+  output
+}
+
+fn sort(input: [u8], memory: Budget = Budget.of(budget.min_memory)) -> Text {
+  sort_bytes(input, memory).utf8_lossy()
 }
 
 test "every level is sorted, by the bytes of its keys" {
@@ -83,7 +87,7 @@ fn reported() -> List<model.Duplicate> {
 }
 
 test "the output and the report match a plain model's, whatever the budget" (seed: Int) {
-  file = model.made_up_file(seed, 20)
+  file = model.made_up_file(seed, 300)
   memory = each(Budget.of(budget.min_memory), any_budget(seed))
   expect sort(model.text(file), memory) == model.text(model.sorted(file))
   expect reported() == model.duplicates(file)
@@ -91,8 +95,80 @@ test "the output and the report match a plain model's, whatever the budget" (see
 
 test "two exports sort to the same file, which a further sort leaves alone" (seed: Int) {
   var rng = random.new(seed)
-  file = model.made_up_file(seed, 20)
+  file = model.made_up_file(seed, 300)
   output = sort(model.text(file), any_budget(seed))
   expect sort(model.text(model.shuffled(file, edit rng))) == output
   expect sort(output, tiny_budget()) == output
+}
+
+test "any text or comment may be larger than the budget" {
+  long = "x".repeat(each(0..200))
+  many = "# c\n".repeat(each(0, 50))
+  a = "{many}a = {long}\n|{long}\n"
+  b = "#{long}\nb [\nz={long}\n{many}y=\n{many}]\n"
+  expect sort("!{long}\n{b}c=\n{a}{many}#{long}", tiny_budget())
+    == "!{long}\n{a}{b}c=\n{many}#{long}\n"
+}
+
+test "a key that doesn't fit its share of the budget is refused" {
+  key = "k".repeat(31)
+  expect sort("{key}=\na=\n", tiny_budget()) == "a=\n{key}=\n"
+  expect sort("a=\n{key}k=\n", tiny_budget()) fails BadLine { line: 2, mistake: :long_key }
+}
+
+// Sorts the input, checks the output, and returns how much went to the spill file.
+fn spilled_bytes(input: Str, expected: Str, memory: Budget) -> Int {
+  var sorter = Sorter.new(memory, "."), output = List<u8>()
+  for chunk in input.bytes.chunks(1000) { sorter.feed(chunk) }
+  sorter.finish(bytes => output.extend(bytes))
+  expect output == expected.bytes
+  sorter.builder.oversized.spilled_bytes()
+}
+
+test "only oversized sections are spilled" {
+  memory = tiny_budget(text: 256, spans: 100, children: 100)
+  small = "s \{\nb=\nt [\nc=\n]\n}\n"
+  expect spilled_bytes(small.repeat(10), small.repeat(10), memory) == 0
+
+  // Wherever the tree fills, the small section that's being read stays in it.
+  var sorter = Sorter.new(memory, ".")
+  for line in small.repeat(100).lines() {
+    sorter.feed("{line}\n")
+    expect (sorter.builder.oversized.innermost?.line else 0) == 0
+  }
+
+  expect sorter.builder.oversized.spilled_bytes() > 0
+}
+
+test "deep text is spilled once, and not again at each level" {
+  text = "m = {"x".repeat(50_000)}\n"
+  (opener, closer) = each(("m \{\n", "}\n"), ("m [\n", "]\n"))
+  around = "{opener}a=\n".repeat(100) + text + "z=\n{closer}".repeat(100)
+  expect spilled_bytes(around, around, tiny_budget()) < 2 * text.size
+}
+
+// The byte-order mark belongs to the file, and not to the line that happens to come first.
+fn mark_and_lines(file: [u8]) -> (Bool, List<[u8]>) {
+  rest = file.strip_prefix("\u{feff}")
+  (rest is not none, (rest else file).split('\n').list().sorted())
+}
+
+// A file that's damaged is either refused or sorted, and the budget has no say in which.
+test "whatever is accepted keeps all of its lines, and stays sorted" (
+  seed: Int,
+  position: u16,
+  byte: u8,
+) {
+  var input = concat([model.text(model.made_up_file(seed, 20)), "z=\n"])
+  input[Int(position) % (input.size - 1)] = "\n\r =#|!\{}[]k"[Int(byte) % 12]
+  tiny = any_budget(seed)
+  roomy = Budget { ..Budget.of(budget.min_memory), max_part: tiny.max_part }
+  output = sort_bytes(input, roomy) catch BadLine(bad) {
+    expect sort_bytes(input, tiny) fails BadLine { line: bad.line, mistake: bad.mistake }
+    return
+  }
+
+  expect mark_and_lines(output) == mark_and_lines(input)
+  expect sort_bytes(input, tiny) == output
+  expect sort_bytes(output, tiny) == output
 }

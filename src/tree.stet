@@ -42,8 +42,10 @@ pub fn Tree.new(capacity: Capacity) -> Tree {
   tree
 }
 
+pub fn Tree.has_room_for_text(self, size: Size) -> Bool { @text.size + size <= @capacity.text }
+
 pub fn Tree.has_room_for_line(self, size: Size) -> Bool {
-  @text.size + size <= @capacity.text
+  @has_room_for_text(size)
     and @spans.size + max_items_per_line <= @capacity.spans
     and @children.size + max_items_per_line <= @capacity.children
     and @open.size + max_items_per_line <= @capacity.open
@@ -56,7 +58,11 @@ pub fn Tree.key(self, node: Node) -> [u8] { @text[node.key_start..node.key_end] 
 pub fn Tree.text_size(self, node: Node) -> Size { @spans[node.last].end - @spans[node.first].start }
 
 // The text is pending until it's dropped, or a call says which entry or section it belongs to.
-pub fn Tree.add_text(edit self, bytes: [u8]) { @text.extend(bytes) }
+pub fn Tree.add_text(edit self, bytes: [u8]) {
+  require @has_room_for_text(bytes.size)
+
+  @text.extend(bytes)
+}
 
 pub fn Tree.drop_pending(edit self) { @text.truncate(@pending_start) }
 
@@ -141,6 +147,8 @@ fn Tree.is_oversized(self, depth: Size) -> Bool {
     or @children.size - section.first_child > @capacity.children / 2
     or @open.size - depth > @capacity.open / 2
 }
+
+pub fn Tree.is_pending_oversized(self) -> Bool { @pending().size > @capacity.text / 2 }
 
 // Returns how many of the children are outside the open section at this depth. Past the innermost,
 // that's all of them.
