@@ -75,7 +75,9 @@ fn Oversized.add_children(edit self, edit tree: Tree, start: Size, end: Size) {
   }
 
   run_start = @spill.size()
-  for child in tree.children[start..end] {
+  for at in start..end {
+    tree.prefetch_child(at + 16)
+    child = tree.children[at]
     text.clear()
     piece: Piece = if section.order is :kept {
       :text("")

@@ -83,6 +83,8 @@ type Cursor {
 
 fn Cursor.key(self) -> [u8] { @reader.buffered()[@key_start..@key_end] }
 
+fn Cursor.is_before(self, other: Cursor) -> Bool { (@key(), @line) < (other.key(), other.line) }
+
 fn Cursor.record(self) -> Record {
   piece: Piece = match @piece {
     :text(size) => :text(@reader.buffered()[..size])
@@ -122,18 +124,33 @@ fn Merge.new(spill: Spill, runs: [Extent], smallest_buffer: Size, limits: MergeL
 
 // Gives the records in the order of their keys, and then of their lines.
 pub fn Merge.each_record<E>(edit self, edit spill: Spill, handle: fn(edit Spill, Record) fails E) {
-  var heap = Heap.of(List.filled_by(@cursors.size, i => i), (a, b) => @comes_first(a, b))
-  while heap.peek() is some(top) {
-    first = copy top
+  var heap = Heap.of(List.filled_by(@cursors.size, i => @head(i)), (a, b) => @comes_first(a, b))
+  while heap.peek() is some(head) {
+    first = copy head.cursor
     handle(edit spill, @cursors[first].record())
     if @cursors[first].advance(spill) {
-      heap.replace_first(first, (a, b) => @comes_first(a, b))
+      heap.replace_first(@head(first), (a, b) => @comes_first(a, b))
     } else {
       heap.pop((a, b) => @comes_first(a, b))
     }
   }
 }
 
-fn Merge.comes_first(self, a: Int, b: Int) -> Bool {
-  (@cursors[a].key(), @cursors[a].line) < (@cursors[b].key(), @cursors[b].line)
+// A cursor, with the first 16 bytes of its key, which settle most comparisons. A short key is
+// padded with zeros, so it can tie with a longer one here, but never pass it.
+data Head { high: u64, low: u64, cursor: Int }
+
+fn Merge.head(self, cursor: Int) -> Head {
+  key = @cursors[cursor].key()
+  high = key.load_le64_padded().swap_bytes()
+  low = key[min(key.size, 8)..].load_le64_padded().swap_bytes()
+  Head { high, low, cursor }
+}
+
+inline fn Merge.comes_first(self, a: Head, b: Head) -> Bool {
+  if (a.high != b.high) | (a.low != b.low) {
+    return (a.high < b.high) | ((a.high == b.high) & (a.low < b.low))
+  }
+
+  @cursors[a.cursor].is_before(@cursors[b.cursor])
 }

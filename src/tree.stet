@@ -114,6 +114,14 @@ fn Tree.report_duplicates(self, sorted: [Node]) {
   }
 }
 
+// Sorted children are scattered over the text, so a loop over them asks for each some way ahead.
+pub inline fn Tree.prefetch_child(self, index: Int) {
+  child = @children.get(index) else return
+  @spans.prefetch(child.first)
+  @text.prefetch(child.key_start)
+  @text.prefetch(Int(child.key_start) + 64)
+}
+
 // Passes on all of a node's text, in its final order.
 pub fn Tree.each_text<E>(self, node: Node, add: fn([u8]) fails E) {
   var at = node.first, start = @spans[at].start
