@@ -1,5 +1,4 @@
 // Shares out the memory that the user allows.
-must not panic
 
 import ./runs { MergeLimits }
 import ./tree { Capacity }

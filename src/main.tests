@@ -1,6 +1,7 @@
 // These tests run the real main on a simulated machine.
 import server/scenarios {
-  CommandResult, check_all_or_nothing, read_file, run_command, start_command,
+  CommandResult, check_all_or_nothing, read_file, run_command, set_disk_fault, start_command,
+  write_file,
 }
 
 const unsorted = "! v1\n# z\nz [\n  b = 1\n  | more\n  a = 2\n]\nm \{\n  d = 3\n  c = 4\n}\n"
@@ -61,5 +62,20 @@ test "duplicates are reported on standard error" with scenarios {
     }
 
     expect run_command("", input: "a=\n".repeat(1000)).stderr.lines().size == 999
+  })
+}
+
+test "a full disk stops a sort that spills, and leaves the file as it was" with scenarios {
+  with_tool(() => {
+    large = "b = {"x".repeat(1_000_000)}\na = y\n"
+    write_file("large", large)
+    set_disk_fault(:full)
+    for command in ["large -m 4M", "large -m 4M -o large"] {
+      result = run_command(command)
+      expect result.exit_code == 2 and result.stdout == ""
+      expect result.stderr.contains("full") or result.stderr.contains("space")
+    }
+
+    expect read_file("large") == large
   })
 }

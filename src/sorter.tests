@@ -1,3 +1,4 @@
+import io
 import random
 import system { FakeDisk }
 import ./duplicates { Duplicates }
@@ -171,4 +172,14 @@ test "whatever is accepted keeps all of its lines, and stays sorted" (
   expect mark_and_lines(output) == mark_and_lines(input)
   expect sort_bytes(input, tiny) == output
   expect sort_bytes(output, tiny) == output
+}
+
+test "a failing disk gives a failure, and never a wrong result" {
+  file = model.made_up_file(each(1, 2), 100)
+  input = model.text(file)
+  expected = model.text(model.sorted(file))
+  simulate(() => {
+    output = sort(input, Budget { ..tiny_budget(), buffer_size: 2048 }) catch io.Error(_) { return }
+    expect output == expected
+  })
 }

@@ -23,6 +23,23 @@ printf 'a = 2\nb = 1\n' > expected
 expect_exit 0 "$PROGRAM" in
 diff expected out
 
+# A small file needs no temporary folder, and a large one says which folder it couldn't use.
+expect_exit 0 env TMPDIR="$PWD/nowhere" "$PROGRAM" in
+seq 200000 | sed 's/$/ = text/' > large
+expect_exit 2 env TMPDIR="$PWD/nowhere" "$PROGRAM" large --memory 4M
+expect_text err nowhere
+
+expect_exit 0 "$PROGRAM" large --memory 4M -o large
+seq 200000 | LC_ALL=C sort | sed 's/$/ = text/' | cmp - large
+
+# Duplicates that can't be reported fail the run.
+cat in in > twice
+expect_exit 0 "$PROGRAM" twice
+expect_text err 'line 3: duplicate key "b", first on line 1'
+if [ -e /dev/full ]; then
+  expect_exit 2 sh -c '"$PROGRAM" twice 2> /dev/full'
+fi
+
 expect_exit 2 "$PROGRAM" missing
 expect_text err 'no such file or folder'
 

@@ -1,0 +1,83 @@
+#!/usr/bin/env python3
+"""Sorts files of several awkward shapes with the built program, each far larger than its budget.
+
+Checks the output, the number of duplicates, the peak memory, and that no temporary file is left.
+"""
+import os
+import random
+import subprocess
+
+BUDGET_KIB = 16 * 1024
+rng = random.Random(1)
+
+
+def shuffled(items):
+    return "".join(rng.sample(items, len(items)))
+
+
+# Each shape returns an input, its sorted form and how many duplicates it has.
+def flat():
+    entries = [f"# about {n}\nmenu.file.recent.{n:07} = text {n}\n" for n in range(1_000_000)]
+    return shuffled(entries), "".join(entries), 0
+
+
+def nested():
+    def section(name, depth):
+        if depth == 0:
+            return (f"{name} = {'text ' * rng.randrange(12)}\n",) * 2
+        children = [section(f"key{n:02}", depth - 1) for n in range(30)]
+        order = rng.sample(children, len(children))
+        opener, closer = rng.choice(["{}", "{}", "[]"])
+        final = order if opener == "[" else children
+        return tuple(
+            f"{name} {opener}\n{''.join(child[side] for child in listed)}{closer}\n"
+            for side, listed in enumerate([order, final])
+        )
+
+    return *section("all", 4), 0
+
+
+def deep():
+    levels = 500_000
+    return "z=\nm {\n" * levels + "}\na=\n" * levels, "a=\nm {\n" * levels + "}\nz=\n" * levels, 0
+
+
+def long_lines():
+    a = "# c\n" * 5_000_000 + "a = 1\n"
+    b = "b = " + "x" * 30_000_000 + "\n" + "| more\n" * 3_000_000
+    return b + a, a + b, 0
+
+
+def long_keys():
+    entries = [f"{'k' * 50_000}{n:04}=\n" for n in range(1000)]
+    return shuffled(entries), "".join(entries), 0
+
+
+def dialogue():
+    text = "scene [\n" + shuffled([f"line{n % 900_000} = Hello\n" for n in range(1_000_000)]) + "]\n"
+    return text, text, 100_000
+
+
+def every_share_at_once():
+    parts = [nested(), long_keys(), flat(), deep()]
+    wrap = lambda side: "".join(f"s{n} {{\n{part[side]}}}\n" for n, part in enumerate(parts))
+    return wrap(0), wrap(1), 0
+
+
+os.mkdir("temp")
+for shape in [dialogue, long_lines, every_share_at_once]:
+    text, expected, duplicates = shape()
+    for given in [text, expected]:
+        run = subprocess.run(
+            ["/usr/bin/time", "-f", "%M", "-o", "peak", os.environ["PROGRAM"], "-m", f"{BUDGET_KIB}K"],
+            input=given.encode(),
+            capture_output=True,
+            env={**os.environ, "TMPDIR": os.path.abspath("temp")},
+        )
+        assert run.returncode == 0, (shape.__name__, run.stderr[-500:])
+        assert run.stdout == expected.encode(), f"{shape.__name__}: wrong output"
+        assert run.stderr.count(b"\n") == duplicates, f"{shape.__name__}: wrong report"
+        peak_kib = int(open("peak").read())
+        assert peak_kib <= BUDGET_KIB, f"{shape.__name__}: took {peak_kib} KiB"
+        assert os.listdir("temp") == []
+        print(f"{shape.__name__}: {len(given) >> 20} MiB in {peak_kib} KiB")
