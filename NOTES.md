@@ -16,3 +16,17 @@
 5. The command stays within its memory budget, and the budget never changes the output.
 6. Only oversized sections go to disk, and deep text isn't copied again at every level.
 7. A run that fails never damages my file, or passes off part of a result as the whole.
+
+## Other rules
+- An entry and a section with the same key are duplicates. Sections with the same key aren't merged.
+- Each repeat of a key gets one line in the report, with line numbers from the input. A section's
+  duplicates are listed when it closes, by key. A key is shown up to its 200th byte.
+- If the report can't be written, the output is still complete, but the exit code is 2.
+- A byte-order mark stays at the top, and so do blank lines before the first comment or key. A key
+  that starts with such a mark is refused.
+- Each line keeps its own ending, LF or CR LF. A last line with none is ended like the one before it.
+- Text isn't checked for being UTF-8, and keys aren't normalized or folded to one case.
+- Nothing may follow a section's bracket on its line, not even a comment.
+- The limit on a key also applies to a section's whole opening or closing line, and to a blank line.
+- A run that's killed while it saves may leave a hidden file beside the output, which the next save
+  removes.
