@@ -30,3 +30,4 @@
 - The limit on a key also applies to a section's whole opening or closing line, and to a blank line.
 - A run that's killed while it saves may leave a hidden file beside the output, which the next save
   removes.
+- A `--memory` above 8G acts as 8G.
