@@ -1,82 +1,157 @@
-// Cuts input into lines as it arrives, without ever holding the whole of a long one.
+// Holds input where it was read, and cuts it into lines without needing the whole of a long one.
+import masks
 import ./syntax { byte_order_mark }
 
-pub type Part =
-  | mark   // the byte-order mark that starts the file
-  | start  // a whole line with its line feed, or else the first `max_part` bytes of a longer one
-  | rest   // up to `max_part` more bytes of that line
+// Vector code may load this many bytes from anywhere in the input, so the text ends with spare
+// ones.
+pub const padding = 128
+
+// Input is read and then searched in amounts that are still in the cache when they're used.
+const read_size = 128 * 1024
+const scan_size = 4096
 
 type Place = file_start | line_start | long_line
 
-pub type Cutter {
-  max_part: Size,
+pub type Lines {
+  capacity: Size,
+  pub readonly max_part: Size,  // the most of one line that has to be held at once
+  pub readonly text: List<u8>,
+  filled: Size = 0,           // how much of the text is input
+  pub readonly at: Size = 0,  // how much of that has been passed on
+  scanned: Size = 0,          // and how much has been searched for line feeds
+  ends: List<u32>,            // where the lines that the latest search found end
+  next_end: Size = 0,
+  end_count: Size = 0,
   place: Place = :file_start,
-  held: List<u8> = [],  // the start of a line that the last chunk didn't finish
   last_byte: u8 = '\n',
   last_ending_was_crlf: Bool = false,
-} where max_part > byte_order_mark.size
-
-pub fn Cutter.new(max_part: Size) -> Cutter {
-  require max_part > byte_order_mark.size
-
-  Cutter { max_part }
 }
 
-// The parts don't depend on where the chunks end, apart from how a line's rest is divided.
-pub fn Cutter.feed<E>(edit self, chunk: [u8], handle: fn(Part, [u8]) fails E) {
-  @note_endings(chunk)
-  var at = if @place is :file_start { @read_mark(chunk, handle) } else { 0 }
-  while at < chunk.size {
-    ahead = chunk[at..].first_items(@max_part - @held.size)
-    line_feed = ahead.find_or_end('\n')
-    ends_line = line_feed < ahead.size
-    part = if ends_line { ahead[..line_feed + 1] } else { ahead }
-    at += part.size
-    if @place is :long_line {
-      handle(:rest, part)
-    } else if ends_line and @held.is_empty() {
-      handle(:start, part)
-    } else {
-      @held.extend(part)
-      if not ends_line and @held.size < @max_part { break }
-      handle(:start, @held)
-      @held.clear()
-    }
+// The text never moves to a larger list, since that would hold an old and a new copy at once.
+// Memory that's reserved costs nothing until it's used.
+pub fn Lines.new(capacity: Size, max_part: Size) -> Lines {
+  require byte_order_mark.size < max_part <= capacity
 
-    @place = if ends_line { :line_start } else { :long_line }
-  }
+  var text = List<u8>()
+  text.reserve_exact(capacity + "\r\n".size + padding)
+  Lines { capacity, max_part, text, ends: List.filled(min(capacity, scan_size) + 64, u32(0)) }
+}
+
+pub fn Lines.is_full(self) -> Bool { @filled >= @capacity }
+
+// Reads some more, and returns false if the input has ended. `source` fills the start of a buffer
+// and says how much, which is 0 only at the end. Call this when `next` has no more lines.
+pub fn Lines.read<E>(edit self, source: fn(edit [u8]) -> Size fails E) -> Bool {
+  require not @is_full()
+
+  // A small input touches little memory.
+  room = min(min(@capacity - @filled, read_size), @text.size + scan_size)
+  @text.grow_to(@filled + room + padding, 0)
+  size = source(edit @text[@filled..@filled + room])
+  if size == 0 { @end_last_line() } else { @note_input(size) }
+  size > 0
 }
 
 // An unfinished last line may be sorted above others, so it's ended as the line before it was.
-pub fn Cutter.finish<E>(edit self, handle: fn(Part, [u8]) fails E) {
-  if @held.is_empty() and @place is not :long_line { return }
-  @feed(if @last_ending_was_crlf and @last_byte != '\r' { "\r\n" } else { "\n" }, handle)
+fn Lines.end_last_line(edit self) {
+  if @at == @filled and @place is not :long_line { return }
+  ending: [u8] = if @last_ending_was_crlf and @last_byte != '\r' { "\r\n" } else { "\n" }
+  @text.grow_to(@filled + ending.size + padding, 0)
+  @text[@filled..@filled + ending.size].copy_from(ending)
+  @note_input(ending.size)
 }
 
-fn Cutter.note_endings(edit self, chunk: [u8]) {
-  if chunk.find_last('\n') is some(at) {
-    @last_ending_was_crlf = (chunk[..at].last() else @last_byte) == '\r'
+fn Lines.note_input(edit self, size: Size) {
+  input = @text[@filled..@filled + size]
+  if input.find_last('\n') is some(at) {
+    @last_ending_was_crlf = (input[..at].last() else @last_byte) == '\r'
   }
 
-  if chunk.last() is some(byte) { @last_byte = byte }
+  @last_byte = input[size - 1]
+  @filled += size
 }
 
-// Returns how many bytes it took. Those that only looked like a mark stay held, as a line's start.
-fn Cutter.read_mark<E>(edit self, chunk: [u8], handle: fn(Part, [u8]) fails E) -> Size {
-  for at, byte in chunk {
-    if byte != byte_order_mark[@held.size] {
-      @place = :line_start
-      return at
+// Moves past the next line, or as much of a long one as there is, and returns where it starts.
+// It also moves past the file's byte-order mark and the rest of a long line, which aren't returned.
+pub fn Lines.next(edit self) -> Size? {
+  if @place is :file_start and not @skip_mark() { return none }
+  loop {
+    while @next_end == @end_count and @scanned < @filled { @scan() }
+    start = @at
+    was_in_line = @place is :long_line
+    if @next_end < @end_count {
+      (@at, @place) = (@ends[@next_end], :line_start)
+      @next_end += 1
+    } else if was_in_line or @filled - start >= @max_part {
+      (@at, @place) = (@filled, :long_line)
+      if was_in_line { return none }
+    } else {
+      return none
     }
 
-    @held.push(byte)
-    if @held.size == byte_order_mark.size {
-      @held.clear()
-      @place = :line_start
-      handle(:mark, byte_order_mark)
-      return at + 1
-    }
+    if not was_in_line { return start }
+  }
+}
+
+// Returns the line that `next` just found, with its line feed, or else its first `max_part` bytes.
+pub fn Lines.line(self, start: Size) -> [u8] { @text[start..@at].first_items(@max_part) }
+
+// Returns false if there's too little input yet to tell whether it has a mark.
+fn Lines.skip_mark(edit self) -> Bool {
+  input = @text[..@filled]
+  if input.starts_with(byte_order_mark) {
+    @at = byte_order_mark.size
+  } else if byte_order_mark.starts_with(input) {
+    return false
   }
 
-  chunk.size
+  @place = :line_start
+  true
+}
+
+fn Lines.scan(edit self) {
+  end = min(@filled, @scanned + scan_size)
+  @end_count = find_line_ends(@text, @scanned, end, edit @ends)
+  (@next_end, @scanned) = (0, end)
+}
+
+// Lists the offset after each line feed from `start` to `end`, and returns how many there are.
+simd fn find_line_ends(text: [u8], start: Size, end: Size, edit ends: [u32]) -> Size {
+  require end + 64 <= text.size < 1 << 32
+
+  var count = 0
+  for at in start..end by 64 {
+    block = text[at..at + 64]
+    var feeds = masks.bitmask_x64(k => block[k] == '\n')
+    edit found = ends[count..count + 64]
+    size = feeds.count_ones()
+
+    // Few blocks have more than two, so writing two regardless saves an unpredictable branch.
+    for k in 0..2 {
+      found[k] = u32(at + masks.first_set_bit(feeds) + 1)
+      feeds = masks.clear_first_set_bit(feeds)
+    }
+
+    for k in 2..size {
+      found[k] = u32(at + masks.first_set_bit(feeds) + 1)
+      feeds = masks.clear_first_set_bit(feeds)
+    }
+
+    count += size
+  }
+
+  // The last block may have run on into bytes that aren't input.
+  while count > 0 and ends[count - 1] > end { count -= 1 }
+  count
+}
+
+// Drops the first `size` bytes, and moves the rest down.
+pub fn Lines.drop_first(edit self, size: Size) {
+  require size <= @at
+
+  @text.copy_items(size, 0, @filled - size)
+  for edit end in @ends[@next_end..@end_count] { end -= u32(size) }
+  @filled -= size
+  @at -= size
+  @scanned -= size
 }

@@ -18,9 +18,17 @@ Options is cli.Cli {
   file as "FILE", out as "-o --out FILE", memory as "-m --memory SIZE"
 }
 
+fn read_some(edit reader: io.Reader, edit into: [u8]) -> Size {
+  size = min(reader.fill(1), into.size)
+  into[..size].copy_from(reader.buffered()[..size])
+  reader.skip(size)
+  size
+}
+
 fn run(options: Options, memory: Budget) {
   var sorter = Sorter.new(memory, io.temp_folder())
-  for chunk in io.reader_or_stdin(options.file?.path()) { sorter.feed(chunk) }
+  var reader = io.reader_or_stdin(options.file?.path())
+  sorter.read((edit into) => read_some(edit reader, edit into))
   io.save_or_print(options.out?.path(), add => sorter.finish(add))
 }
 

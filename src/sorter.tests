@@ -26,6 +26,16 @@ fn any_budget(seed: Int) -> Budget {
   tiny_budget(16 * sizes[0], sizes[1], sizes[2], sizes[3])
 }
 
+fn Sorter.feed(edit self, input: [u8], chunk_size: Size = 1000) {
+  var at = 0
+  @read((edit into) => {
+    chunk = input[at..].first_items(min(chunk_size, into.size))
+    into[..chunk.size].copy_from(chunk)
+    at += chunk.size
+    chunk.size
+  })
+}
+
 fn sort_bytes(input: [u8], memory: Budget) -> List<u8> {
   var sorter = Sorter.new(memory, "."), output = List<u8>()
   sorter.feed(input)
@@ -120,10 +130,10 @@ test "a key that doesn't fit its share of the budget is refused" {
 // Sorts the input, checks the output, and returns how much went to the spill file.
 fn spilled_bytes(input: Str, expected: Str, memory: Budget) -> Int {
   var sorter = Sorter.new(memory, "."), output = List<u8>()
-  for chunk in input.bytes.chunks(1000) { sorter.feed(chunk) }
+  sorter.feed(input)
   sorter.finish(bytes => output.extend(bytes))
   expect output == expected.bytes
-  sorter.builder.oversized.spilled_bytes()
+  sorter.oversized.spilled_bytes()
 }
 
 test "only oversized sections are spilled" {
@@ -135,10 +145,10 @@ test "only oversized sections are spilled" {
   var sorter = Sorter.new(memory, ".")
   for line in small.repeat(100).lines() {
     sorter.feed("{line}\n")
-    expect (sorter.builder.oversized.innermost?.line else 0) == 0
+    expect (sorter.oversized.innermost?.line else 0) == 0
   }
 
-  expect sorter.builder.oversized.spilled_bytes() > 0
+  expect sorter.oversized.spilled_bytes() > 0
 }
 
 test "deep text is spilled once, and not again at each level" {

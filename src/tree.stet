@@ -1,6 +1,7 @@
-// The sections that are in memory. Their text stays where it was first put, in the input's order.
+// The sections that are in memory. Their text stays where it was read, in the input's order.
 // It's divided into spans, and sorting a section only changes which span follows which.
 import ./duplicates { Duplicates }
+import ./lines { Lines }
 import ./syntax { Key, Order }
 
 // What an entry or a section is sorted by. The key's offsets count from its first comment.
@@ -24,8 +25,9 @@ const max_items_per_line = 2
 
 pub type Tree {
   capacity: Capacity,
-  text: List<u8> = [],
+  input: Lines,
   pending_start: u32 = 0,  // the text from here on is in no span yet
+  text_end: u32 = 0,       // and from here on it hasn't been added
   spans: List<Span> = [],
   pub readonly children: List<Node> = [],  // those of the outermost open section come first
   pub readonly open: List<Open> = [],
@@ -33,38 +35,48 @@ pub type Tree {
 
 // The lists never grow, since that would hold an old and a new copy at once. Memory that's reserved
 // costs nothing until it's used.
-pub fn Tree.new(capacity: Capacity) -> Tree {
-  var tree = Tree { capacity }
-  tree.text.reserve_exact(capacity.text)
+pub fn Tree.new(capacity: Capacity, max_part: Size) -> Tree {
+  var tree = Tree { capacity, input: Lines.new(capacity.text, max_part) }
   tree.spans.reserve_exact(capacity.spans)
   tree.children.reserve_exact(capacity.children)
   tree.open.reserve_exact(capacity.open)
   tree
 }
 
-pub fn Tree.has_room_for_text(self, size: Size) -> Bool { @text.size + size <= @capacity.text }
+pub fn Tree.has_room_for_text(self) -> Bool { not @input.is_full() }
 
-pub fn Tree.has_room_for_line(self, size: Size) -> Bool {
-  @has_room_for_text(size)
-    and @spans.size + max_items_per_line <= @capacity.spans
+pub fn Tree.has_room_for_line(self) -> Bool {
+  @spans.size + max_items_per_line <= @capacity.spans
     and @children.size + max_items_per_line <= @capacity.children
     and @open.size + max_items_per_line <= @capacity.open
 }
 
-pub fn Tree.pending(self) -> [u8] { @text[@pending_start..] }
+pub fn Tree.pending(self) -> [u8] { @input.text[@pending_start..@text_end] }
 
-pub fn Tree.key(self, node: Node) -> [u8] { @text[node.key_start..node.key_end] }
+pub fn Tree.key(self, node: Node) -> [u8] { @input.text[node.key_start..node.key_end] }
 
 pub fn Tree.text_size(self, node: Node) -> Size { @spans[node.last].end - @spans[node.first].start }
 
-// The text is pending until it's dropped, or a call says which entry or section it belongs to.
-pub fn Tree.add_text(edit self, bytes: [u8]) {
-  require @has_room_for_text(bytes.size)
-
-  @text.extend(bytes)
+// See `Lines.read`.
+pub fn Tree.read<E>(edit self, source: fn(edit [u8]) -> Size fails E) -> Bool {
+  @input.read(source)
 }
 
-pub fn Tree.drop_pending(edit self) { @text.truncate(@pending_start) }
+// Goes on to the next line, and returns false if more has to be read first. Whatever came before
+// that line is added to the pending text.
+pub fn Tree.next_line(edit self) -> Bool {
+  start = @input.next()
+  @text_end = u32(start else @input.at)
+  start is not none
+}
+
+// Returns the line that `next_line` found, or the start of it if it's long.
+pub fn Tree.line(self) -> [u8] { @input.line(@text_end) }
+
+// The line is pending until it's dropped, or a call says which entry or section it belongs to.
+pub fn Tree.add_line(edit self) { @text_end = u32(@input.at) }
+
+pub fn Tree.drop_pending(edit self) { @pending_start = @text_end }
 
 pub fn Tree.add_entry(edit self, label: Label) {
   node = @new_node(label)
@@ -100,7 +112,7 @@ pub fn Tree.close_section(edit self) {
 
 // Keys are compared byte by byte, and equal ones keep their order.
 pub fn Tree.sort_children(edit self, start: Int, end: Int) {
-  @children[start..end].sort_by(node => @text[node.key_start..node.key_end])
+  @children[start..end].sort_by(node => @input.text[node.key_start..node.key_end])
 }
 
 fn Tree.report_duplicates(self, sorted: [Node]) {
@@ -118,8 +130,8 @@ fn Tree.report_duplicates(self, sorted: [Node]) {
 pub inline fn Tree.prefetch_child(self, index: Int) {
   child = @children.get(index) else return
   @spans.prefetch(child.first)
-  @text.prefetch(child.key_start)
-  @text.prefetch(Int(child.key_start) + 64)
+  @input.text.prefetch(child.key_start)
+  @input.text.prefetch(Int(child.key_start) + 64)
 }
 
 // Passes on all of a node's text, in its final order.
@@ -130,14 +142,14 @@ pub fn Tree.each_text<E>(self, node: Node, add: fn([u8]) fails E) {
 
     // Spans that are still neighbors go out together.
     if span.next != at + 1 {
-      add(@text[start..span.end])
+      add(@input.text[start..span.end])
       start = @spans[span.next].start
     }
 
     at = span.next
   }
 
-  add(@text[start..@spans[at].end])
+  add(@input.text[start..@spans[at].end])
 }
 
 // A section is oversized once it takes up over half of any of the tree's capacities. Those around
@@ -150,7 +162,7 @@ pub fn Tree.count_oversized(self) -> Size {
 
 fn Tree.is_oversized(self, depth: Size) -> Bool {
   section = @open[depth]
-  @text.size - @spans[section.node.first].start > @capacity.text / 2
+  @text_end - @spans[section.node.first].start > @capacity.text / 2
     or @spans.size - section.node.first > @capacity.spans / 2
     or @children.size - section.first_child > @capacity.children / 2
     or @open.size - depth > @capacity.open / 2
@@ -168,14 +180,23 @@ pub fn Tree.children_outside(self, depth: Size) -> Size {
 // text.
 pub fn Tree.drop_outside(edit self, depth: Size) {
   spans = u32(if depth < @open.size { @open[depth].node.first } else { @spans.size })
-  text = if spans < @spans.size { @spans[spans].start } else { @pending_start }
   children = u32(@children_outside(depth))
-  @text.remove_range(0, text)
   @spans.remove_range(0, spans)
   @children.remove_range(0, children)
   @open.remove_range(0, depth)
+  @move_down(0, spans, children)
+}
 
+// Makes room to read more, by moving the text down over whatever has been dropped.
+pub fn Tree.compact_text(edit self) {
+  dropped = @spans.first()?.start else @pending_start
+  @input.drop_first(dropped)
+  @move_down(dropped, 0, 0)
+}
+
+fn Tree.move_down(edit self, text: u32, spans: u32, children: u32) {
   @pending_start -= text
+  @text_end -= text
   for edit span in @spans {
     span = Span { start: span.start - text, end: span.end - text, next: span.next - spans }
   }
@@ -203,7 +224,7 @@ fn Tree.new_node(edit self, label: Label) -> Node {
 
 fn Tree.end_span(edit self) -> u32 {
   index = u32(@spans.size)
-  @spans.push(Span { start: @pending_start, end: u32(@text.size), next: index + 1 })
-  @pending_start = u32(@text.size)
+  @spans.push(Span { start: @pending_start, end: @text_end, next: index + 1 })
+  @pending_start = @text_end
   index
 }

@@ -2,7 +2,7 @@
 fn add_words(edit tree: Tree, words: Str) {
   for index, word in words.words().list() {
     label = Label { key: Key { start: 0, end: 1 }, line: index + 1 }
-    tree.add_text("{word} ")
+    add_line(edit tree, "{word}\n")
     match word[word.size - 1] {
       '{' => tree.open_section(label, :sorted)
       '[' => tree.open_section(label, :kept)
@@ -12,10 +12,20 @@ fn add_words(edit tree: Tree, words: Str) {
   }
 }
 
+fn add_line(edit tree: Tree, line: [u8]) {
+  expect tree.read((edit into) => {
+    into[..line.size].copy_from(line)
+    line.size
+  })
+
+  expect tree.next_line() and tree.line() == line
+  tree.add_line()
+}
+
 const roomy = Capacity { text: 100, spans: 100, children: 100, open: 100 }
 
 fn tree_of(words: Str, capacity: Capacity = roomy) -> Tree {
-  var tree = Tree.new(capacity)
+  var tree = Tree.new(capacity, 8)
   add_words(edit tree, words)
   tree
 }
@@ -23,7 +33,7 @@ fn tree_of(words: Str, capacity: Capacity = roomy) -> Tree {
 fn text_of(tree: Tree, node: Node) -> Text {
   var text = ""
   tree.each_text(node, bytes => text.add(bytes.utf8_lossy()))
-  text.trim()
+  text.trim().replace("\n", " ")
 }
 
 fn sorted(words: Str) -> Text {
@@ -40,7 +50,8 @@ test sorted {
 }
 
 test "sorting leaves the text where it is" {
-  expect tree_of(`r{ z{ b a } c }`).text == `r{ z{ b a } c } `.bytes
+  words = `r{ z{ b a } c }`
+  expect tree_of(words).input.text.starts_with(words.replace(" ", "\n"))
 }
 
 test "a section is oversized when it takes over half of any capacity" {
@@ -56,11 +67,13 @@ test "a section is oversized when it takes over half of any capacity" {
 test "a section can be finished after what's outside it has been dropped" {
   var tree = tree_of(`r{ q{ b a } s{ z{ y x } t{ d`)
   tree.drop_outside(1)
+  if each(false, true) { tree.compact_text() }
   add_words(edit tree, `c } }`)
   expect tree.children.size == 1 and tree.open.is_empty()
   expect text_of(tree, tree.children[0]) == `s{ t{ c d } z{ x y } }`
 
-  tree.add_text("# next")
+  add_line(edit tree, "# next\n")
   tree.drop_outside(0)
-  expect tree.text == "# next".bytes and tree.pending() == "# next".bytes
+  tree.compact_text()
+  expect tree.input.at == 7 and tree.pending() == "# next\n".bytes
 }
