@@ -93,6 +93,19 @@ pub fn Lines.next(edit self) -> Size? {
   }
 }
 
+// Returns the ends of some whole lines that come next, for a caller that takes many at once.
+pub fn Lines.coming_ends(self) -> [u32] {
+  if @place is :line_start { @ends[@next_end..@end_count] } else { @ends[..0] }
+}
+
+// Moves past that many of those lines.
+pub fn Lines.skip(edit self, count: Size) {
+  require count <= @coming_ends().size
+
+  @next_end += count
+  if count > 0 { @at = @ends[@next_end - 1] }
+}
+
 // Returns the line that `next` just found, with its line feed, or else its first `max_part` bytes.
 pub fn Lines.line(self, start: Size) -> [u8] { @text[start..@at].first_items(@max_part) }
 

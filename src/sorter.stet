@@ -48,11 +48,24 @@ pub fn Sorter.read<E>(edit self, source: fn(edit [u8]) -> Size fails E) {
 
 fn Sorter.add_lines(edit self) {
   loop {
+    @add_common_lines()
     if not @tree.has_room_for_line() { @make_room() }
     if not @tree.next_line() { return }
     @line += 1
     @add_line() catch Mistake(mistake) { fail BadLine { line: @line, mistake } }
   }
+}
+
+fn Sorter.add_common_lines(edit self) {
+  if @oversized.has_pending() { return }
+  var entry: Label? = match @pending {
+    :entry(label) => copy label
+    :comments => none
+    :header | :long_entry(_, _) => return
+  }
+
+  @line += @tree.add_common_lines(edit entry, @line)
+  @pending = if entry is some(label) { :entry(label) } else { :comments }
 }
 
 fn Sorter.add_line(edit self) {
@@ -70,17 +83,13 @@ fn Sorter.add_line(edit self) {
   @tree.add_line()
   match kind {
     :header | :continuation | :blank | :comment => {}
-    :entry(key) => @pending = :entry(@label(key, offset))
+    :entry(key) => @pending = :entry(Label.new(key, offset, @line))
     :opener(key, order) => {
-      @open_section(@label(key, offset), order)
+      @open_section(Label.new(key, offset, @line), order)
       @depth += 1
     }
     :closer(order) => @close_section(order)
   }
-}
-
-fn Sorter.label(self, key: Key, offset: Size) -> Label {
-  Label { key: Key { start: offset + key.start, end: offset + key.end }, line: @line }
 }
 
 // Ends the header or an entry. Comments go on waiting for what they describe.

@@ -2,6 +2,7 @@
 must not panic
 
 import bytes { Bytes }
+import masks
 
 pub const byte_order_mark: [u8] = [0xef, 0xbb, 0xbf]
 
@@ -65,6 +66,34 @@ pub fn classify(line: [u8]) -> Line fails Mistake {
   if sign is '{' | '[' { return :opener(key_between(line, start, stop), order) }
   if stop > start { fail :text_by_bracket }
   :closer(order)
+}
+
+// The lines that nearly all of a file is made of.
+pub type CommonLine = entry(Key) | comment | continuation | other
+
+// How much of a line `classify_common` looks at.
+pub const head_size = 64
+
+// A quick `classify`, for the first `size` bytes of `head`. The bytes after those make no
+// difference. It answers :other whenever it can't tell at a glance.
+pub inline fn classify_common(head: [u8], size: Size) -> CommonLine {
+  require head.size == head_size, size <= head_size
+
+  filled = ~masks.bitmask_x64(k => (head[k] == ' ') | (head[k] == '\t') | (head[k] == '\r'))
+  start = masks.first_set_bit(filled)
+  if start >= size { return :other }
+  first = head[start]
+  if first == '#' { return :comment }
+  if first == '|' { return :continuation }
+
+  // A square bracket differs from a curly one by just this bit.
+  stop = masks.first_set_bit(masks.bitmask_x64(k => {
+    (head[k] == '=') | ((head[k] | 0x20) == '{') | ((head[k] | 0x20) == '}')
+  }))
+
+  if stop >= size or stop == start or head[stop] != '=' { return :other }
+  if first == '!' or first == byte_order_mark[0] { return :other }
+  :entry(Key { start, end: (filled & ((u64(1) << stop) - 1)).bit_width() })
 }
 
 spec fn is_key_of(line: [u8], key: Key) -> Bool { key.start < key.end < line.size }

@@ -7,6 +7,11 @@ import ./syntax { Key, Order }
 // What an entry or a section is sorted by. The key's offsets count from its first comment.
 pub data Label { key: Key, line: Int }
 
+// `offset` is the size of the comments above the key's line.
+pub inline fn Label.new(key: Key, offset: Size, line: Int) -> Label {
+  Label { key: Key { start: offset + key.start, end: offset + key.end }, line }
+}
+
 // An entry, or a section's opening or closing line, with the comments above it.
 data Span { start: u32, end: u32, next: u32 }
 
@@ -81,6 +86,42 @@ pub fn Tree.drop_pending(edit self) { @pending_start = @text_end }
 pub fn Tree.add_entry(edit self, label: Label) {
   node = @new_node(label)
   @children.push(node)
+}
+
+// Adds the coming lines for as long as they're entries, further lines or comments, and returns how
+// many that was. `entry` is the one that's pending, if any, and `line` is the last line's number.
+// This is where most of a file is read, and it does just what the general calls would.
+pub simd fn Tree.add_common_lines(edit self, edit entry: Label?, line: Int) -> Size {
+  room = min(@capacity.spans - @spans.size, @capacity.children - @children.size)
+  ends = @input.coming_ends().first_items(max(room - max_items_per_line, 0))
+  text = @input.text[..]
+  max_size = min(@input.max_part, syntax.head_size)
+  var count = 0, start = @text_end, pending_start = @pending_start
+  var has_entry = entry is not none
+  var label = entry else Label { key: Key { start: 0, end: 0 }, line }
+  for end in ends {
+    head = text[start..Int(start) + syntax.head_size]
+    kind = syntax.classify_common(head, min(Int(end - start), max_size))
+    if kind is :other or (kind is :continuation and not has_entry) { break }
+    if kind is not :continuation and has_entry {
+      span = u32(@spans.size)
+      @spans.push(Span { start: pending_start, end: start, next: span + 1 })
+      @children.push(Node.new(label, pending_start, span))
+      (pending_start, has_entry) = (start, false)
+    }
+
+    count += 1
+    if kind is :entry(key) {
+      (label, has_entry) = (Label.new(key, start - pending_start, line + count), true)
+    }
+
+    start = end
+  }
+
+  entry = if has_entry { label } else { none }
+  (@pending_start, @text_end) = (pending_start, start)
+  @input.skip(count)
+  count
 }
 
 pub fn Tree.open_section(edit self, label: Label, order: Order) {
@@ -216,9 +257,13 @@ fn Node.move_down(edit self, text: u32, spans: u32) {
 }
 
 fn Tree.new_node(edit self, label: Label) -> Node {
-  key_start = u32(@pending_start + label.key.start)
-  key_end = u32(@pending_start + label.key.end)
-  span = @end_span()
+  start = @pending_start
+  Node.new(label, start, @end_span())
+}
+
+inline fn Node.new(label: Label, start: u32, span: u32) -> Node {
+  key_start = u32(start + label.key.start)
+  key_end = u32(start + label.key.end)
   Node { key_start, key_end, first: span, last: span, line: label.line }
 }
 
