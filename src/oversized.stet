@@ -67,7 +67,9 @@ fn Oversized.add_children(edit self, edit tree: Tree, start: Size, end: Size) {
   // Nothing may interrupt a run, so the large children are stored ahead of it.
   var stored = Deque<Extent>(), text = List<u8>()
   if section.order is :sorted {
-    for child in tree.children[start..end] {
+    for rank in 0..end - start {
+      tree.prefetch_after(start, end, rank)
+      child = tree.sorted_child(start, rank)
       if tree.text_size(child) > @budget.max_inline {
         stored.push_back(store_node(edit @spill, tree, child))
       }
@@ -75,9 +77,9 @@ fn Oversized.add_children(edit self, edit tree: Tree, start: Size, end: Size) {
   }
 
   run_start = @spill.size()
-  for at in start..end {
-    tree.prefetch_child(at + 16)
-    child = tree.children[at]
+  for rank in 0..end - start {
+    tree.prefetch_after(start, end, rank)
+    child = tree.sorted_child(start, rank)
     text.clear()
     piece: Piece = if section.order is :kept {
       :text("")

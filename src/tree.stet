@@ -1,6 +1,7 @@
 // The sections that are in memory. Their text stays where it was read, in the input's order.
 // It's divided into spans, and sorting a section only changes which span follows which.
 import ./duplicates { Duplicates }
+import ./keys { Keyed, Place, Ranking }
 import ./lines { Lines }
 import ./syntax { Key, Order }
 
@@ -19,6 +20,10 @@ data Span { start: u32, end: u32, next: u32 }
 // ones between, since a section's brackets stay where they are.
 pub type Node { key_start: u32, key_end: u32, first: u32, last: u32, pub readonly line: Int }
 
+Node is Keyed {
+  fn place(self) -> Place { Place { start: @key_start, end: @key_end, line: @line } }
+}
+
 // A section that's still being read. Its node has just its opening span so far.
 pub type Open { pub readonly node: Node, pub readonly order: Order, first_child: u32 }
 
@@ -36,12 +41,14 @@ pub type Tree {
   spans: List<Span> = [],
   pub readonly children: List<Node> = [],  // those of the outermost open section come first
   pub readonly open: List<Open> = [],
+  ranking: Ranking,  // see `sort_children`
 }
 
 // The lists never grow, since that would hold an old and a new copy at once. Memory that's reserved
 // costs nothing until it's used.
 pub fn Tree.new(capacity: Capacity, max_part: Size) -> Tree {
-  var tree = Tree { capacity, input: Lines.new(capacity.text, max_part) }
+  input = Lines.new(capacity.text, max_part)
+  var tree = Tree { capacity, input, ranking: Ranking.new(capacity.children) }
   tree.spans.reserve_exact(capacity.spans)
   tree.children.reserve_exact(capacity.children)
   tree.open.reserve_exact(capacity.open)
@@ -136,10 +143,12 @@ pub fn Tree.close_section(edit self) {
 
   // An ordered section's children are sorted too, but only to find its duplicates.
   @sort_children(section.first_child, @children.size)
-  @report_duplicates(@children[section.first_child..])
+  children = @children[section.first_child..]
+  if @ranking.has_duplicates { @report_duplicates(children) }
   if section.order is :sorted {
     var previous = section.node.first
-    for child in @children[section.first_child..] {
+    for rank in 0..children.size {
+      child = children[@ranking.index(rank)]
       @spans[previous].next = child.first
       previous = child.last
     }
@@ -151,28 +160,37 @@ pub fn Tree.close_section(edit self) {
   @children.push(Node { ..section.node, last })
 }
 
-// Keys are compared byte by byte, and equal ones keep their order.
-pub fn Tree.sort_children(edit self, start: Int, end: Int) {
-  @children[start..end].sort_by(node => @input.text[node.key_start..node.key_end])
+// Keys are compared byte by byte, and equal ones keep their order. The children stay where they
+// are, and `sorted_child` gives the result.
+pub fn Tree.sort_children(edit self, start: Size, end: Size) {
+  @ranking.sort(@input.text, @children[start..end])
 }
 
-fn Tree.report_duplicates(self, sorted: [Node]) {
-  var first = 0
-  for at in 1..sorted.size {
-    if @key(sorted[at]) == @key(sorted[first]) {
-      Duplicates.found(@key(sorted[at]), sorted[at].line, sorted[first].line)
-    } else {
-      first = at
-    }
-  }
+// `start` is the one that `sort_children` was last given.
+pub inline fn Tree.sorted_child(self, start: Size, rank: Size) -> Node {
+  @children[start + @ranking.index(rank)]
 }
 
-// Sorted children are scattered over the text, so a loop over them asks for each some way ahead.
-pub inline fn Tree.prefetch_child(self, index: Int) {
-  child = @children.get(index) else return
+// Sorted children are scattered over the tree, so a loop over them asks for each some way ahead.
+pub inline fn Tree.prefetch_after(self, start: Size, end: Size, rank: Size) {
+  if start + rank + 32 >= end { return }
+  @children.prefetch(start + @ranking.index(rank + 32))
+  child = @sorted_child(start, rank + 16)
   @spans.prefetch(child.first)
   @input.text.prefetch(child.key_start)
   @input.text.prefetch(Int(child.key_start) + 64)
+}
+
+fn Tree.report_duplicates(self, children: [Node]) {
+  var first = children[@ranking.index(0)]
+  for rank in 1..children.size {
+    child = children[@ranking.index(rank)]
+    if @key(child) == @key(first) {
+      Duplicates.found(@key(child), child.line, first.line)
+    } else {
+      first = child
+    }
+  }
 }
 
 // Passes on all of a node's text, in its final order.

@@ -1,0 +1,45 @@
+import random
+
+data Item { at: Place }
+
+Item is Keyed {
+  fn place(self) -> Place { @at }
+}
+
+// Compares with std's sort. Lines are shuffled, so that an index can't stand in for one.
+fn check_sort(keys: [List<u8>], edit rng: random.Rng) {
+  var text = List<u8>(), places = List<Place>(), lines = List.filled_by(keys.size, at => at)
+  rng.shuffle(edit lines)
+  for at, key in keys {
+    places.push(Place { start: u32(text.size), end: u32(text.size + key.size), line: lines[at] })
+    text.extend(key)
+  }
+
+  text.grow_by(padding, 0xff)
+  var ranking = Ranking.new(0)
+  ranking.sort(text, places.map(at => Item { at }))
+  expect List.filled_by(keys.size, rank => ranking.index(rank))
+    == List.filled_by(keys.size, at => at).sorted_by(at => (keys[at][..], lines[at]))
+  expect ranking.has_duplicates == (Set.of(keys).size < keys.size)
+}
+
+test "keys are sorted by their bytes, and then by their lines" (seed: Int) {
+  var rng = random.new(seed)
+  parts: [[u8]; 7] = ["item.quest.", "abcdefg", "a", "b", [0], [0, 0, 0, 0, 0, 0, 0, 0], [0xff]]
+  start = "k".repeat(rng.below(20))
+  (kinds, max_parts) = (1 + rng.below(7), 1 + rng.below(12))
+  keys = List.filled_by(rng.below([8, 70, 600][rng.below(3)]), _ => {
+    var key = copy start.bytes
+    for _ in 0..rng.below(max_parts) { key.extend(parts[6 - rng.below(kinds)]) }
+    key
+  })
+
+  check_sort(keys, edit rng)
+}
+
+test "keys may go on tying for any number of rounds" {
+  var rng = random.new(1)
+  keys = List.filled_by(300, size => concat(["k".repeat(size), "a"]))
+  check_sort(keys, edit rng)
+  check_sort(keys + keys[290..291].list(), edit rng)
+}
