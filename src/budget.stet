@@ -1,5 +1,6 @@
 // Shares out the memory that the user allows.
 
+import ./blocks { StitchLimits }
 import ./runs { MergeLimits }
 import ./tree { Capacity }
 
@@ -26,10 +27,9 @@ const key_copies = 16
 pub data Budget {
   tree: Capacity,
   merge: MergeLimits,
+  stitch: StitchLimits,
   max_part: Size,     // the most of one line that's handled at once, which has to include its key
-  max_inline: Size,   // a larger child is left out of its run, and replaced by a reference
-  buffer_size: Size,  // for writing the spill file, and for stitching
-  page_size: Size,    // see `Stitcher`
+  buffer_size: Size,  // for writing a temporary file
 }
 
 pub fn Budget.of(memory: Int) -> Budget {
@@ -42,7 +42,7 @@ pub fn Budget.of(memory: Int) -> Budget {
   claim result.max_part <= result.tree.text / 2 and result.tree.text < 1 << 32
 
   // A merge can always hold two of the longest records.
-  claim 2 * (result.max_part + result.max_inline + runs.cursor_overhead) <= result.merge.memory
+  claim 2 * (result.max_part + runs.head_size + runs.cursor_overhead) <= result.merge.memory
 
   share = (min(memory, max_useful_memory) - fixed_memory) / 16
   Budget {
@@ -53,10 +53,9 @@ pub fn Budget.of(memory: Int) -> Budget {
       open: share / open_bytes / 2,
     },
     merge: MergeLimits { memory: 2 * share, min_buffer: 8 * kib, max_buffer: 64 * kib },
+    stitch: StitchLimits { size: 128 * kib, pieces: 2048, buffer_size: 16 * kib, page_size: 512 },
     max_part: share / key_copies,
-    max_inline: 16 * kib,
     buffer_size: 64 * kib,
-    page_size: 512,
   }
 }
 

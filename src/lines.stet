@@ -4,7 +4,7 @@ import ./syntax { byte_order_mark }
 
 // Vector code may load this many bytes from anywhere in the input, so the text ends with spare
 // ones.
-pub const padding = 128
+pub const padding = 192
 
 // Input is read and then searched in amounts that are still in the cache when they're used.
 const read_size = 128 * 1024

@@ -5,7 +5,9 @@ import settings
 import system
 import ./budget { Budget }
 import ./duplicates { Duplicates, Report }
+import ./oversized
 import ./sorter { BadLine, Sorter }
+import ./spill { TempFiles }
 
 // Sorts every level of a nested translation file.
 data Options {
@@ -26,7 +28,7 @@ fn read_some(edit reader: io.Reader, edit into: [u8]) -> Size {
 }
 
 fn run(options: Options, memory: Budget) {
-  var sorter = Sorter.new(memory, io.temp_folder())
+  var sorter = Sorter.new(memory)
   var reader = io.reader_or_stdin(options.file?.path())
   sorter.read((edit into) => read_some(edit reader, edit into))
   io.save_or_print(options.out?.path(), add => sorter.finish(add))
@@ -40,7 +42,10 @@ fn main() -> u8 {
   }
 
   var report = Report.new()
-  with Duplicates = edit report { run(options, Budget.of(bytes)) } catch e {
+  with Duplicates = edit report,
+      TempFiles = spill.temp_files(oversized.file_count, io.temp_folder()) {
+    run(options, Budget.of(bytes))
+  } catch e {
     _ = report.finish()
     return match e {
       BadLine(bad) => {

@@ -4,18 +4,23 @@ import bytes { Bytes }
 import ./blocks { Piece, Stitcher }
 import ./budget { Budget }
 import ./duplicates { Duplicates }
-import ./runs { Merge, Record, Runs }
+import ./keys { Keyed }
+import ./lines
+import ./runs { Record, Runs }
 import ./spill { Extent, Pile, Spill }
 import ./syntax { Order }
 import ./tree { Node, Tree }
 
-// An ordered section's children are added to its `top` as they come. Its runs have just their keys,
-// to find the duplicates.
+// How many of the `TempFiles` it uses.
+pub const file_count = 2
+
+// An ordered section's children are added to its `top` as they come. Its runs are only merged to
+// find the duplicates.
 pub type Section {
   key: List<u8>,
   pub readonly line: Int,
   pub readonly order: Order,
-  top: Extent,  // the block with its comments and its opening line
+  top: Piece,  // its comments and its opening line
   runs: Runs = Runs.new(),
 }
 
@@ -23,17 +28,20 @@ Section is Bytes
 
 pub type Oversized {
   budget: Budget,
-  spill: Spill,
+  text: Spill,
+  index: Spill,  // everything but text: runs, blocks and piles
   pub readonly innermost: Section? = none,
   outer: Pile<Section> = Pile.new(),
   pending_start: Int? = none,  // see `store_pending`
 }
 
-pub fn Oversized.new(budget: Budget, temp_folder: Path) -> Oversized {
-  Oversized { budget, spill: Spill.new(temp_folder, budget.buffer_size) }
+pub fn Oversized.new(budget: Budget) -> Oversized {
+  Oversized {
+    budget,
+    text: Spill.new(1, budget.buffer_size),
+    index: Spill.new(0, budget.buffer_size),
+  }
 }
-
-pub fn Oversized.spilled_bytes(self) -> Int { @spill.size() }
 
 // Takes over the tree's oversized sections, and the finished children of those that it had already.
 pub fn Oversized.take_from(edit self, edit tree: Tree) {
@@ -41,7 +49,7 @@ pub fn Oversized.take_from(edit self, edit tree: Tree) {
   @add_children(edit tree, 0, tree.children_outside(0))
   for depth in 0..count {
     section = tree.open[depth]
-    top = store_node(edit @spill, tree, section.node)
+    top = store_node(edit @text, tree, section.node)
     @open_section(tree.key(section.node), section.node.line, section.order, top)
     @add_children(edit tree, tree.children_outside(depth), tree.children_outside(depth + 1))
   }
@@ -50,136 +58,86 @@ pub fn Oversized.take_from(edit self, edit tree: Tree) {
 }
 
 pub fn Oversized.open_section(edit self, key: [u8], line: Int, order: Order, top: Extent) {
-  if @innermost.take() is some(parent) { @outer.push(edit @spill, parent) }
-  @innermost = Section { key, line, order, top }
+  if @innermost.take() is some(parent) { @outer.push(edit @index, parent) }
+  @innermost = Section { key, line, order, top: :text(top) }
 }
 
 // Writes some of the tree's children as a run of the innermost section.
 fn Oversized.add_children(edit self, edit tree: Tree, start: Size, end: Size) {
   if start == end { return }
-  edit section = @innermost else panic("a child has a parent")
-  if section.order is :kept {
-    section.extend_top(edit @spill, tree, tree.children[start..end])
-  }
-
   tree.sort_children(start, end)
+  run_start = @index.end()
+  longest = store_children(edit @text, edit @index, tree, start, end)
+  @add_run(@index.since(run_start), longest)
+}
 
-  // Nothing may interrupt a run, so the large children are stored ahead of it.
-  var stored = Deque<Extent>(), text = List<u8>()
-  if section.order is :sorted {
-    for rank in 0..end - start {
-      tree.prefetch_after(start, end, rank)
-      child = tree.sorted_child(start, rank)
-      if tree.text_size(child) > @budget.max_inline {
-        stored.push_back(store_node(edit @spill, tree, child))
-      }
-    }
-  }
-
-  run_start = @spill.size()
+// Returns the size of the longest record.
+simd fn store_children(
+  edit text: Spill,
+  edit index: Spill,
+  tree: Tree,
+  start: Size,
+  end: Size,
+) -> Size {
+  var longest = 0
   for rank in 0..end - start {
     tree.prefetch_after(start, end, rank)
     child = tree.sorted_child(start, rank)
-    text.clear()
-    piece: Piece = if section.order is :kept {
-      :text("")
-    } else if tree.text_size(child) > @budget.max_inline {
-      :reference(stored.pop_front() else panic("it was stored above"))
-    } else {
-      tree.each_text(child, part => text.extend(part))
-      :text(text)
-    }
-
-    section.runs.add_record(edit @spill, Record { key: tree.key(child), line: child.line, piece })
+    piece = Piece.text(store_node(edit text, tree, child))
+    longest = max(longest, runs.add_record(edit index, tree.text(), child.place(), piece))
   }
 
-  section.runs.end_run(edit @spill, run_start)
+  longest
 }
 
-fn Section.extend_top(edit self, edit spill: Spill, tree: Tree, children: [Node]) {
-  start = spill.size()
-  blocks.add_piece(edit spill, :reference(@top))
-  blocks.start_text(edit spill, children.sum(child => tree.text_size(child)))
-  for child in children { tree.each_text(child, part => spill.add(part)) }
-  @top = spill.since(start)
-}
-
-fn store_node(edit spill: Spill, tree: Tree, node: Node) -> Extent {
-  start = spill.size()
-  blocks.start_text(edit spill, tree.text_size(node))
-  tree.each_text(node, part => spill.add(part))
+inline fn store_node(edit spill: Spill, tree: Tree, node: Node) -> Extent {
+  start = spill.end()
+  tree.each_range(node, (from, to) => spill.add_range<lines.padding>(tree.text(), from, to))
   spill.since(start)
 }
 
-// Adds a child that's already in the spill file, as a run by itself.
-pub fn Oversized.add_stored_child(edit self, key: [u8], line: Int, block: Extent) {
-  edit section = @innermost else panic("a child has a parent")
-  var piece = Piece.reference(block)
-  if section.order is :kept {
-    start = @spill.size()
-    blocks.add_piece(edit @spill, :reference(section.top))
-    blocks.add_piece(edit @spill, piece)
-    section.top = @spill.since(start)
-    piece = :text("")
-  }
+// Adds a child that has already been spilled, as a run by itself.
+pub fn Oversized.add_stored_child(edit self, key: [u8], line: Int, piece: Piece) {
+  start = @index.end()
+  size = runs.add_lone_record(edit @index, Record { key, line, piece })
+  @add_run(@index.since(start), size)
+}
 
-  run_start = @spill.size()
-  section.runs.add_record(edit @spill, Record { key, line, piece })
-  section.runs.end_run(edit @spill, run_start)
+fn Oversized.add_run(edit self, run: Extent, longest: Size) {
+  edit section = @innermost else panic("a child has a parent")
+  section.runs.add(edit @index, run, longest)
+  if section.order is :kept {
+    start = @index.end()
+    blocks.add_piece(edit @index, section.top)
+    runs.add_pieces_by_line(edit @index, run, @budget.merge)
+    section.top = :block(@index.since(start))
+  }
 }
 
 // Merges the innermost section into one block. From then on, it's only handled as a reference.
 // The tree has its last children, and its closing line as the pending text.
 pub fn Oversized.close_section(edit self, edit tree: Tree) {
-  var ending = @end_innermost(edit tree)
-  start = @spill.size()
-  ending.each_piece(edit @spill, (edit spill, piece) => blocks.add_piece(edit spill, piece))
-  @add_stored_child(ending.section.key, ending.section.line, @spill.since(start))
+  (section, block) = @end_innermost(edit tree)
+  @add_stored_child(section.key, section.line, :block(block))
 }
 
-// Closes the outermost section, whose merge goes straight to the output.
-pub fn Oversized.finish<E>(edit self, edit tree: Tree, add: fn([u8]) fails E) {
-  var ending = @end_innermost(edit tree)
-  var stitcher = Stitcher.new(@budget.buffer_size, @budget.page_size)
-  ending.each_piece(edit @spill, (edit spill, piece) => stitcher.stitch(edit spill, piece, add))
+// Closes the outermost section, which is the whole file.
+pub fn Oversized.finish(edit self, edit tree: Tree) -> Stitcher {
+  (_, block) = @end_innermost(edit tree)
+  @text.flush()
+  Stitcher.new(replace(edit @index, Spill.new(0, 1)), block, @budget.stitch)
 }
 
-// A section that has been read to its end. `bottom` has its last comments and its closing line.
-type Ending { section: Section, merge: Merge, bottom: Extent }
-
-fn Oversized.end_innermost(edit self, edit tree: Tree) -> Ending {
+// Makes a block of the section's pieces in their final order, and reports its duplicates.
+fn Oversized.end_innermost(edit self, edit tree: Tree) -> (Section, Extent) {
   @take_from(edit tree)
   bottom = @end_pending(edit tree)
-  section = replace(edit @innermost, @outer.pop(@spill)) else panic("no section is open")
-  merge = section.runs.start_merge(edit @spill, @budget.merge)
-  Ending { section, merge, bottom }
-}
-
-// Moves the tree's pending text to the end of a block, which grows until `end_pending`. That's how
-// one entry, or its comments, can be larger than the budget. The tree has nothing else by then, so
-// nothing else is added to the spill file meanwhile.
-pub fn Oversized.store_pending(edit self, edit tree: Tree) {
-  require tree.open.is_empty(), tree.children.is_empty()
-
-  @pending_start = @pending_start else @spill.size()
-  blocks.add_piece(edit @spill, :text(tree.pending()))
-  tree.drop_pending()
-}
-
-pub fn Oversized.has_pending(self) -> Bool { @pending_start is not none }
-
-// Returns a block with all of the pending text.
-pub fn Oversized.end_pending(edit self, edit tree: Tree) -> Extent {
-  @store_pending(edit tree)
-  @spill.since(@pending_start.take() else panic("it was just set"))
-}
-
-// Gives the section's pieces in their final order, and reports its duplicates on the way.
-fn Ending.each_piece<E>(edit self, edit spill: Spill, handle: fn(edit Spill, Piece) fails E) {
-  handle(edit spill, :reference(@section.top))
-  order = @section.order
+  section = replace(edit @innermost, @outer.pop(@index)) else panic("no section is open")
+  var merge = section.runs.start_merge(edit @index, @budget.merge)
+  start = @index.end()
+  blocks.add_piece(edit @index, section.top)
   var last_key = List<u8>(), first_line = 0  // No key is empty.
-  @merge.each_record(edit spill, (edit file, record) => {
+  merge.each_record(edit @index, (edit index, record) => {
     if record.key == last_key {
       Duplicates.found(record.key, record.line, first_line)
     } else {
@@ -188,8 +146,28 @@ fn Ending.each_piece<E>(edit self, edit spill: Spill, handle: fn(edit Spill, Pie
       first_line = record.line
     }
 
-    if order is :sorted { handle(edit file, record.piece) }
+    if section.order is :sorted { blocks.add_piece(edit index, record.piece) }
   })
 
-  handle(edit spill, :reference(@bottom))
+  blocks.add_piece(edit @index, :text(bottom))
+  (section, @index.since(start))
+}
+
+// Moves the tree's pending text to the end of an extent, which grows until `end_pending`. That's
+// how one entry, or its comments, can be larger than the budget. The tree has nothing else by then,
+// so no other text is spilled meanwhile.
+pub fn Oversized.store_pending(edit self, edit tree: Tree) {
+  require tree.open.is_empty(), tree.children.is_empty()
+
+  @pending_start = @pending_start else @text.end()
+  @text.add(tree.pending())
+  tree.drop_pending()
+}
+
+pub fn Oversized.has_pending(self) -> Bool { @pending_start is not none }
+
+// Returns where all of the pending text now is.
+pub fn Oversized.end_pending(edit self, edit tree: Tree) -> Extent {
+  @store_pending(edit tree)
+  @text.since(@pending_start.take() else panic("it was just set"))
 }

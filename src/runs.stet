@@ -1,16 +1,17 @@
 // Sorts the children of a section that doesn't fit in memory. They're written out in sorted runs,
 // which are merged when the section closes.
 //
-// A run is a series of records. Each has its line, its key's size, a piece (see blocks.stet) and
-// its key.
+// A run is a series of records. Each has its piece (see blocks.stet), its line, its key's size and
+// its key. The children's text is elsewhere, so a merge doesn't move it.
 import bytes { Bytes }
-import ./blocks { Piece, PieceStart }
+import ./blocks { Piece, piece_size }
+import ./keys { Place }
 import ./spill { Extent, Pile, Reader, Spill }
 
 // A child of the section. No two have the same line, so the order of the runs doesn't matter.
 pub data Record { key: [u8], line: Int, piece: Piece }
 
-// `longest` is the most bytes of key and text in one record, which a merge's buffers have to hold.
+// `longest` is the size of the longest record, which a merge's buffers have to hold.
 pub type Runs { pile: Pile<Extent> = Pile.new(), longest: Size = 0 }
 
 pub Runs is Bytes
@@ -20,21 +21,29 @@ pub data MergeLimits { memory: Size, min_buffer: Size, max_buffer: Size }
 
 pub fn Runs.new() -> Runs { Runs {} }
 
-// Adds a record to the run that's being written. Its caller supplies them in order.
-pub fn Runs.add_record(edit self, edit spill: Spill, record: Record) {
-  spill.add_number(record.line)
-  spill.add_number(record.key.size)
-  blocks.add_piece(edit spill, record.piece)
-  spill.add(record.key)
-  text_size = if record.piece is :text(text) { text.size } else { 0 }
-  @longest = max(@longest, text_size + record.key.size)
+pub const head_size = piece_size + 12
+
+// Adds a record to the run that's being written, and returns its size. The caller supplies them in
+// order. The key is in `text`, which has to go on for 64 bytes after its start.
+pub inline fn add_record(edit spill: Spill, text: [u8], key: Place, piece: Piece) -> Size {
+  edit head = spill.spare()
+  piece.store(edit head)
+  head.store_le64(piece_size, u64(key.line))
+  head.store_le32(piece_size + 8, key.end - key.start)
+  spill.keep(head_size)
+  spill.add_range<64>(text, key.start, key.end)
+  head_size + key.end - key.start
 }
 
-// `start` was the spill file's size before the run's first record. Nothing else may have come
-// since.
-pub fn Runs.end_run(edit self, edit spill: Spill, start: Int) {
-  run = spill.since(start)
+// Adds a record whose key is by itself.
+pub fn add_lone_record(edit spill: Spill, record: Record) -> Size {
+  key = Place { start: 0, end: u32(record.key.size), line: record.line }
+  add_record(edit spill, concat([record.key, [0; 64]]), key, record.piece)
+}
+
+pub fn Runs.add(edit self, edit spill: Spill, run: Extent, longest: Size) {
   if run.size() > 0 { @pile.push(edit spill, run) }
+  @longest = max(@longest, longest)
 }
 
 // Merges runs into longer ones, until they're few enough to be read side by side.
@@ -55,9 +64,9 @@ pub fn Runs.start_merge(self, edit spill: Spill, limits: MergeLimits) -> Merge {
     // The last of these merges takes no more runs than it has to.
     count = min(min(waiting.size, width), waiting.size + merged.pile.size - width + 1)
     var merge = Merge.new(spill, pop_runs(edit waiting, spill, count), smallest_buffer, limits)
-    start = spill.size()
-    merge.each_record(edit spill, (edit file, record) => merged.add_record(edit file, record))
-    merged.end_run(edit spill, start)
+    start = spill.end()
+    merge.each_record(edit spill, (edit file, record) => { _ = add_lone_record(edit file, record) })
+    merged.add(edit spill, spill.since(start), @longest)
   }
 
   var last = pop_runs(edit waiting, spill, waiting.size)
@@ -72,39 +81,39 @@ fn pop_runs(edit pile: Pile<Extent>, spill: Spill, count: Int) -> List<Extent> {
 // What a merge needs for each run, beside its buffer.
 pub const cursor_overhead = 256
 
-// A place in a run. The current record's text and key are at the start of the reader's buffer.
+// A place in a run. The current record's key is what the reader passed last.
 type Cursor {
   reader: Reader,
   line: Int = 0,
-  piece: PieceStart = :text(0),
-  key_start: Size = 0,
-  key_end: Size = 0,
+  piece: Piece = :text(Extent { start: 0, end: 0 }),
+  key_size: Size = 0,
 }
 
-fn Cursor.key(self) -> [u8] { @reader.buffered()[@key_start..@key_end] }
+fn Cursor.key(self) -> [u8] { @reader.last(@key_size) }
 
 fn Cursor.is_before(self, other: Cursor) -> Bool { (@key(), @line) < (other.key(), other.line) }
 
-fn Cursor.record(self) -> Record {
-  piece: Piece = match @piece {
-    :text(size) => :text(@reader.buffered()[..size])
-    :reference(block) => :reference(block)
-  }
-
-  Record { key: @key(), line: @line, piece }
-}
+fn Cursor.record(self) -> Record { Record { key: @key(), line: @line, piece: @piece } }
 
 // Returns false at the end of the run.
 fn Cursor.advance(edit self, spill: Spill) -> Bool {
-  @reader.skip(@key_end)
   if @reader.is_finished() { return false }
-  @line = @reader.read_number(spill)
-  key_size = @reader.read_number(spill)
-  @piece = blocks.read_piece_start(edit @reader, spill)
-  @key_start = if @piece is :text(size) { size } else { 0 }
-  @key_end = @key_start + key_size
-  @reader.fill(spill, @key_end)
+  @reader.advance(spill, head_size)
+  head = @reader.last(head_size)
+  @piece = Piece.load(head)
+  @line = Int(head.load_le64(piece_size))
+  @key_size = head.load_le32(piece_size + 8)
+  @reader.advance(spill, @key_size)
   true
+}
+
+// Adds one run's pieces to a block in the input's order, for an ordered section.
+pub fn add_pieces_by_line(edit spill: Spill, run: Extent, limits: MergeLimits) {
+  var cursor = Cursor { reader: Reader.new(run, min(run.size(), limits.max_buffer)) }
+  var pieces = List<(Int, Piece)>()
+  while cursor.advance(spill) { pieces.push((cursor.line, cursor.piece)) }
+  pieces.sort_by_int(piece => piece.0)
+  for (_, piece) in pieces { blocks.add_piece(edit spill, piece) }
 }
 
 // Runs that are being read side by side.

@@ -1,22 +1,20 @@
 import random
 import system { FakeDisk }
+import ./spill { TempFiles }
 
 with Fs, Disk, FileInfo, FileControl = FakeDisk.new()
+with TempFiles = spill.temp_files(1, ".")
 
 type Width = Int where 2 <= it <= 6
 
 // A record's line decides its piece, so a piece that went with the wrong key would show.
 fn piece_for(line: Int) -> Piece {
-  text: [u8] = "0123456789"
-  if line % 3 == 0 {
-    :reference(Extent { start: line, end: 2 * line })
-  } else {
-    :text(text[..line % 10])
-  }
+  extent = Extent { start: line, end: 2 * line }
+  if line % 3 == 0 { :block(extent) } else { :text(extent) }
 }
 
 test "merging any number of runs sorts their records by key and line" (seed: Int, width: Width) {
-  var rng = random.new(seed), spill = Spill.new(".", 64), runs = Runs.new()
+  var rng = random.new(seed), spill = Spill.new(0, 64), runs = Runs.new()
   var all = List<(List<u8>, Int)>()
   for _ in 0..rng.below(40) {
     var run = List<(List<u8>, Int)>()
@@ -25,16 +23,16 @@ test "merging any number of runs sorts their records by key and line" (seed: Int
       run.push((key, all.size + run.size))
     }
 
-    start = spill.size()
-    for (key, line) in run.sorted() {
-      runs.add_record(edit spill, Record { key, line, piece: piece_for(line) })
-    }
+    start = spill.end()
+    sizes = run.sorted().map(((key, line)) => {
+      add_lone_record(edit spill, Record { key, line, piece: piece_for(line) })
+    })
 
-    runs.end_run(edit spill, start)
+    runs.add(edit spill, spill.since(start), sizes.max() else 0)
     all.append(run)
   }
 
-  limits = MergeLimits { memory: width * (25 + cursor_overhead), min_buffer: 10, max_buffer: 40 }
+  limits = MergeLimits { memory: width * (44 + cursor_overhead), min_buffer: 10, max_buffer: 100 }
   var merge = runs.start_merge(edit spill, limits)
   expect merge.cursors.size <= width
   all.sort()

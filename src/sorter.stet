@@ -1,5 +1,6 @@
 // Reads a translation file piece by piece, and then gives it back in order.
 import ./budget { Budget }
+import ./gather
 import ./oversized { Oversized }
 import ./syntax { Key, Mistake, Order }
 import ./tree { Label, Tree }
@@ -26,9 +27,9 @@ pub type Sorter {
   depth: Int = 0,
 }
 
-pub fn Sorter.new(budget: Budget, temp_folder: Path) -> Sorter {
+pub fn Sorter.new(budget: Budget) -> Sorter {
   tree = Tree.new(budget.tree, budget.max_part)
-  Sorter { tree, oversized: Oversized.new(budget, temp_folder) }
+  Sorter { tree, oversized: Oversized.new(budget) }
 }
 
 // Reads the whole input. `source` fills the start of a buffer and says how much, which is 0 only at
@@ -110,8 +111,8 @@ fn Sorter.pending_key(self, label: Label) -> List<u8> {
 }
 
 fn Sorter.add_long_entry(edit self, key: [u8], line: Int) {
-  block = @oversized.end_pending(edit @tree)
-  @oversized.add_stored_child(key, line, block)
+  text = @oversized.end_pending(edit @tree)
+  @oversized.add_stored_child(key, line, :text(text))
 }
 
 fn Sorter.open_section(edit self, label: Label, order: Order) {
@@ -153,7 +154,12 @@ pub fn Sorter.finish<E>(edit self, add: fn([u8]) fails E) {
     fail BadLine { line: @innermost().line, mistake: :never_closed }
   }
 
-  if @tree.open.is_empty() { return @oversized.finish(edit @tree, add) }
+  if @tree.open.is_empty() {
+    var stitcher = @oversized.finish(edit @tree)
+    while stitcher.next_batch() is some(batch) { add(gather.gather(batch)) }
+    return
+  }
+
   @tree.close_section()
   @tree.each_text(@tree.children[0], add)
 }

@@ -1,12 +1,15 @@
 import io
 import random
 import system { FakeDisk }
+import ./blocks { StitchLimits }
 import ./duplicates { Duplicates }
 import ./model
 import ./runs { MergeLimits }
+import ./spill { TempFiles }
 import ./tree { Capacity }
 
 with Fs, Disk, FileInfo, FileControl = FakeDisk.new()
+with TempFiles = spill.temp_files(2, ".")
 
 // With budgets this small, a few lines go through every path that a huge file does.
 fn tiny_budget(text: Size = 128, spans: Size = 16, children: Size = 16, open: Size = 8) -> Budget {
@@ -14,9 +17,8 @@ fn tiny_budget(text: Size = 128, spans: Size = 16, children: Size = 16, open: Si
     tree: Capacity { text, spans, children, open },
     merge: MergeLimits { memory: 3 * (72 + runs.cursor_overhead), min_buffer: 16, max_buffer: 72 },
     max_part: 32,
-    max_inline: 40,
+    stitch: StitchLimits { size: 300, pieces: 7, buffer_size: 40, page_size: 2 },
     buffer_size: 256,
-    page_size: 2,
   }
 }
 
@@ -37,7 +39,7 @@ fn Sorter.feed(edit self, input: [u8], chunk_size: Size = 1000) {
 }
 
 fn sort_bytes(input: [u8], memory: Budget) -> List<u8> {
-  var sorter = Sorter.new(memory, "."), output = List<u8>()
+  var sorter = Sorter.new(memory), output = List<u8>()
   sorter.feed(input)
   sorter.finish(bytes => output.extend(bytes))
   output
@@ -129,12 +131,14 @@ test "a key that doesn't fit its share of the budget is refused" {
 
 // Sorts the input, checks the output, and returns how much went to the spill file.
 fn spilled_bytes(input: Str, expected: Str, memory: Budget) -> Int {
-  var sorter = Sorter.new(memory, "."), output = List<u8>()
+  var sorter = Sorter.new(memory), output = List<u8>()
   sorter.feed(input)
   sorter.finish(bytes => output.extend(bytes))
   expect output == expected.bytes
-  sorter.oversized.spilled_bytes()
+  written_bytes()
 }
+
+fn written_bytes() -> Int { TempFiles.write_at.calls.sum(call => call.args.data.size) }
 
 test "only oversized sections are spilled" {
   memory = tiny_budget(text: 256, spans: 100, children: 100)
@@ -142,13 +146,13 @@ test "only oversized sections are spilled" {
   expect spilled_bytes(small.repeat(10), small.repeat(10), memory) == 0
 
   // Wherever the tree fills, the small section that's being read stays in it.
-  var sorter = Sorter.new(memory, ".")
+  var sorter = Sorter.new(memory)
   for line in small.repeat(100).lines() {
     sorter.feed("{line}\n")
     expect (sorter.oversized.innermost?.line else 0) == 0
   }
 
-  expect sorter.oversized.spilled_bytes() > 0
+  expect written_bytes() > 0
 }
 
 test "deep text is spilled once, and not again at each level" {

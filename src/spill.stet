@@ -1,75 +1,139 @@
-// The temporary file. It's only ever added to, and isn't created until its buffer first fills.
+// The temporary files. Each is only ever added to, and isn't created until it's first written.
+//
+// An address names a byte of any of them: it's the file's number, followed by 56 bits of offset.
 import bytes { Bytes }
 import file_changes
+import hint
 import io
-import leb128
 
-// A range of the spill file's bytes.
+const offset_bits = 56
+
+// A range of addresses, all in one file.
 pub data Extent { start: Int, end: Int }
 
 pub Extent is Bytes
 
 pub fn Extent.size(self) -> Int { @end - @start }
 
-pub type Spill {
-  folder: Path,
-  buffer_size: Size,
-  file: io.File? = none,
-  written: Int = 0,
-  buffer: List<u8> = [],  // what comes after the bytes that were written
+// Its provider is a list, such as `temp_files` makes.
+pub locked port TempFiles = TempFile { write_at, read_at }
+
+pub type TempFile { folder: Path, file: io.File? = none }
+
+pub fn temp_files(count: Size, folder: Path) -> List<TempFile> {
+  List.filled_by(count, _ => TempFile { folder })
 }
 
-pub fn Spill.new(folder: Path, buffer_size: Size) -> Spill { Spill { folder, buffer_size } }
-
-pub fn Spill.size(self) -> Int { @written + @buffer.size }
-
-// Returns all that was added since the file had this size.
-pub fn Spill.since(self, start: Int) -> Extent { Extent { start, end: @size() } }
-
-pub fn Spill.add(edit self, data: [u8]) {
-  if @buffer.size + data.size <= @buffer_size { return @buffer.extend(data) }
-  @flush()
-  if data.size < @buffer_size { return @buffer.extend(data) }
-  @write(data)
-}
-
-pub fn Spill.add_number(edit self, number: Int) {
-  if @buffer.size + leb128.max_size > @buffer_size { @flush() }
-  leb128.put(edit @buffer, u64(number))
-}
-
-// Fills all of `into` with the bytes from `start` on.
-pub fn Spill.read(self, start: Int, edit into: [u8]) {
-  require 0 <= start, start + into.size <= @size()
-
-  on_disk = (@written - start).clamp(0, into.size)
-  if on_disk > 0 {
-    file = @file else panic("bytes were written to it")
-    if file.read_at(start, edit into[..on_disk]) < on_disk { fail file.error(:changed) }
-  }
-
-  if on_disk < into.size {
-    into[on_disk..].copy_from(@buffer[start + on_disk - @written..start + into.size - @written])
-  }
-}
-
-fn Spill.flush(edit self) {
-  if @buffer.is_empty() { return }
-  var full = @buffer.take()
-  @write(full)
-  full.clear()
-  @buffer = full
-}
-
-fn Spill.write(edit self, data: [u8]) {
+fn TempFile.write_at(edit self, _number: Int, offset: Size, data: [u8]) fails io.Error {
   // The file has no name, so nothing is left behind however the program ends.
   if @file is none { @file = file_changes.create_unnamed(@folder) }
   file = @file else panic("it was just created")
-  file.write_at(@written, data)
-  @written += data.size
+  file.write_at(offset, data)
 }
 
-// A stack that's kept in the spill file, where each item is followed by the place of the one below.
+// `File.read_at` may wait, which can't be done while holding a lock.
+fn TempFile.read_at(self, _number: Int, offset: Size, edit into: [u8]) fails io.Error {
+  file = @file else panic("bytes were written to it")
+  match Disk.read_at(file.handle, offset, edit into) {
+    :ok(size) => if size < into.size { fail file.error(:changed) }
+    :failed(reason) => fail file.error(reason)
+  }
+}
+
+// Fills all of `into` with bytes that have been flushed.
+pub fn read(address: Int, edit into: [u8]) {
+  TempFiles.read_at(address >> offset_bits, address & ((1 << offset_bits) - 1), edit into)
+}
+
+// How much `Spill.spare` always has room for.
+pub const spare_size = 256
+
+// Adds to one of the files. It writes whole multiples of `buffer_size` at aligned offsets, apart
+// from a flush, because the system stores those faster.
+pub type Spill {
+  number: Int,
+  buffer_size: Size,
+  buffer: List<u8>,
+  offset: Size = 0,   // where the buffer's first byte belongs in the file
+  flushed: Size = 0,  // how much of the buffer has been written
+  used: Size = 0,
+}
+
+pub fn Spill.new(number: Int, buffer_size: Size) -> Spill {
+  require 0 <= number < 128, buffer_size > 0
+
+  Spill { number, buffer_size, buffer: List.filled(buffer_size + spare_size, u8(0)) }
+}
+
+pub fn Spill.size(self) -> Size { @offset + @used }
+
+// Returns the address of the next byte that's added.
+pub inline fn Spill.end(self) -> Int { (@number << offset_bits) + @offset + @used }
+
+// Returns all that was added from this address on.
+pub fn Spill.since(self, start: Int) -> Extent { Extent { start, end: @end() } }
+
+// A short item is quickest to add by writing it here, and then calling `keep`.
+pub inline fn Spill.spare(self) -> edit [u8] { @buffer[@used..@used + spare_size] }
+
+pub inline fn Spill.keep(edit self, size: Size) {
+  @used += size
+  if @used >= @buffer_size { @write_full() }
+}
+
+pub fn Spill.add(edit self, data: [u8]) {
+  var at = 0
+  while at < data.size {
+    part = data[at..].first_items(@buffer_size - @used)
+    @buffer[@used..@used + part.size].copy_from(part)
+    @keep(part.size)
+    at += part.size
+  }
+}
+
+// Adds `text[start..end]`. If that's at most `n` bytes it copies exactly `n`, which takes no
+// branches, so the text has to go on that far.
+pub inline fn Spill.add_range<n>(edit self, text: [u8], start: Size, end: Size) {
+  if end - start > n { return @add(text[start..end]) }
+  edit to = @spare()[..n]
+  from = text[start..start + n]
+  for at in 0..n { to[at] = from[at] }
+  @keep(end - start)
+}
+
+// Makes all that has been added readable by others.
+pub fn Spill.flush(edit self) { @write_up_to(@used) }
+
+fn Spill.write_up_to(edit self, end: Size) {
+  if @flushed < end {
+    TempFiles.write_at(@number, @offset + @flushed, @buffer[@flushed..end])
+  }
+
+  @flushed = end
+}
+
+fn Spill.write_full(edit self) {
+  hint.no_inline()
+  full = @used - @used % @buffer_size
+  @write_up_to(full)
+  @buffer.copy_items(full, 0, @used - full)
+  (@offset, @flushed, @used) = (@offset + full, 0, @used - full)
+}
+
+// Like the function `read`, but it also sees what this spill hasn't flushed.
+pub fn Spill.read(self, address: Int, edit into: [u8]) {
+  buffer_start = @end() - @used
+  is_own = address >> offset_bits == @number
+  on_disk = if is_own { (buffer_start - address).clamp(0, into.size) } else { into.size }
+  if on_disk > 0 { read(address, edit into[..on_disk]) }
+  if on_disk < into.size {
+    into[on_disk..].copy_from(
+      @buffer[..@used][address + on_disk - buffer_start..][..into.size - on_disk]
+    )
+  }
+}
+
+// A stack that's kept in a spill, where each item is followed by the place of the one below.
 // So it takes the same memory however tall it gets.
 pub type Pile<T> { top: Extent? = none, pub readonly size: Int = 0 }
 
@@ -78,7 +142,7 @@ pub Pile<T> is Bytes
 pub fn Pile.new<T>() -> Pile<T> { Pile {} }
 
 pub fn Pile.push<T: Bytes<bytes.Anywhere>>(edit self, edit spill: Spill, take item: T) {
-  start = spill.size()
+  start = spill.end()
   spill.add(bytes.encode((item, @top)))
   @top = spill.since(start)
   @size += 1
@@ -109,30 +173,18 @@ pub fn Reader.remaining(self) -> Extent {
 
 pub fn Reader.is_finished(self) -> Bool { @at == @end and @unread.size() == 0 }
 
-pub fn Reader.buffered(self) -> [u8] { @buffer[@at..@end] }
-
-pub fn Reader.skip(edit self, size: Size) {
-  require size <= @end - @at
-
+// Moves past the next `size` bytes, which `last` then returns. The buffer grows to fit them.
+pub inline fn Reader.advance(edit self, spill: Spill, size: Size) {
+  if @end - @at < size { @refill(spill, size) }
   @at += size
 }
 
-// Buffers at least `wanted` bytes, unless the extent or the buffer is too short for that.
-pub inline fn Reader.fill(edit self, spill: Spill, wanted: Size) {
-  if @end - @at < wanted and @unread.size() > 0 { @refill(spill) }
-}
+pub inline fn Reader.last(self, size: Size) -> [u8] { @buffer[..@end][@at - size..@at] }
 
-pub inline fn Reader.read_number(edit self, spill: Spill) -> Size {
-  @fill(spill, leb128.max_size)
-  var size = 0
-  number = leb128.read(@buffered(), edit size) else panic("`add_number` wrote this")
-  @skip(size)
-  Size(number)
-}
-
-fn Reader.refill(edit self, spill: Spill) {
+fn Reader.refill(edit self, spill: Spill, wanted: Size) {
   kept = @end - @at
   @buffer.copy_items(@at, 0, kept)
+  @buffer.grow_to(wanted, 0)
   more = min(@buffer.size - kept, @unread.size())
   spill.read(@unread.start, edit @buffer[kept..kept + more])
   @unread.start += more

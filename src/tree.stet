@@ -20,7 +20,7 @@ data Span { start: u32, end: u32, next: u32 }
 // ones between, since a section's brackets stay where they are.
 pub type Node { key_start: u32, key_end: u32, first: u32, last: u32, pub readonly line: Int }
 
-Node is Keyed {
+pub Node is Keyed {
   fn place(self) -> Place { Place { start: @key_start, end: @key_end, line: @line } }
 }
 
@@ -66,8 +66,6 @@ pub fn Tree.has_room_for_line(self) -> Bool {
 pub fn Tree.pending(self) -> [u8] { @input.text[@pending_start..@text_end] }
 
 pub fn Tree.key(self, node: Node) -> [u8] { @input.text[node.key_start..node.key_end] }
-
-pub fn Tree.text_size(self, node: Node) -> Size { @spans[node.last].end - @spans[node.first].start }
 
 // See `Lines.read`.
 pub fn Tree.read<E>(edit self, source: fn(edit [u8]) -> Size fails E) -> Bool {
@@ -193,22 +191,23 @@ fn Tree.report_duplicates(self, children: [Node]) {
   }
 }
 
-// Passes on all of a node's text, in its final order.
-pub fn Tree.each_text<E>(self, node: Node, add: fn([u8]) fails E) {
-  var at = node.first, start = @spans[at].start
-  while at != node.last {
+// The text that `each_range` and a node's `place` refer to. It ends with `lines.padding`.
+pub fn Tree.text(self) -> [u8] { @input.text }
+
+// Says where all of a node's text is, in its final order.
+pub inline fn Tree.each_range<E>(self, node: Node, add: fn(Size, Size) fails E) {
+  var at = node.first
+  loop {
     span = @spans[at]
-
-    // Spans that are still neighbors go out together.
-    if span.next != at + 1 {
-      add(@input.text[start..span.end])
-      start = @spans[span.next].start
-    }
-
+    add(span.start, span.end)
+    if at == node.last { return }
     at = span.next
   }
+}
 
-  add(@input.text[start..@spans[at].end])
+// Passes on all of a node's text, in its final order.
+pub fn Tree.each_text<E>(self, node: Node, add: fn([u8]) fails E) {
+  @each_range(node, (start, end) => add(@input.text[start..end]))
 }
 
 // A section is oversized once it takes up over half of any of the tree's capacities. Those around
