@@ -52,7 +52,7 @@ pub fn Budget.of(memory: Int) -> Budget {
       children: 6 * share / child_bytes,
       open: share / open_bytes / 2,
     },
-    merge: MergeLimits { memory: 2 * share, min_buffer: 8 * kib, max_buffer: 64 * kib },
+    merge: MergeLimits { memory: share, min_buffer: 4 * kib, max_buffer: 16 * kib },
     stitch: StitchLimits { size: 128 * kib, pieces: 2048, buffer_size: 16 * kib, page_size: 512 },
     max_part: share / key_copies,
     buffer_size: 64 * kib,
@@ -64,6 +64,6 @@ spec fn shared_bytes(budget: Budget) -> Int {
     + budget.tree.spans * span_bytes
     + budget.tree.children * child_bytes
     + budget.tree.open * open_bytes
-    + budget.merge.memory
+    + 2 * budget.merge.memory
     + budget.max_part * key_copies
 }

@@ -3,10 +3,9 @@
 import bytes { Bytes }
 import ./blocks { Piece, Stitcher }
 import ./budget { Budget }
-import ./duplicates { Duplicates }
 import ./keys { Keyed }
 import ./lines
-import ./runs { Record, Runs }
+import ./runs { Merger, Record, Runs }
 import ./spill { Extent, Pile, Spill }
 import ./syntax { Order }
 import ./tree { Node, Tree }
@@ -30,6 +29,7 @@ pub type Oversized {
   budget: Budget,
   text: Spill,
   index: Spill,  // everything but text: runs, blocks and piles
+  merger: Merger,
   pub readonly innermost: Section? = none,
   outer: Pile<Section> = Pile.new(),
   pending_start: Int? = none,  // see `store_pending`
@@ -40,6 +40,7 @@ pub fn Oversized.new(budget: Budget) -> Oversized {
     budget,
     text: Spill.new(1, budget.buffer_size),
     index: Spill.new(0, budget.buffer_size),
+    merger: Merger.new(budget.merge),
   }
 }
 
@@ -133,22 +134,10 @@ fn Oversized.end_innermost(edit self, edit tree: Tree) -> (Section, Extent) {
   @take_from(edit tree)
   bottom = @end_pending(edit tree)
   section = replace(edit @innermost, @outer.pop(@index)) else panic("no section is open")
-  var merge = section.runs.start_merge(edit @index, @budget.merge)
+  @merger.start(edit @index, section.runs)
   start = @index.end()
   blocks.add_piece(edit @index, section.top)
-  var last_key = List<u8>(), first_line = 0  // No key is empty.
-  merge.each_record(edit @index, (edit index, record) => {
-    if record.key == last_key {
-      Duplicates.found(record.key, record.line, first_line)
-    } else {
-      last_key.clear()
-      last_key.extend(record.key)
-      first_line = record.line
-    }
-
-    if section.order is :sorted { blocks.add_piece(edit index, record.piece) }
-  })
-
+  @merger.finish(edit @index, section.order)
   blocks.add_piece(edit @index, :text(bottom))
   (section, @index.since(start))
 }

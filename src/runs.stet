@@ -5,8 +5,10 @@
 // its key. The children's text is elsewhere, so a merge doesn't move it.
 import bytes { Bytes }
 import ./blocks { Piece, piece_size }
-import ./keys { Place }
+import ./duplicates { Duplicates }
+import ./keys { Keyed, Place, Ranking }
 import ./spill { Extent, Pile, Reader, Spill }
+import ./syntax { Order }
 
 // A child of the section. No two have the same line, so the order of the runs doesn't matter.
 pub data Record { key: [u8], line: Int, piece: Piece }
@@ -16,7 +18,8 @@ pub type Runs { pile: Pile<Extent> = Pile.new(), longest: Size = 0 }
 
 pub Runs is Bytes
 
-// How much memory a merge's buffers may take, and the sizes that suit one of them.
+// How much memory a merge's buffers may take, and the sizes that suit one of them. Sorting what's
+// in them takes up to as much again.
 pub data MergeLimits { memory: Size, min_buffer: Size, max_buffer: Size }
 
 pub fn Runs.new() -> Runs { Runs {} }
@@ -46,120 +49,224 @@ pub fn Runs.add(edit self, edit spill: Spill, run: Extent, longest: Size) {
   @longest = max(@longest, longest)
 }
 
-// Merges runs into longer ones, until they're few enough to be read side by side.
-pub fn Runs.start_merge(self, edit spill: Spill, limits: MergeLimits) -> Merge {
-  smallest_buffer = max(@longest, limits.min_buffer)
-  width = limits.memory / (smallest_buffer + cursor_overhead)
+// Adds one run's pieces to a block in the input's order, for an ordered section.
+pub fn add_pieces_by_line(edit spill: Spill, run: Extent, limits: MergeLimits) {
+  var reader = Reader.new(run, min(run.size(), limits.max_buffer)), pieces = List<(Int, Piece)>()
+  while not reader.is_finished() {
+    reader.advance(spill, head_size)
+    head = reader.last(head_size)
+    pieces.push((Int(head.load_le64(piece_size)), Piece.load(head)))
+    reader.advance(spill, head.load_le32(piece_size + 8))
+  }
+
+  pieces.sort_by_int(piece => piece.0)
+  for (_, piece) in pieces { blocks.add_piece(edit spill, piece) }
+}
+
+// What a merge needs for each run, beside its buffer.
+pub const cursor_overhead = 256
+
+// A run's part of the merge's buffer, from `start` to `limit`. The records from `at` to `end` are
+// whole, and `last` is where the last of them starts.
+type Cursor {
+  start: Size,
+  limit: Size,
+  at: Size,
+  last: Size,
+  end: Size,
+  filled: Size,
+  unread: Extent,
+}
+
+// A record in the merge's buffer. Its head comes just before its key.
+data Buffered { key: Place }
+
+Buffered is Keyed {
+  fn place(self) -> Place { @key }
+}
+
+// Reads runs side by side. It takes the buffered records that no unread one can come before, and
+// sorts them as a batch, which is several times quicker than picking them one by one from a heap.
+// It keeps its memory from one section to the next.
+pub type Merger {
+  limits: MergeLimits,
+  buffer: List<u8>,
+  cursors: List<Cursor> = [],
+  batch: List<Buffered>,
+  ranking: Ranking,
+}
+
+pub fn Merger.new(limits: MergeLimits) -> Merger {
+  most_records = limits.memory / head_size
+  var merger = Merger { limits, buffer: [], batch: [], ranking: Ranking.new(most_records) }
+  merger.buffer.reserve_exact(limits.memory + keys.padding + 64)
+  merger.batch.reserve_exact(most_records)
+  merger
+}
+
+// Starts on a section's runs. It merges them into longer ones, until they're few enough to be read
+// side by side.
+pub fn Merger.start(edit self, edit spill: Spill, runs: Runs) {
+  smallest_buffer = max(runs.longest, @limits.min_buffer)
+  width = @limits.memory / (smallest_buffer + cursor_overhead)
   if width < 2 {
     panic("the budget leaves room for two of the longest records")
   }
 
-  var waiting = copy @pile, merged = Runs.new()
-  while waiting.size + merged.pile.size > width {
+  var waiting = copy runs.pile, merged = Pile.new<Extent>()
+  while waiting.size + merged.size > width {
     if waiting.size < 2 {
-      while waiting.pop(spill) is some(run) { merged.pile.push(edit spill, run) }
-      swap(edit waiting, edit merged.pile)
+      while waiting.pop(spill) is some(run) { merged.push(edit spill, run) }
+      swap(edit waiting, edit merged)
     }
 
     // The last of these merges takes no more runs than it has to.
-    count = min(min(waiting.size, width), waiting.size + merged.pile.size - width + 1)
-    var merge = Merge.new(spill, pop_runs(edit waiting, spill, count), smallest_buffer, limits)
-    start = spill.end()
-    merge.each_record(edit spill, (edit file, record) => { _ = add_lone_record(edit file, record) })
-    merged.add(edit spill, spill.since(start), @longest)
+    count = min(min(waiting.size, width), waiting.size + merged.size - width + 1)
+    @open(pop_runs(edit waiting, spill, count), smallest_buffer)
+    merged.push(edit spill, @write_run(edit spill))
   }
 
   var last = pop_runs(edit waiting, spill, waiting.size)
-  last.append(pop_runs(edit merged.pile, spill, merged.pile.size))
-  Merge.new(spill, last, smallest_buffer, limits)
+  last.append(pop_runs(edit merged, spill, merged.size))
+  @open(last, smallest_buffer)
 }
 
 fn pop_runs(edit pile: Pile<Extent>, spill: Spill, count: Int) -> List<Extent> {
   List.filled_by(count, _ => pile.pop(spill) else panic("the pile has that many"))
 }
 
-// What a merge needs for each run, beside its buffer.
-pub const cursor_overhead = 256
-
-// A place in a run. The current record's key is what the reader passed last.
-type Cursor {
-  reader: Reader,
-  line: Int = 0,
-  piece: Piece = :text(Extent { start: 0, end: 0 }),
-  key_size: Size = 0,
-}
-
-fn Cursor.key(self) -> [u8] { @reader.last(@key_size) }
-
-fn Cursor.is_before(self, other: Cursor) -> Bool { (@key(), @line) < (other.key(), other.line) }
-
-fn Cursor.record(self) -> Record { Record { key: @key(), line: @line, piece: @piece } }
-
-// Returns false at the end of the run.
-fn Cursor.advance(edit self, spill: Spill) -> Bool {
-  if @reader.is_finished() { return false }
-  @reader.advance(spill, head_size)
-  head = @reader.last(head_size)
-  @piece = Piece.load(head)
-  @line = Int(head.load_le64(piece_size))
-  @key_size = head.load_le32(piece_size + 8)
-  @reader.advance(spill, @key_size)
-  true
-}
-
-// Adds one run's pieces to a block in the input's order, for an ordered section.
-pub fn add_pieces_by_line(edit spill: Spill, run: Extent, limits: MergeLimits) {
-  var cursor = Cursor { reader: Reader.new(run, min(run.size(), limits.max_buffer)) }
-  var pieces = List<(Int, Piece)>()
-  while cursor.advance(spill) { pieces.push((cursor.line, cursor.piece)) }
-  pieces.sort_by_int(piece => piece.0)
-  for (_, piece) in pieces { blocks.add_piece(edit spill, piece) }
-}
-
-// Runs that are being read side by side.
-pub type Merge { cursors: List<Cursor> }
-
-fn Merge.new(spill: Spill, runs: [Extent], smallest_buffer: Size, limits: MergeLimits) -> Merge {
-  var cursors = List<Cursor>()
+fn Merger.open(edit self, runs: [Extent], smallest_buffer: Size) {
+  @cursors.clear()
+  var start = 0
   for run in runs {
-    share = min(limits.memory / runs.size - cursor_overhead, limits.max_buffer)
-    buffer_size = min(max(share, smallest_buffer), run.size())
-    var cursor = Cursor { reader: Reader.new(run, buffer_size) }
-    if cursor.advance(spill) { cursors.push(cursor) }
+    share = min(@limits.memory / runs.size - cursor_overhead, @limits.max_buffer)
+    limit = start + min(max(share, smallest_buffer), run.size())
+    @cursors.push(Cursor {
+      start,
+      limit,
+      at: start,
+      last: start,
+      end: start,
+      filled: start,
+      unread: run,
+    })
+
+    start = limit
   }
 
-  Merge { cursors }
+  @buffer.grow_to(start + keys.padding + 64, 0)
 }
 
-// Gives the records in the order of their keys, and then of their lines.
-pub fn Merge.each_record<E>(edit self, edit spill: Spill, handle: fn(edit Spill, Record) fails E) {
-  var heap = Heap.of(List.filled_by(@cursors.size, i => @head(i)), (a, b) => @comes_first(a, b))
-  while heap.peek() is some(head) {
-    first = copy head.cursor
-    handle(edit spill, @cursors[first].record())
-    if @cursors[first].advance(spill) {
-      heap.replace_first(@head(first), (a, b) => @comes_first(a, b))
-    } else {
-      heap.pop((a, b) => @comes_first(a, b))
+fn Merger.write_run(edit self, edit spill: Spill) -> Extent {
+  start = spill.end()
+  while @next_batch(spill) {
+    for rank in 0..@batch.size {
+      _ = add_record(edit spill, @buffer, @key(rank), @piece(rank))
+    }
+  }
+
+  spill.since(start)
+}
+
+// Reports the section's duplicates, and if it's a sorted one, adds its pieces to a block.
+pub fn Merger.finish(edit self, edit spill: Spill, order: Order) {
+  var last_key = List<u8>(), first_line = 0  // No key is empty.
+  while @next_batch(spill) {
+    may_repeat = @ranking.has_duplicates or @record(0).key == last_key
+    for rank in (if may_repeat { 0 } else { @batch.size - 1 })..@batch.size {
+      record = @record(rank)
+      if record.key == last_key {
+        Duplicates.found(record.key, record.line, first_line)
+      } else {
+        last_key.clear()
+        last_key.extend(record.key)
+        first_line = record.line
+      }
+    }
+
+    if order is :sorted {
+      for rank in 0..@batch.size { blocks.add_piece(edit spill, @piece(rank)) }
     }
   }
 }
 
-// A cursor, with the first 16 bytes of its key, which settle most comparisons. A short key is
-// padded with zeros, so it can tie with a longer one here, but never pass it.
-data Head { high: u64, low: u64, cursor: Int }
+inline fn Merger.key(self, rank: Size) -> Place { @batch[@ranking.index(rank)].key }
 
-fn Merge.head(self, cursor: Int) -> Head {
-  key = @cursors[cursor].key()
-  high = key.load_le64_padded().swap_bytes()
-  low = key[min(key.size, 8)..].load_le64_padded().swap_bytes()
-  Head { high, low, cursor }
+inline fn Merger.piece(self, rank: Size) -> Piece {
+  head = Int(@key(rank).start) - head_size
+  Piece.load(@buffer[head..head + piece_size])
 }
 
-inline fn Merge.comes_first(self, a: Head, b: Head) -> Bool {
-  if (a.high != b.high) | (a.low != b.low) {
-    return (a.high < b.high) | ((a.high == b.high) & (a.low < b.low))
+fn Merger.record(self, rank: Size) -> Record {
+  key = @key(rank)
+  Record { key: @buffer[key.start..key.end], line: key.line, piece: @piece(rank) }
+}
+
+// Sorts the records that come next, and returns false if there are none.
+fn Merger.next_batch(edit self, spill: Spill) -> Bool {
+  var bound: Place? = none
+  for edit cursor in @cursors {
+    cursor.refill(spill, edit @buffer)
+    if cursor.unread.size() == 0 { continue }
+    last = key_at(@buffer, cursor.last)
+    if bound is not some(least) or keys.is_before(@buffer, last, least) { bound = last }
   }
 
-  @cursors[a.cursor].is_before(@cursors[b.cursor])
+  @batch.clear()
+  for edit cursor in @cursors { cursor.take_up_to(bound, @buffer, edit @batch) }
+  @ranking.sort(@buffer, @batch)
+  not @batch.is_empty()
+}
+
+inline fn key_at(buffer: [u8], record: Size) -> Place {
+  head = buffer[record..record + head_size]
+  start = u32(record + head_size)
+  Place {
+    start,
+    end: start + head.load_le32(piece_size + 8),
+    line: Int(head.load_le64(piece_size)),
+  }
+}
+
+// Leaves at least one whole record, unless the run has ended.
+fn Cursor.refill(edit self, index: Spill, edit buffer: [u8]) {
+  if @unread.size() == 0 or (@at < @end and @at - @start < (@limit - @start) / 2) { return }
+  kept = @filled - @at
+  buffer.copy_items(@at, @start, kept)
+  more = min(@limit - @start - kept, @unread.size())
+  index.read(@unread.start, edit buffer[@start + kept..@start + kept + more])
+  @unread.start += more
+  filled = @start + kept + more
+  var last = @start, end = @start
+  while end + head_size <= filled {
+    next = end + head_size + buffer.load_le32(end + piece_size + 8)
+    if next > filled { break }
+    (last, end) = (end, next)
+  }
+
+  (@at, @last, @end, @filled) = (@start, last, end, filled)
+}
+
+// Moves the records that aren't after `bound` to the batch. It tries twice as many each time, so it
+// makes few comparisons, and does little work for a run that has little to give.
+fn Cursor.take_up_to(edit self, bound: Place?, buffer: [u8], edit batch: List<Buffered>) {
+  var step = 1
+  while @at < @end {
+    first = batch.size
+    var at = @at
+    while at < @end and batch.size < first + step {
+      key = key_at(buffer, at)
+      batch.push(Buffered { key })
+      at = key.end
+    }
+
+    if bound is some(limit) and keys.is_before(buffer, limit, batch[batch.size - 1].key) {
+      count =
+        batch[first..].partition_point(record => not keys.is_before(buffer, limit, record.key))
+      @at = batch[first + count].key.start - head_size
+      return batch.truncate(first + count)
+    }
+
+    (@at, step) = (at, 2 * step)
+  }
 }

@@ -18,7 +18,7 @@ test "merging any number of runs sorts their records by key and line" (seed: Int
   var all = List<(List<u8>, Int)>()
   for _ in 0..rng.below(40) {
     var run = List<(List<u8>, Int)>()
-    for _ in 0..rng.below(5) {
+    for _ in 0..rng.below([5, 40][rng.below(2)]) {
       key = concat(["k".repeat(rng.below(3) * 7), rng.bytes(rng.below(3)).map(byte => byte % 2)])
       run.push((key, all.size + run.size))
     }
@@ -32,16 +32,19 @@ test "merging any number of runs sorts their records by key and line" (seed: Int
     all.append(run)
   }
 
-  limits = MergeLimits { memory: width * (44 + cursor_overhead), min_buffer: 10, max_buffer: 100 }
-  var merge = runs.start_merge(edit spill, limits)
-  expect merge.cursors.size <= width
+  limits = MergeLimits { memory: width * (44 + cursor_overhead), min_buffer: 10, max_buffer: 400 }
+  var merger = Merger.new(limits)
+  merger.start(edit spill, runs)
+  expect merger.cursors.size <= width
   all.sort()
   var count = 0
-  merge.each_record(edit spill, (edit _, record) => {
-    (key, line) = all[count]
-    expect record == Record { key, line, piece: piece_for(line) }
-    count += 1
-  })
+  while merger.next_batch(spill) {
+    for rank in 0..merger.batch.size {
+      (key, line) = all[count]
+      expect merger.record(rank) == Record { key, line, piece: piece_for(line) }
+      count += 1
+    }
+  }
 
   expect count == all.size
 }
