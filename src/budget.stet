@@ -17,8 +17,11 @@ const max_useful_memory = 8192 * mib
 
 // What one item of each of the tree's lists takes. A child also needs room to be sorted.
 const span_bytes = 12
-const child_bytes = 24 + 48
+const child_bytes = 24 + 8
 const open_bytes = 32
+
+// What it takes to put each child in a run of an ordered section back in its place.
+const reorder_bytes = 2 * 32 + 48
 
 // How many copies of the longest key there can be outside the tree and the merge, with spare
 // capacity.
@@ -28,6 +31,7 @@ pub data Budget {
   tree: Capacity,
   merge: MergeLimits,
   stitch: StitchLimits,
+  max_run: Size,      // the most children in a run that's written from the tree
   max_part: Size,     // the most of one line that's handled at once, which has to include its key
   buffer_size: Size,  // for writing a temporary file
 }
@@ -49,11 +53,12 @@ pub fn Budget.of(memory: Int) -> Budget {
     tree: Capacity {
       text: 5 * share,
       spans: share / span_bytes * 3 / 2,
-      children: 6 * share / child_bytes,
+      children: 3 * share / child_bytes,
       open: share / open_bytes / 2,
     },
     merge: MergeLimits { memory: share, min_buffer: 4 * kib, max_buffer: 16 * kib },
     stitch: StitchLimits { size: 128 * kib, pieces: 2048, buffer_size: 16 * kib, page_size: 512 },
+    max_run: 3 * share / reorder_bytes,
     max_part: share / key_copies,
     buffer_size: 64 * kib,
   }
@@ -63,6 +68,7 @@ spec fn shared_bytes(budget: Budget) -> Int {
   budget.tree.text
     + budget.tree.spans * span_bytes
     + budget.tree.children * child_bytes
+    + budget.max_run * reorder_bytes
     + budget.tree.open * open_bytes
     + 2 * budget.merge.memory
     + budget.max_part * key_copies

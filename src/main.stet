@@ -5,9 +5,9 @@ import settings
 import system
 import ./budget { Budget }
 import ./duplicates { Duplicates, Report }
-import ./oversized
-import ./sorter { BadLine, Sorter }
+import ./sorter { Sorter }
 import ./spill { TempFiles }
+import ./syntax { BadLine }
 
 // Sorts every level of a nested translation file.
 data Options {
@@ -28,10 +28,11 @@ fn read_some(edit reader: io.Reader, edit into: [u8]) -> Size {
 }
 
 fn run(options: Options, memory: Budget) {
-  var sorter = Sorter.new(memory)
+  var whole = Sorter.new(memory)
   var reader = io.reader_or_stdin(options.file?.path())
-  sorter.read((edit into) => read_some(edit reader, edit into))
-  io.save_or_print(options.out?.path(), add => sorter.finish(add))
+  whole.read((edit into) => read_some(edit reader, edit into))
+  var sorted = whole.finish()
+  io.save_or_print(options.out?.path(), add => sorted.each_text(add))
 }
 
 fn main() -> u8 {
@@ -42,8 +43,7 @@ fn main() -> u8 {
   }
 
   var report = Report.new()
-  with Duplicates = edit report,
-      TempFiles = spill.temp_files(oversized.file_count, io.temp_folder()) {
+  with Duplicates = edit report, TempFiles = spill.temp_files(sorter.file_count, io.temp_folder()) {
     run(options, Budget.of(bytes))
   } catch e {
     _ = report.finish()

@@ -1,11 +1,11 @@
 // Reads a translation file piece by piece, and then gives it back in order.
 import ./budget { Budget }
-import ./gather
+import ./output { Sorted }
 import ./oversized { Oversized }
-import ./syntax { Key, Mistake, Order }
+import ./spill { Spill }
+import ./spiller { Spiller }
+import ./syntax { BadLine, Key, Mistake, Order }
 import ./tree { Label, Tree }
-
-pub data BadLine { line: Int, mistake: Mistake }
 
 // What the text that was read last will belong to.
 type Pending =
@@ -14,22 +14,21 @@ type Pending =
   | entry(Label)                          // this entry, which may still be continued
   | long_entry(key: List<u8>, line: Int)  // the same, once its line has left the tree
 
-// The whole file is treated as one sorted section, which its header opens.
-const file_label = Label { key: Key { start: 0, end: 0 }, line: 0 }
+// The file's header opens the outermost section.
+const file_label = Label { key: Key { start: 0, end: 0 }, line: syntax.file_line }
 
-// The open sections are those in `oversized`, and then those in `tree`. `depth` leaves out the
-// file.
-pub type Sorter {
-  tree: Tree,
-  oversized: Oversized,
-  pending: Pending = :header,
-  line: Int = 0,
-  depth: Int = 0,
-}
+// How many of the `TempFiles` it uses.
+pub const file_count = 2
+
+// The open sections are those that `spiller` has taken, and then those in `tree`.
+pub type Sorter { tree: Tree, spiller: Spiller, pending: Pending = :header, line: Int = 0 }
 
 pub fn Sorter.new(budget: Budget) -> Sorter {
-  tree = Tree.new(budget.tree, budget.max_part)
-  Sorter { tree, oversized: Oversized.new(budget) }
+  (index, text) = (Spill.new(0, budget.buffer_size), Spill.new(1, budget.buffer_size))
+  Sorter {
+    tree: Tree.new(budget.tree, budget.max_part),
+    spiller: Spiller.new(text, index, budget.max_run, Oversized.new(budget)),
+  }
 }
 
 // Reads the whole input. `source` fills the start of a buffer and says how much, which is 0 only at
@@ -58,7 +57,7 @@ fn Sorter.add_lines(edit self) {
 }
 
 fn Sorter.add_common_lines(edit self) {
-  if @oversized.has_pending() { return }
+  if @spiller.has_pending() { return }
   var entry: Label? = match @pending {
     :entry(label) => copy label
     :comments => none
@@ -85,10 +84,7 @@ fn Sorter.add_line(edit self) {
   match kind {
     :header | :continuation | :blank | :comment => {}
     :entry(key) => @pending = :entry(Label.new(key, offset, @line))
-    :opener(key, order) => {
-      @open_section(Label.new(key, offset, @line), order)
-      @depth += 1
-    }
+    :opener(key, order) => @open_section(Label.new(key, offset, @line), order)
     :closer(order) => @close_section(order)
   }
 }
@@ -97,9 +93,9 @@ fn Sorter.add_line(edit self) {
 fn Sorter.end_pending(edit self) {
   match @pending {
     :header => @open_section(file_label, :sorted)
-    :entry(label) if not @oversized.has_pending() => @tree.add_entry(label)
-    :entry(label) => @add_long_entry(@pending_key(label), label.line)
-    :long_entry(key, line) => @add_long_entry(key, line)
+    :entry(label) if not @spiller.has_pending() => @tree.add_entry(label)
+    :entry(label) => @spiller.add_long_entry(edit @tree, @pending_key(label), label.line)
+    :long_entry(key, line) => @spiller.add_long_entry(edit @tree, key, line)
     :comments => {}
   }
 
@@ -110,56 +106,42 @@ fn Sorter.pending_key(self, label: Label) -> List<u8> {
   copy @tree.pending()[label.key.start..label.key.end]
 }
 
-fn Sorter.add_long_entry(edit self, key: [u8], line: Int) {
-  text = @oversized.end_pending(edit @tree)
-  @oversized.add_stored_child(key, line, :text(text))
-}
-
 fn Sorter.open_section(edit self, label: Label, order: Order) {
-  if not @oversized.has_pending() { return @tree.open_section(label, order) }
+  if not @spiller.has_pending() { return @tree.open_section(label, order) }
 
   // Its comments alone have made it oversized.
   key = @pending_key(label)
-  top = @oversized.end_pending(edit @tree)
-  @oversized.open_section(key, label.line, order, top)
+  top = @spiller.end_pending(edit @tree)
+  @spiller.tell(:opened(key, label.line, order, top))
 }
 
 fn Sorter.close_section(edit self, order: Order) {
-  if @depth == 0 { fail Mistake.stray_closer }
-  if order != @innermost().order { fail Mistake.wrong_closer }
-  @depth -= 1
-  if @tree.open.is_empty() { @oversized.close_section(edit @tree) } else { @tree.close_section() }
+  section = @tree.open.last() else return @spiller.close_section(edit @tree, @line, order)
+  syntax.check_closer(section.node.line, section.order, @line, order)
+  @close_in_tree()
 }
 
-data Opening { line: Int, order: Order }
-
-fn Sorter.innermost(self) -> Opening {
-  if @tree.open.last() is some(open) { return Opening { line: open.node.line, order: open.order } }
-  section = @oversized.innermost else panic("the file itself is open")
-  Opening { line: section.line, order: section.order }
+fn Sorter.close_in_tree(edit self) {
+  @tree.close_section((key, line, first_line) => @spiller.tell(:duplicate(key, line, first_line)))
 }
 
 // This leaves the tree at most half full, so it's a while before it's needed again.
 fn Sorter.make_room(edit self) {
-  @oversized.take_from(edit @tree)
+  @spiller.take_from(edit @tree, @tree.count_oversized())
   if not @tree.is_pending_oversized() { return }
   if @pending is :entry(label) { @pending = :long_entry(@pending_key(label), label.line) }
-  @oversized.store_pending(edit @tree)
+  @spiller.store_pending(edit @tree)
 }
 
-// Nothing is passed to `add` unless the whole input was well formed.
-pub fn Sorter.finish<E>(edit self, add: fn([u8]) fails E) {
+pub fn Sorter.finish(take self) -> Sorted {
   @end_pending()
-  if @depth > 0 {
-    fail BadLine { line: @innermost().line, mistake: :never_closed }
+  if @tree.open.last() is some(section) {
+    line = section.node.line
+    if line != syntax.file_line { fail BadLine { line, mistake: :never_closed } }
+    @close_in_tree()
+    return :in_memory(take @tree)
   }
 
-  if @tree.open.is_empty() {
-    var stitcher = @oversized.finish(edit @tree)
-    while stitcher.next_batch() is some(batch) { add(gather.gather(batch)) }
-    return
-  }
-
-  @tree.close_section()
-  @tree.each_text(@tree.children[0], add)
+  @spiller.end_file(edit @tree)
+  :spilled((take @spiller).into_stitcher())
 }

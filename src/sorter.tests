@@ -16,6 +16,7 @@ fn tiny_budget(text: Size = 128, spans: Size = 16, children: Size = 16, open: Si
   Budget {
     tree: Capacity { text, spans, children, open },
     merge: MergeLimits { memory: 3 * (72 + runs.cursor_overhead), min_buffer: 16, max_buffer: 72 },
+    max_run: 7,
     max_part: 32,
     stitch: StitchLimits { size: 300, pieces: 7, buffer_size: 40, page_size: 2 },
     buffer_size: 256,
@@ -41,7 +42,8 @@ fn Sorter.feed(edit self, input: [u8], chunk_size: Size = 1000) {
 fn sort_bytes(input: [u8], memory: Budget) -> List<u8> {
   var sorter = Sorter.new(memory), output = List<u8>()
   sorter.feed(input)
-  sorter.finish(bytes => output.extend(bytes))
+  var sorted = sorter.finish()
+  sorted.each_text(bytes => output.extend(bytes))
   output
 }
 
@@ -133,7 +135,8 @@ test "a key that doesn't fit its share of the budget is refused" {
 fn spilled_bytes(input: Str, expected: Str, memory: Budget) -> Int {
   var sorter = Sorter.new(memory), output = List<u8>()
   sorter.feed(input)
-  sorter.finish(bytes => output.extend(bytes))
+  var sorted = sorter.finish()
+  sorted.each_text(bytes => output.extend(bytes))
   expect output == expected.bytes
   written_bytes()
 }
@@ -149,7 +152,7 @@ test "only oversized sections are spilled" {
   var sorter = Sorter.new(memory)
   for line in small.repeat(100).lines() {
     sorter.feed("{line}\n")
-    expect (sorter.oversized.innermost?.line else 0) == 0
+    expect (sorter.spiller.oversized.innermost?.line else 0) == 0
   }
 
   expect written_bytes() > 0

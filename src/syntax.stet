@@ -39,6 +39,17 @@ pub table Mistake    | message: Str {
   never_closed       | "this section is never closed"
 }
 
+pub data BadLine { line: Int, mistake: Mistake }
+
+// The whole file is treated as one sorted section, which is opened on this line.
+pub const file_line = 0
+
+// Checks a closing bracket against the innermost open section.
+pub fn check_closer(opening_line: Int, opened_as: Order, line: Int, order: Order) fails BadLine {
+  if opening_line == file_line { fail BadLine { line, mistake: :stray_closer } }
+  if order != opened_as { fail BadLine { line, mistake: :wrong_closer } }
+}
+
 // `line` ends with its line feed. If it doesn't, it's just the start of a long line, which is
 // enough for the kinds of line that end in free text.
 pub fn classify(line: [u8]) -> Line fails Mistake {

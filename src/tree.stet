@@ -1,6 +1,5 @@
 // The sections that are in memory. Their text stays where it was read, in the input's order.
 // It's divided into spans, and sorting a section only changes which span follows which.
-import ./duplicates { Duplicates }
 import ./keys { Keyed, Place, Ranking }
 import ./lines { Lines }
 import ./syntax { Key, Order }
@@ -134,15 +133,16 @@ pub fn Tree.open_section(edit self, label: Label, order: Order) {
   @open.push(Open { node, order, first_child: u32(@children.size) })
 }
 
-// Sorts the innermost open section, and makes it a child of the one around it.
-pub fn Tree.close_section(edit self) {
+// Sorts the innermost open section, and makes it a child of the one around it. `found` is given
+// each duplicate's key, its line, and the line where that key first was.
+pub fn Tree.close_section<E>(edit self, found: fn([u8], Int, Int) fails E) {
   section = @open.pop() else panic("no section is open")
   last = @end_span()
 
   // An ordered section's children are sorted too, but only to find its duplicates.
   @sort_children(section.first_child, @children.size)
   children = @children[section.first_child..]
-  if @ranking.has_duplicates { @report_duplicates(children) }
+  if @ranking.has_duplicates { @report_duplicates(children, found) }
   if section.order is :sorted {
     var previous = section.node.first
     for rank in 0..children.size {
@@ -179,12 +179,12 @@ pub inline fn Tree.prefetch_after(self, start: Size, end: Size, rank: Size) {
   @input.text.prefetch(Int(child.key_start) + 64)
 }
 
-fn Tree.report_duplicates(self, children: [Node]) {
+fn Tree.report_duplicates<E>(self, children: [Node], found: fn([u8], Int, Int) fails E) {
   var first = children[@ranking.index(0)]
   for rank in 1..children.size {
     child = children[@ranking.index(rank)]
     if @key(child) == @key(first) {
-      Duplicates.found(@key(child), child.line, first.line)
+      found(@key(child), child.line, first.line)
     } else {
       first = child
     }

@@ -6,7 +6,7 @@ fn add_words(edit tree: Tree, words: Str) {
     match word[word.size - 1] {
       '{' => tree.open_section(label, :sorted)
       '[' => tree.open_section(label, :kept)
-      '}' | ']' => tree.close_section()
+      '}' | ']' => tree.close_section((_, _, _) => {})
       else => tree.add_entry(label)
     }
   }
