@@ -27,7 +27,17 @@ const reorder_bytes = 2 * 32 + 48
 // capacity.
 const key_copies = 16
 
+// More cores than this would only wait for the one that merges.
+pub const max_workers = 8
+
+// A worker's tree is small enough to stay in its core's cache, unless a long key needs more.
+const worker_text = 512 * kib
+
+// A stripe is a little over `size` bytes, and its end is looked for in the `window` after those.
+pub data StripeLimits { workers: Size, tree: Capacity, size: Size, window: Size }
+
 pub data Budget {
+  stripes: StripeLimits,
   tree: Capacity,
   merge: MergeLimits,
   stitch: StitchLimits,
@@ -49,7 +59,14 @@ pub fn Budget.of(memory: Int) -> Budget {
   claim 2 * (result.max_part + runs.head_size + runs.cursor_overhead) <= result.merge.memory
 
   share = (min(memory, max_useful_memory) - fixed_memory) / 16
+  text = max(worker_text, 2 * (share / key_copies))
   Budget {
+    stripes: StripeLimits {
+      workers: min(10 * share / (4 * text), max_workers),
+      tree: Capacity { text, spans: text / 32, children: text / 32, open: text / 256 },
+      size: 2 * mib,
+      window: 32 * kib,
+    },
     tree: Capacity {
       text: 5 * share,
       spans: share / span_bytes * 3 / 2,
@@ -63,6 +80,9 @@ pub fn Budget.of(memory: Int) -> Budget {
     buffer_size: 64 * kib,
   }
 }
+
+// Whether a file of this size should be sorted in stripes, which always spills it.
+pub fn Budget.suits_stripes(self, size: Size) -> Bool { @stripes.workers > 0 and size > @tree.text }
 
 spec fn shared_bytes(budget: Budget) -> Int {
   budget.tree.text

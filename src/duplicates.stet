@@ -4,13 +4,16 @@ import printf
 // A section's duplicates are found when it closes, in the order of their keys.
 pub port Duplicates {
   found(key: [u8], line: Int, first_line: Int)
+
+  // Returns whether the whole report was written.
+  finish() -> Bool
 }
 
 const max_shown_key = 200
 const max_buffered = 16 * 1024
 
 // A file that was exported twice has millions of duplicates, so their lines are written in batches.
-pub type Report { buffer: Text = "", is_incomplete: Bool = false }
+pub locked type Report { buffer: Text = "", is_incomplete: Bool = false }
 
 pub fn Report.new() -> Report { Report {} }
 
@@ -21,12 +24,11 @@ pub Report is Duplicates {
     )
     if @buffer.size >= max_buffered { @flush() }
   }
-}
 
-// Returns whether the whole report was written.
-pub fn Report.finish(edit self) -> Bool {
-  @flush()
-  not @is_incomplete
+  fn finish(edit self) -> Bool {
+    @flush()
+    not @is_incomplete
+  }
 }
 
 fn Report.flush(edit self) {

@@ -37,6 +37,13 @@ pub fn Lines.new(capacity: Size, max_part: Size) -> Lines {
   Lines { capacity, max_part, text, ends: List.filled(min(capacity, scan_size) + 64, u32(0)) }
 }
 
+// Starts on other input. If that's from the middle of a file, it can't have a byte-order mark.
+pub fn Lines.restart(edit self, is_file_start: Bool) {
+  (@filled, @at, @scanned, @next_end, @end_count) = (0, 0, 0, 0, 0)
+  @place = if is_file_start { :file_start } else { :line_start }
+  (@last_byte, @last_ending_was_crlf) = ('\n', false)
+}
+
 pub fn Lines.is_full(self) -> Bool { @filled >= @capacity }
 
 // Reads some more, and returns false if the input has ended. `source` fills the start of a buffer

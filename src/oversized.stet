@@ -7,7 +7,7 @@ import ./blocks { Piece, Stitcher }
 import ./budget { Budget }
 import ./duplicates { Duplicates }
 import ./events { Event }
-import ./runs { Merger, Record, Runs }
+import ./runs { Merger, Record, Run, Runs }
 import ./spill { Extent, Pile, Spill }
 import ./syntax { BadLine, Order }
 
@@ -41,7 +41,7 @@ pub fn Oversized.handle(edit self, edit index: Spill, event: Event) {
       if @innermost.take() is some(parent) { @outer.push(edit index, parent) }
       @innermost = Section { key, line, order, top: :text(top) }
     }
-    :run(records, longest) => @add_run(edit index, records, longest)
+    :run(run, longest) => @add_run(edit index, run, longest)
     :closed(line, order, bottom) => {
       section = @pop(index)
       syntax.check_closer(section.line, section.order, line, order)
@@ -51,7 +51,7 @@ pub fn Oversized.handle(edit self, edit index: Spill, event: Event) {
       start = index.end()
       size =
         runs.add_lone_record(edit index, Record { key: section.key, line: section.line, piece })
-      @add_run(edit index, index.since(start), size)
+      @add_run(edit index, Run { records: index.since(start) }, size)
     }
     :ended(bottom) => {
       section = @pop(index)
@@ -74,13 +74,13 @@ fn Oversized.pop(edit self, index: Spill) -> Section {
   replace(edit @innermost, outer) else panic("the file itself is open")
 }
 
-fn Oversized.add_run(edit self, edit index: Spill, run: Extent, longest: Size) {
+fn Oversized.add_run(edit self, edit index: Spill, run: Run, longest: Size) {
   edit section = @innermost else panic("a child has a parent")
   section.runs.add(edit index, run, longest)
   if section.order is :kept {
     start = index.end()
     blocks.add_piece(edit index, section.top)
-    runs.add_pieces_by_line(edit index, run, @budget.merge)
+    runs.add_pieces_by_line(edit index, run.records, @budget.merge)
     section.top = :block(index.since(start))
   }
 }

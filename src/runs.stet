@@ -13,8 +13,13 @@ import ./syntax { Order }
 // A child of the section. No two have the same line, so the order of the runs doesn't matter.
 pub data Record { key: [u8], line: Int, piece: Piece }
 
+// Its records' lines count from `lines_above`, since a stripe's worker doesn't know where it is.
+pub data Run { records: Extent, lines_above: Int = 0 }
+
+pub Run is Bytes
+
 // `longest` is the size of the longest record, which a merge's buffers have to hold.
-pub type Runs { pile: Pile<Extent> = Pile.new(), longest: Size = 0 }
+pub type Runs { pile: Pile<Run> = Pile.new(), longest: Size = 0 }
 
 pub Runs is Bytes
 
@@ -44,8 +49,8 @@ pub fn add_lone_record(edit spill: Spill, record: Record) -> Size {
   add_record(edit spill, concat([record.key, [0; 64]]), key, record.piece)
 }
 
-pub fn Runs.add(edit self, edit spill: Spill, run: Extent, longest: Size) {
-  if run.size() > 0 { @pile.push(edit spill, run) }
+pub fn Runs.add(edit self, edit spill: Spill, run: Run, longest: Size) {
+  if run.records.size() > 0 { @pile.push(edit spill, run) }
   @longest = max(@longest, longest)
 }
 
@@ -76,6 +81,7 @@ type Cursor {
   end: Size,
   filled: Size,
   unread: Extent,
+  lines_above: Int,
 }
 
 // A record in the merge's buffer. Its head comes just before its key.
@@ -113,7 +119,7 @@ pub fn Merger.start(edit self, edit spill: Spill, runs: Runs) {
     panic("the budget leaves room for two of the longest records")
   }
 
-  var waiting = copy runs.pile, merged = Pile.new<Extent>()
+  var waiting = copy runs.pile, merged = Pile.new<Run>()
   while waiting.size + merged.size > width {
     if waiting.size < 2 {
       while waiting.pop(spill) is some(run) { merged.push(edit spill, run) }
@@ -123,7 +129,7 @@ pub fn Merger.start(edit self, edit spill: Spill, runs: Runs) {
     // The last of these merges takes no more runs than it has to.
     count = min(min(waiting.size, width), waiting.size + merged.size - width + 1)
     @open(pop_runs(edit waiting, spill, count), smallest_buffer)
-    merged.push(edit spill, @write_run(edit spill))
+    merged.push(edit spill, Run { records: @write_run(edit spill) })
   }
 
   var last = pop_runs(edit waiting, spill, waiting.size)
@@ -131,16 +137,16 @@ pub fn Merger.start(edit self, edit spill: Spill, runs: Runs) {
   @open(last, smallest_buffer)
 }
 
-fn pop_runs(edit pile: Pile<Extent>, spill: Spill, count: Int) -> List<Extent> {
+fn pop_runs(edit pile: Pile<Run>, spill: Spill, count: Int) -> List<Run> {
   List.filled_by(count, _ => pile.pop(spill) else panic("the pile has that many"))
 }
 
-fn Merger.open(edit self, runs: [Extent], smallest_buffer: Size) {
+fn Merger.open(edit self, runs: [Run], smallest_buffer: Size) {
   @cursors.clear()
   var start = 0
   for run in runs {
     share = min(@limits.memory / runs.size - cursor_overhead, @limits.max_buffer)
-    limit = start + min(max(share, smallest_buffer), run.size())
+    limit = start + min(max(share, smallest_buffer), run.records.size())
     @cursors.push(Cursor {
       start,
       limit,
@@ -148,7 +154,8 @@ fn Merger.open(edit self, runs: [Extent], smallest_buffer: Size) {
       last: start,
       end: start,
       filled: start,
-      unread: run,
+      unread: run.records,
+      lines_above: run.lines_above,
     })
 
     start = limit
@@ -208,7 +215,7 @@ fn Merger.next_batch(edit self, spill: Spill) -> Bool {
   for edit cursor in @cursors {
     cursor.refill(spill, edit @buffer)
     if cursor.unread.size() == 0 { continue }
-    last = key_at(@buffer, cursor.last)
+    last = cursor.key_at(@buffer, cursor.last)
     if bound is not some(least) or keys.is_before(@buffer, last, least) { bound = last }
   }
 
@@ -218,13 +225,13 @@ fn Merger.next_batch(edit self, spill: Spill) -> Bool {
   not @batch.is_empty()
 }
 
-inline fn key_at(buffer: [u8], record: Size) -> Place {
+inline fn Cursor.key_at(self, buffer: [u8], record: Size) -> Place {
   head = buffer[record..record + head_size]
   start = u32(record + head_size)
   Place {
     start,
     end: start + head.load_le32(piece_size + 8),
-    line: Int(head.load_le64(piece_size)),
+    line: @lines_above + Int(head.load_le64(piece_size)),
   }
 }
 
@@ -255,7 +262,7 @@ fn Cursor.take_up_to(edit self, bound: Place?, buffer: [u8], edit batch: List<Bu
     first = batch.size
     var at = @at
     while at < @end and batch.size < first + step {
-      key = key_at(buffer, at)
+      key = @key_at(buffer, at)
       batch.push(Buffered { key })
       at = key.end
     }

@@ -28,7 +28,7 @@ test "merging any number of runs sorts their records by key and line" (seed: Int
       add_lone_record(edit spill, Record { key, line, piece: piece_for(line) })
     })
 
-    runs.add(edit spill, spill.since(start), sizes.max() else 0)
+    runs.add(edit spill, Run { records: spill.since(start) }, sizes.max() else 0)
     all.append(run)
   }
 

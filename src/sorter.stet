@@ -2,7 +2,7 @@
 import ./budget { Budget }
 import ./output { Sorted }
 import ./oversized { Oversized }
-import ./spill { Spill }
+import ./spill { Extent, Spill }
 import ./spiller { Spiller }
 import ./syntax { BadLine, Key, Mistake, Order }
 import ./tree { Label, Tree }
@@ -17,19 +17,62 @@ type Pending =
 // The file's header opens the outermost section.
 const file_label = Label { key: Key { start: 0, end: 0 }, line: syntax.file_line }
 
-// How many of the `TempFiles` it uses.
-pub const file_count = 2
+// How many of the `TempFiles` may be used. Each worker has its own, since the system takes writes
+// to one file in turns.
+pub const file_count = 1 + files_per_worker * budget.max_workers
+
+const files_per_worker = 3
 
 // The open sections are those that `spiller` has taken, and then those in `tree`.
-pub type Sorter { tree: Tree, spiller: Spiller, pending: Pending = :header, line: Int = 0 }
+pub type Sorter {
+  tree: Tree,
+  spiller: Spiller,
+  pending: Pending = :header,
+  pub readonly line: Int = 0,
+}
 
 pub fn Sorter.new(budget: Budget) -> Sorter {
   (index, text) = (Spill.new(0, budget.buffer_size), Spill.new(1, budget.buffer_size))
   Sorter {
     tree: Tree.new(budget.tree, budget.max_part),
-    spiller: Spiller.new(text, index, budget.max_run, Oversized.new(budget)),
+    spiller: Spiller.new(text, index, budget.max_run, :direct(Oversized.new(budget))),
   }
 }
+
+// A sorter for stripes (see stripes.stet).
+pub fn Sorter.new_worker(budget: Budget, number: Size) -> Sorter {
+  first_file = 1 + files_per_worker * number
+  text = Spill.new(first_file, budget.buffer_size)
+  index = Spill.new(first_file + 1, budget.buffer_size)
+  log = Spill.new(first_file + 2, budget.buffer_size)
+  start = log.end()
+  Sorter {
+    tree: Tree.new(budget.stripes.tree, budget.max_part),
+    spiller: Spiller.new(text, index, budget.max_run, :logged(log, start)),
+  }
+}
+
+pub fn Sorter.start_stripe(edit self, is_first: Bool) {
+  @tree.restart(is_first)
+  @pending = if is_first { :header } else { :comments }
+  @line = 0
+}
+
+// Spills all that's left. Returns false if the stripe ends in comments that belong to the next,
+// which means that the file has changed since it was cut.
+pub fn Sorter.end_stripe(edit self, is_last: Bool) -> Bool {
+  @end_pending()
+  if is_last {
+    @spiller.end_file(edit @tree)
+  } else {
+    @spiller.take_from(edit @tree, @tree.open.size)
+  }
+
+  @tree.pending().is_empty() and not @spiller.has_pending()
+}
+
+// See `Spiller.flush`.
+pub fn Sorter.flush(edit self) -> Extent { @spiller.flush() }
 
 // Reads the whole input. `source` fills the start of a buffer and says how much, which is 0 only at
 // the end.

@@ -2,19 +2,23 @@ import io
 import random
 import system { FakeDisk }
 import ./blocks { StitchLimits }
+import ./budget { StripeLimits }
 import ./duplicates { Duplicates }
 import ./model
 import ./runs { MergeLimits }
 import ./spill { TempFiles }
+import ./stripes
 import ./tree { Capacity }
 
 with Fs, Disk, FileInfo, FileControl = FakeDisk.new()
-with TempFiles = spill.temp_files(2, ".")
+with TempFiles = spill.temp_files(file_count, ".")
 
 // With budgets this small, a few lines go through every path that a huge file does.
 fn tiny_budget(text: Size = 128, spans: Size = 16, children: Size = 16, open: Size = 8) -> Budget {
+  tree = Capacity { text, spans, children, open }
   Budget {
-    tree: Capacity { text, spans, children, open },
+    stripes: StripeLimits { workers: 4, tree, size: text / 2, window: 60 },
+    tree,
     merge: MergeLimits { memory: 3 * (72 + runs.cursor_overhead), min_buffer: 16, max_buffer: 72 },
     max_run: 7,
     max_part: 32,
@@ -43,6 +47,13 @@ fn sort_bytes(input: [u8], memory: Budget) -> List<u8> {
   var sorter = Sorter.new(memory), output = List<u8>()
   sorter.feed(input)
   var sorted = sorter.finish()
+  sorted.each_text(bytes => output.extend(bytes))
+  output
+}
+
+fn sort_stripes(input: [u8], memory: Budget) -> List<u8> {
+  io.save("in", input, durable: false)
+  var sorted = stripes.sort(io.open("in"), input.size, memory), output = List<u8>()
   sorted.each_text(bytes => output.extend(bytes))
   output
 }
@@ -108,6 +119,13 @@ test "the output and the report match a plain model's, whatever the budget" (see
   expect reported() == model.duplicates(file)
 }
 
+test "workers that share a file give the plain model's output and report" (seed: Int) {
+  file = model.made_up_file(seed, 300)
+  if model.text(file).is_empty() { return }
+  expect sort_stripes(model.text(file), any_budget(seed)) == model.text(model.sorted(file)).bytes
+  expect reported() == model.duplicates(file)
+}
+
 test "two exports sort to the same file, which a further sort leaves alone" (seed: Int) {
   var rng = random.new(seed)
   file = model.made_up_file(seed, 300)
@@ -152,7 +170,7 @@ test "only oversized sections are spilled" {
   var sorter = Sorter.new(memory)
   for line in small.repeat(100).lines() {
     sorter.feed("{line}\n")
-    expect (sorter.spiller.oversized.innermost?.line else 0) == 0
+    expect sorter.spiller.listener is :direct(oversized) and (oversized.innermost?.line else 0) == 0
   }
 
   expect written_bytes() > 0
@@ -183,11 +201,13 @@ test "whatever is accepted keeps all of its lines, and stays sorted" (
   roomy = Budget { ..Budget.of(budget.min_memory), max_part: tiny.max_part }
   output = sort_bytes(input, roomy) catch BadLine(bad) {
     expect sort_bytes(input, tiny) fails BadLine { line: bad.line, mistake: bad.mistake }
+    expect sort_stripes(input, tiny) fails BadLine { line: bad.line, mistake: bad.mistake }
     return
   }
 
   expect mark_and_lines(output) == mark_and_lines(input)
   expect sort_bytes(input, tiny) == output
+  expect sort_stripes(input, tiny) == output
   expect sort_bytes(output, tiny) == output
 }
 
@@ -195,8 +215,9 @@ test "a failing disk gives a failure, and never a wrong result" {
   file = model.made_up_file(each(1, 2), 100)
   input = model.text(file)
   expected = model.text(model.sorted(file))
-  simulate(() => {
-    output = sort(input, Budget { ..tiny_budget(), buffer_size: 2048 }) catch io.Error(_) { return }
+  memory = Budget { ..tiny_budget(), buffer_size: 2048 }
+  simulate(() => with TempFiles = spill.temp_files(file_count, ".") {
+    output = sort(input, memory) catch io.Error(_) { return }
     expect output == expected
   })
 }

@@ -3,7 +3,6 @@
 // An address names a byte of any of them: it's the file's number, followed by 56 bits of offset.
 import bytes { Bytes }
 import file_changes
-import hint
 import io
 
 const offset_bits = 56
@@ -113,7 +112,6 @@ fn Spill.write_up_to(edit self, end: Size) {
 }
 
 fn Spill.write_full(edit self) {
-  hint.no_inline()
   full = @used - @used % @buffer_size
   @write_up_to(full)
   @buffer.copy_items(full, 0, @used - full)

@@ -4,16 +4,19 @@ import ./events { Event }
 import ./keys { Keyed }
 import ./lines
 import ./oversized { Oversized }
-import ./runs { Record }
+import ./runs { Record, Run }
 import ./spill { Extent, Spill }
 import ./syntax { Order }
 import ./tree { Node, Tree }
+
+// A worker logs its events for later, from the address `start` on.
+pub type Listener = direct(Oversized) | logged(log: Spill, start: Int)
 
 pub type Spiller {
   text: Spill,
   index: Spill,  // everything but text
   max_run: Size,
-  pub readonly oversized: Oversized,
+  pub readonly listener: Listener,
   pending_start: Int? = none,  // see `store_pending`
 }
 
@@ -21,12 +24,31 @@ pub fn Spiller.new(
   take text: Spill,
   take index: Spill,
   max_run: Size,
-  take oversized: Oversized,
+  take listener: Listener,
 ) -> Spiller {
-  Spiller { text, index, max_run, oversized }
+  Spiller { text, index, max_run, listener }
 }
 
-pub fn Spiller.tell(edit self, event: Event) { @oversized.handle(edit @index, event) }
+pub fn Spiller.tell(edit self, event: Event) {
+  match edit @listener {
+    :direct(oversized) => oversized.handle(edit @index, event)
+    :logged(log, _) => event.add_to(edit log)
+  }
+}
+
+// Lets other cores read all that has been spilled, and returns the events logged since last time.
+pub fn Spiller.flush(edit self) -> Extent {
+  @text.flush()
+  @index.flush()
+  @pending_start = none
+  match edit @listener {
+    :direct(_) => panic("only a worker has a log")
+    :logged(log, start) => {
+      log.flush()
+      log.since(replace(edit start, log.end()))
+    }
+  }
+}
 
 // Takes over the tree's outermost `count` sections, and the finished children outside the rest.
 pub fn Spiller.take_from(edit self, edit tree: Tree, count: Size) {
@@ -50,7 +72,7 @@ fn Spiller.add_children(edit self, edit tree: Tree, start: Size, end: Size) {
     tree.sort_children(first, last)
     run_start = @index.end()
     longest = store_children(edit @text, edit @index, tree, first, last)
-    @tell(:run(@index.since(run_start), longest))
+    @tell(:run(Run { records: @index.since(run_start) }, longest))
     first = last
   }
 }
@@ -85,7 +107,7 @@ pub fn Spiller.add_long_entry(edit self, edit tree: Tree, key: [u8], line: Int) 
   piece = Piece.text(@end_pending(edit tree))
   start = @index.end()
   size = runs.add_lone_record(edit @index, Record { key, line, piece })
-  @tell(:run(@index.since(start), size))
+  @tell(:run(Run { records: @index.since(start) }, size))
 }
 
 // The tree has the section's last children, and its closing line as the pending text.
@@ -103,7 +125,10 @@ pub fn Spiller.end_file(edit self, edit tree: Tree) {
   @text.flush()
 }
 
-pub fn Spiller.into_stitcher(take self) -> blocks.Stitcher { @oversized.stitcher(take @index) }
+pub fn Spiller.into_stitcher(take self) -> blocks.Stitcher {
+  :direct(oversized) = @listener else panic("a worker doesn't see the whole file")
+  oversized.stitcher(take @index)
+}
 
 // Moves the tree's pending text to the end of an extent, which grows until `end_pending`. That's
 // how one entry, or its comments, can be larger than the budget. The tree has nothing else by then,

@@ -54,6 +54,15 @@ pub fn Tree.new(capacity: Capacity, max_part: Size) -> Tree {
   tree
 }
 
+// Empties the tree. See `Lines.restart`.
+pub fn Tree.restart(edit self, is_file_start: Bool) {
+  @input.restart(is_file_start)
+  (@pending_start, @text_end) = (0, 0)
+  @spans.clear()
+  @children.clear()
+  @open.clear()
+}
+
 pub fn Tree.has_room_for_text(self) -> Bool { not @input.is_full() }
 
 pub fn Tree.has_room_for_line(self) -> Bool {

@@ -1,0 +1,126 @@
+// Sorts a large file on several cores. It's cut into stripes, each of which a worker reads and
+// spills by itself, logging its events. The logs are replayed in order, as if one sorter had read
+// it all.
+import cores
+import io
+import ./budget { Budget, StripeLimits }
+import ./events
+import ./output { Sorted }
+import ./oversized { Oversized }
+import ./sorter { Sorter }
+import ./spill { Extent, Spill }
+import ./syntax { BadLine }
+
+// A range of the input's bytes.
+data Stripe { start: Size, end: Size }
+
+// The events count lines from the stripe's start, and stop at its mistake.
+data Report { log: Extent, line_count: Int, mistake: BadLine? }
+
+locked port Workers = IdleWorkers { borrow, give_back }
+
+type IdleWorkers { sorters: List<Sorter> }
+
+fn IdleWorkers.borrow(edit self) -> Sorter { @sorters.pop() else panic("each core has one") }
+
+fn IdleWorkers.give_back(edit self, take worker: Sorter) { @sorters.push(worker) }
+
+type Replay { oversized: Oversized, index: Spill, lines_above: Int = 0 }
+
+// Sorts the first `size` bytes of the file.
+pub fn sort(file: io.File, size: Size, memory: Budget) -> Sorted {
+  require size > 0
+
+  sorters = List.filled_by(cores.count(), number => Sorter.new_worker(memory, number))
+  with Workers = IdleWorkers { sorters } {
+    (replay, _) = cores.fold_stream(
+      Stripe { start: 0, end: 0 },
+      (edit stripe) => {
+        if stripe.end == size { return none }
+        stripe = Stripe { start: stripe.end, end: find_end(file, size, stripe.end, memory.stripes) }
+        stripe
+      },
+      :in_order,
+      Replay { oversized: Oversized.new(memory), index: Spill.new(0, memory.buffer_size) },
+      stripe => spill_stripe(file, stripe, stripe.end == size),
+      (edit replay, take report) => replay.add(report),
+    )
+
+    :spilled(replay.oversized.stitcher(take replay.index))
+  }
+}
+
+fn spill_stripe(file: io.File, stripe: Stripe, is_last: Bool) -> Report {
+  var worker = Workers.borrow(), at = stripe.start, mistake: BadLine? = none
+  worker.start_stripe(is_first: stripe.start == 0)
+  {
+    worker.read((edit into) => {
+      size = min(into.size, stripe.end - at)
+      read_exactly(file, at, edit into[..size])
+      at += size
+      size
+    })
+
+    if not worker.end_stripe(is_last) { fail file.error(:changed) }
+  } catch BadLine(bad) {
+    mistake = bad
+  }
+
+  report = Report { log: worker.flush(), line_count: worker.line, mistake }
+  Workers.give_back(worker)
+  report
+}
+
+// A file that has become shorter fails as it does for an `io.Reader`.
+fn read_exactly(file: io.File, at: Size, edit into: [u8]) {
+  if not into.is_empty() and file.read_at(at, edit into) < into.size { fail file.error(:busy) }
+}
+
+fn Replay.add(edit self, report: Report) {
+  events.replay(report.log, @lines_above, edit @index, (edit index, event) => {
+    @oversized.handle(edit index, event)
+  })
+
+  if report.mistake is some(bad) { fail BadLine { ..bad, line: @lines_above + bad.line } }
+  @lines_above += report.line_count
+}
+
+// A stripe goes on for longer if there's nowhere to cut it, as in a huge entry.
+fn find_end(file: io.File, size: Size, start: Size, limits: StripeLimits) -> Size {
+  var window = List.filled(limits.window, u8(0)), at = start + limits.size
+  while at + window.size < size {
+    read_exactly(file, at, edit window)
+    if find_cut(window) is some(cut) { return at + cut }
+    at += limits.size
+  }
+
+  size
+}
+
+// Finds the least deeply nested place where one item has ended and another starts. So a section is
+// only cut if it's about as large as the window.
+fn find_cut(window: [u8]) -> Size? {
+  var start = try window.find('\n') + 1, has_item_ended = false, depth = 0
+  var best: Size? = none, best_depth = Int.max_value()
+  while window[start..].find('\n') is some(line_feed) {
+    // If there's a mistake, the worker that reads this line will say so.
+    kind = syntax.classify(window[start..start + line_feed + 1]) catch _ { return best }
+    if has_item_ended and kind is not :continuation and depth < best_depth {
+      (best, best_depth) = (start, depth)
+    }
+
+    has_item_ended = kind is :entry(_) | :continuation | :opener(_, _) | :closer(_)
+    depth += Int(kind is :opener(_, _)) - Int(kind is :closer(_))
+    start += line_feed + 1
+  }
+
+  best
+}
+
+test find_cut {
+  "a=\nb=\nc=\nd=\n"        => 6
+  "\na=\n|\n#\nb=\n"        => 6
+  "\na=\nb=\n}\nc \{\nd=\n" => 9
+  "\n#\n\na=\n|\nb"         => none
+  "a long line"             => none
+}
