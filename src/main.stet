@@ -55,10 +55,7 @@ fn sort_in_order(take reader: io.Reader, memory: Budget) -> Sorted {
 
 fn run(options: Options, memory: Budget) -> u8 {
   cores.at_most(max(memory.stripes.workers, 1))
-  {
-    var sorted = sort(options.file?.path(), memory)
-    io.save_or_print(options.out?.path(), add => sorted.each_text(add))
-  } catch e {
+  sort(options.file?.path(), memory).save_or_print(options.out?.path()) catch e {
     _ = Duplicates.finish()
     return match e {
       BadLine(bad) => {

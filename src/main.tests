@@ -79,3 +79,13 @@ test "a full disk stops a sort that spills, and leaves the file as it was" with 
     expect read_file("large") == large
   })
 }
+
+test "a file that spills is printed or saved" with scenarios {
+  with_tool(() => {
+    long = "b = {"x".repeat(1_000_000)}\n"
+    write_file("large", "{long}a = y\n")
+    expect run_command("large -m 4M") == CommandResult { stdout: "a = y\n{long}" }
+    expect run_command("large -m 4M -o large") == CommandResult {}
+    expect read_file("large") == "a = y\n{long}"
+  })
+}
