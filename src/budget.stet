@@ -9,8 +9,11 @@ const mib = 1024 * kib
 
 pub const min_memory = 4 * mib
 
-// The program's code, its stack, and the buffers whose size is fixed.
-const fixed_memory = 2 * mib
+// The program's code, its stacks, and the buffers whose size is fixed.
+const fixed_memory = 3 * mib
+
+// README.md's limit on a key is 1/256 of the budget after this much.
+const key_free_memory = 2 * mib
 
 // The tree's offsets have 32 bits, so it couldn't use more than this.
 const max_useful_memory = 8192 * mib
@@ -49,20 +52,26 @@ pub data Budget {
 pub fn Budget.of(memory: Int) -> Budget {
   require memory >= min_memory
 
-  // The shares never add up to more than the user allowed.
-  claim fixed_memory + shared_bytes(result) <= memory
+  // The shares never add up to more than the user allowed, whether or not there are workers.
+  claim fixed_memory + tree_bytes(result.tree) + other_bytes(result) <= memory
+  claim result.stripes.workers * worker_bytes(result) <= memory - fixed_memory - other_bytes(result)
 
-  // Once half of the tree has been cleared, any part of a line fits, and so does its offset.
+  // Once half of a tree has been cleared, any part of a line fits, and so does its offset.
   claim result.max_part <= result.tree.text / 2 and result.tree.text < 1 << 32
+  claim result.max_part <= result.stripes.tree.text / 2 and result.stripes.tree.text < 1 << 32
 
   // A merge can always hold two of the longest records.
   claim 2 * (result.max_part + runs.head_size + runs.cursor_overhead) <= result.merge.memory
 
-  share = (min(memory, max_useful_memory) - fixed_memory) / 16
-  text = max(worker_text, 2 * (share / key_copies))
+  usable = min(memory, max_useful_memory)
+  max_part = (usable - key_free_memory) / 256
+  share = (usable - fixed_memory - key_copies * max_part) / 16
+  buffer_size = if memory < 12 * mib { 16 * kib } else { 128 * kib }
+  text = max(worker_text, 2 * max_part)
+  per_worker = 5 * text / 2 + 3 * buffer_size + 3 * max_part
   Budget {
     stripes: StripeLimits {
-      workers: min(10 * share / (4 * text), max_workers),
+      workers: min(10 * share / per_worker, max_workers),
       tree: Capacity { text, spans: text / 32, children: text / 32, open: text / 256 },
       size: 2 * mib,
       window: 32 * kib,
@@ -74,22 +83,33 @@ pub fn Budget.of(memory: Int) -> Budget {
       open: share / open_bytes / 2,
     },
     merge: MergeLimits { memory: share, min_buffer: 4 * kib, max_buffer: 16 * kib },
-    stitch: StitchLimits { size: 128 * kib, pieces: 2048, buffer_size: 16 * kib, page_size: 512 },
+    stitch: StitchLimits {
+      size: 2 * buffer_size,
+      pieces: 2 * buffer_size / 64,
+      buffer_size: 16 * kib,
+      page_size: 512,
+    },
     max_run: 3 * share / reorder_bytes,
-    max_part: share / key_copies,
-    buffer_size: 64 * kib,
+    max_part,
+    buffer_size,
   }
 }
 
 // Whether a file of this size should be sorted in stripes, which always spills it.
 pub fn Budget.suits_stripes(self, size: Size) -> Bool { @stripes.workers > 0 and size > @tree.text }
 
-spec fn shared_bytes(budget: Budget) -> Int {
-  budget.tree.text
-    + budget.tree.spans * span_bytes
-    + budget.tree.children * child_bytes
+spec fn tree_bytes(tree: Capacity) -> Int {
+  tree.text + tree.spans * span_bytes + tree.children * child_bytes + tree.open * open_bytes
+}
+
+// A worker has a buffer for each of its files, and a few copies of a key.
+spec fn worker_bytes(budget: Budget) -> Int {
+  tree_bytes(budget.stripes.tree) + 3 * budget.buffer_size + 3 * budget.max_part
+}
+
+spec fn other_bytes(budget: Budget) -> Int {
+  2 * budget.merge.memory
     + budget.max_run * reorder_bytes
-    + budget.tree.open * open_bytes
-    + 2 * budget.merge.memory
     + budget.max_part * key_copies
+    + 2 * budget.buffer_size
 }

@@ -10,8 +10,32 @@ data Chain { extent: Extent, count: Int = 1, at: Size = 0 }
 // Up to this many bytes are copied at once, whatever an extent's size, which takes no branches.
 const copy_size = 192
 
-// Returns the extents' text, one after another. It has to have been flushed.
+// Lists to gather into. They're used again, since new ones would have to be cleared, and the
+// allocator would keep spare ones for each core.
+pub locked port Buffers = SpareBuffers { borrow, give_back }
+
+pub type SpareBuffers { lists: List<List<u8>> = [] }
+
+pub fn SpareBuffers.new() -> SpareBuffers { SpareBuffers {} }
+
+default Buffers = SpareBuffers.new()
+
+fn SpareBuffers.borrow(edit self) -> List<u8> { @lists.pop() else [] }
+
+fn SpareBuffers.give_back(edit self, take list: List<u8>) { @lists.push(list) }
+
+// It has whatever bytes it had before.
+fn borrow_buffer(size: Size) -> List<u8> {
+  var list = Buffers.borrow()
+  list.reserve_exact(max(size + copy_size - list.size, 0))
+  list.grow_to(size + copy_size, 0)
+  list
+}
+
+// Returns the extents' text, one after another, in one of the `Buffers`. It has to have been
+// flushed.
 pub fn gather(extents: [Extent]) -> List<u8> {
+  size = extents.sum(extent => extent.size())
   var (chains, chain_of) = find_chains(extents)
   var scratch_size = 0
   for edit chain in chains {
@@ -19,16 +43,16 @@ pub fn gather(extents: [Extent]) -> List<u8> {
     if chain.count > 1 { scratch_size += chain.extent.size() }
   }
 
-  var scratch = List.filled(scratch_size + copy_size, u8(0))
+  var scratch = borrow_buffer(size)
   for chain in chains {
     if chain.count > 1 {
       spill.read(chain.extent.start, edit scratch[chain.at..chain.at + chain.extent.size()])
     }
   }
 
-  size = extents.sum(extent => extent.size())
-  var text = List.filled(size + copy_size, u8(0))
+  var text = borrow_buffer(size)
   interleave(extents, chain_of, edit chains, scratch, edit text)
+  Buffers.give_back(scratch)
   text.truncate(size)
   text
 }

@@ -3,7 +3,7 @@ import cores
 import file_changes { Writer }
 import io
 import ./blocks { Stitcher }
-import ./gather
+import ./gather { Buffers }
 import ./tree { Tree }
 
 // A file that was well formed, and has been sorted. In a tree, it's the only child.
@@ -32,7 +32,11 @@ pub fn Sorted.save_or_print(take self, out: Path?) {
 pub fn Sorted.each_text<E>(edit self, add: fn([u8]) fails E) {
   match edit self {
     :in_memory(tree) => tree.each_text(tree.children[0], add)
-    :spilled(stitcher) => while stitcher.next_batch() is some(batch) { add(gather.gather(batch)) }
+    :spilled(stitcher) => while stitcher.next_batch() is some(batch) {
+      text = gather.gather(batch)
+      add(text)
+      Buffers.give_back(text)
+    }
   }
 }
 
@@ -49,6 +53,8 @@ fn Sink.add(edit self, take text: List<u8>) {
     :standard_output => io.with_stdout(add => add(text))
     :file(writer) => writer.add(text)
   }
+
+  Buffers.give_back(text)
 }
 
 fn stitch(take stitcher: Stitcher, take sink: Sink) -> Sink {

@@ -67,10 +67,14 @@ def every_share_at_once():
 os.mkdir("temp")
 for shape in [dialogue, long_lines, every_share_at_once]:
     text, expected, duplicates = shape()
-    for given in [text, expected]:
+    # A pipe is read by one sorter, and a file by a worker on each core.
+    for given, is_piped in [(text, True), (text, False), (expected, False), (expected, True)]:
+        with open("in", "wb") as file:
+            file.write(given.encode())
         run = subprocess.run(
-            ["/usr/bin/time", "-f", "%M", "-o", "peak", os.environ["PROGRAM"], "-m", f"{BUDGET_KIB}K"],
-            input=given.encode(),
+            ["/usr/bin/time", "-f", "%M", "-o", "peak", os.environ["PROGRAM"], "-m", f"{BUDGET_KIB}K"]
+            + ([] if is_piped else ["in"]),
+            input=given.encode() if is_piped else None,
             capture_output=True,
             env={**os.environ, "TMPDIR": os.path.abspath("temp")},
         )
