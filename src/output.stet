@@ -4,6 +4,8 @@ import file_changes { Writer }
 import io
 import ./blocks { Stitcher }
 import ./gather { Buffers }
+import ./sorter
+import ./spill
 import ./tree { Tree }
 
 // A file that was well formed, and has been sorted. In a tree, it's the only child.
@@ -67,5 +69,6 @@ fn stitch(take stitcher: Stitcher, take sink: Sink) -> Sink {
     Sink.add,
   )
 
+  spill.discard(List.filled_by(sorter.file_count, number => number))
   written
 }

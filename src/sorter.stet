@@ -39,11 +39,14 @@ pub fn Sorter.new(budget: Budget) -> Sorter {
   }
 }
 
+// The file that a worker's runs are in, which isn't needed once they've been merged.
+pub fn run_file(worker: Size) -> Int { 1 + files_per_worker * worker + 1 }
+
 // A sorter for stripes (see stripes.stet).
 pub fn Sorter.new_worker(budget: Budget, number: Size) -> Sorter {
   first_file = 1 + files_per_worker * number
   text = Spill.new(first_file, budget.buffer_size)
-  index = Spill.new(first_file + 1, budget.buffer_size)
+  index = Spill.new(run_file(number), budget.buffer_size)
   log = Spill.new(first_file + 2, budget.buffer_size)
   start = log.end()
   Sorter {

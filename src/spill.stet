@@ -2,6 +2,7 @@
 //
 // An address names a byte of any of them: it's the file's number, followed by 56 bits of offset.
 import bytes { Bytes }
+import cores
 import file_changes
 import io
 
@@ -15,7 +16,7 @@ pub Extent is Bytes
 pub fn Extent.size(self) -> Int { @end - @start }
 
 // Its provider is a list, such as `temp_files` makes.
-pub locked port TempFiles = TempFile { write_at, read_at }
+pub locked port TempFiles = TempFile { write_at, read_at, discard }
 
 pub type TempFile { folder: Path, file: io.File? = none }
 
@@ -29,6 +30,12 @@ fn TempFile.write_at(edit self, _number: Int, offset: Size, data: [u8]) fails io
   file = @file else panic("it was just created")
   file.write_at(offset, data)
 }
+
+fn TempFile.discard(edit self, _number: Int) { @file = none }
+
+// Closes files that won't be read again. The sooner that's done, the less of them the system writes
+// to the disk. Freeing a large one takes a while, so the cores share the work.
+pub fn discard(numbers: [Int]) { _ = cores.map(numbers, number => TempFiles.discard(number)) }
 
 // `File.read_at` may wait, which can't be done while holding a lock.
 fn TempFile.read_at(self, _number: Int, offset: Size, edit into: [u8]) fails io.Error {

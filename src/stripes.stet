@@ -46,6 +46,7 @@ pub fn sort(file: io.File, size: Size, memory: Budget) -> Sorted {
       (edit replay, take report) => replay.add(report),
     )
 
+    spill.discard(List.filled_by(cores.count(), number => sorter.run_file(number)))
     :spilled(replay.oversized.stitcher(take replay.index))
   }
 }
