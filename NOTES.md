@@ -30,4 +30,6 @@
 - The limit on a key also applies to a section's whole opening or closing line, and to a blank line.
 - A run that's killed while it saves may leave a hidden file beside the output, which the next save
   removes.
+- A file that's read in stripes fails the run with 2 if it gets shorter, or is seen to change,
+  meanwhile.
 - A `--memory` above 8G acts as 8G.

@@ -221,3 +221,14 @@ test "a failing disk gives a failure, and never a wrong result" {
     expect output == expected
   })
 }
+
+test "a failing disk doesn't give workers a wrong result either" {
+  file = model.made_up_file(1, 100)
+  input = model.text(file)
+  expected = model.text(model.sorted(file))
+  memory = Budget { ..tiny_budget(text: 1024), buffer_size: 2048 }
+  simulate(() => with TempFiles = spill.temp_files(file_count, ".") {
+    output = sort_stripes(input, memory) catch io.Error(_) { return }
+    expect output == expected.bytes
+  })
+}
