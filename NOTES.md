@@ -6,6 +6,9 @@
 - **Should duplicates be put in order among themselves?** They keep the input's order, because a
   program that reads the file may let the first or the last one win. So two exports that list the
   same duplicates in different orders still differ after sorting.
+- **Whose is a blank line between the header and the first key?** It moves with that key, like any
+  other blank line, or else rule 2 would break whenever a key with a blank line above it came first.
+  So an exporter that always puts one below its header should end the header with a `!` line instead.
 - **Should duplicates fail the run?** They don't: the output is complete, and the exit code is 0.
 
 ## Rules that must always hold
@@ -22,7 +25,7 @@
 - Each repeat of a key gets one line in the report, with line numbers from the input. A section's
   duplicates are listed when it closes, by key. A key is shown up to its 200th byte.
 - If the report can't be written, the output is still complete, but the exit code is 2.
-- A byte-order mark stays at the top, and so do blank lines before the first comment or key. A key
+- A byte-order mark stays at the top, and so do blank lines that have a `!` line below them. A key
   that starts with such a mark is refused.
 - Each line keeps its own ending, LF or CR LF. A last line with none is ended like the one before it.
 - Text isn't checked for being UTF-8, and keys aren't normalized or folded to one case.

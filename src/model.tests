@@ -66,7 +66,7 @@ pub fn made_up_file(seed: Int, max_text: Int) -> Item {
   nesting = [0, 10, 40, 90][rng.below(4)]
   width = [2, 5, 40][rng.below(3)]
   var maker = Maker { rng, items_left, nesting, width, max_text }
-  top = maker.pick(["", "\u{feff}"]) + maker.pick(["", "! v1\n", "!{maker.words()}\n\n"])
+  top = maker.pick(["", "\u{feff}"]) + maker.pick(["", "! v1\n", "\n! v1\n\n!{maker.words()}\n"])
   var children = List<Item>()
   while maker.items_left > 0 { children.push(maker.item(0)) }
   Item { key: "", top, children, bottom: maker.comments() }
@@ -98,10 +98,9 @@ fn Maker.item(edit self, depth: Int) -> Item {
   Item { key, comments, top, children, bottom: "{@comments()} {closer}{@ending()}", is_ordered }
 }
 
-// They never start with a blank line, which at the top of a file would belong to the header.
 fn Maker.comments(edit self) -> Text {
   var comments = ""
-  while @rng.below(4) == 0 { comments.add("#{@words()}{@ending()}{@pick(["", " \n"])}") }
+  while @rng.below(3) == 0 { comments.add(@pick(["#{@words()}", "", "\t"]) + @ending()) }
   comments
 }
 

@@ -7,9 +7,10 @@ import ./spiller { Spiller }
 import ./syntax { BadLine, Key, Mistake, Order }
 import ./tree { Label, Tree }
 
-// What the text that was read last will belong to.
+// What the text that was read last will belong to. Blank lines are only part of the header if more
+// of it follows them.
 type Pending =
-  | header                                // the top of the file
+  | header(blank_size: Size)              // the top of the file, and then this many blank bytes
   | comments                              // whatever comes next. There may be none so far
   | entry(Label)                          // this entry, which may still be continued
   | long_entry(key: List<u8>, line: Int)  // the same, once its line has left the tree
@@ -27,7 +28,7 @@ const files_per_worker = 3
 pub type Sorter {
   tree: Tree,
   spiller: Spiller,
-  pending: Pending = :header,
+  pending: Pending = :header(0),
   pub readonly line: Int = 0,
 }
 
@@ -57,7 +58,7 @@ pub fn Sorter.new_worker(budget: Budget, number: Size) -> Sorter {
 
 pub fn Sorter.start_stripe(edit self, is_first: Bool) {
   @tree.restart(is_first)
-  @pending = if is_first { :header } else { :comments }
+  @pending = if is_first { :header(0) } else { :comments }
   @line = 0
 }
 
@@ -107,7 +108,7 @@ fn Sorter.add_common_lines(edit self) {
   var entry: Label? = match @pending {
     :entry(label) => copy label
     :comments => none
-    :header | :long_entry(_, _) => return
+    :header(_) | :long_entry(_, _) => return
   }
 
   @line += @tree.add_common_lines(edit entry, @line)
@@ -117,11 +118,19 @@ fn Sorter.add_common_lines(edit self) {
 fn Sorter.add_line(edit self) {
   kind = syntax.classify(@tree.line())
   match kind {
-    :header => if @pending is not :header { fail Mistake.stray_header }
+    :header => if @pending is :header(_) {
+      @pending = :header(0)
+    } else {
+      fail Mistake.stray_header
+    }
     :continuation => if @pending is not :entry(_) | :long_entry(_, _) {
       fail Mistake.stray_continuation
     }
-    :blank => if @pending is not :header { @end_pending() }
+    :blank => if @pending is :header(blank_size) {
+      @pending = :header(blank_size + @tree.line().size)
+    } else {
+      @end_pending()
+    }
     :comment | :entry(_) | :opener(_, _) | :closer(_) => @end_pending()
   }
 
@@ -138,7 +147,7 @@ fn Sorter.add_line(edit self) {
 // Ends the header or an entry. Comments go on waiting for what they describe.
 fn Sorter.end_pending(edit self) {
   match @pending {
-    :header => @open_section(file_label, :sorted)
+    :header(blank_size) => @open_file(blank_size)
     :entry(label) if not @spiller.has_pending() => @tree.add_entry(label)
     :entry(label) => @spiller.add_long_entry(edit @tree, @pending_key(label), label.line)
     :long_entry(key, line) => @spiller.add_long_entry(edit @tree, key, line)
@@ -146,6 +155,21 @@ fn Sorter.end_pending(edit self) {
   }
 
   @pending = :comments
+}
+
+// The blank lines below the header stay pending, as the first of the comments. Any part of them may
+// have been spilled along with it.
+fn Sorter.open_file(edit self, blank_size: Size) {
+  in_tree = min(blank_size, @tree.pending().size)
+  @tree.hold_back(in_tree)
+  if @spiller.has_pending() {
+    top = @spiller.end_pending(edit @tree, leaving: blank_size - in_tree)
+    @spiller.tell(:opened("", syntax.file_line, :sorted, top))
+  } else {
+    @tree.open_section(file_label, :sorted)
+  }
+
+  @tree.release(in_tree)
 }
 
 fn Sorter.pending_key(self, label: Label) -> List<u8> {

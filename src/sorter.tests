@@ -83,7 +83,25 @@ test "an entry keeps its exact text, and its further lines" {
 
 test "the mark and the header stay at the top" {
   expect sort("\u{feff}b=\na=") == "\u{feff}a=\nb=\n"
-  expect sort("! one\n\n! two\n\n#b\nb=\na=\n") == "! one\n\n! two\n\na=\n#b\nb=\n"
+  expect sort("\n! one\n\n! two\n#b\nb=\na=\n") == "\n! one\n\n! two\na=\n#b\nb=\n"
+}
+
+test "blank lines above the first key move with it, as any others do" {
+  top = each("", "\u{feff}", "! one\n\n! two\n")
+  expect sort("{top}a=1\n\nb=2\n") == "{top}a=1\n\nb=2\n"
+  expect sort("{top}\nb=2\na=1\n") == "{top}a=1\n\nb=2\n"
+  expect sort("{top}\n#b\nb=\na=\n") == "{top}a=\n\n#b\nb=\n"
+  expect sort("{top}\n\n") == "{top}\n\n"
+}
+
+test "the header and the blank lines below it may each be larger than the budget" {
+  header = each("", "! v1\n", "\n".repeat(150) + "!\n", "!{"x".repeat(251)}\n")
+  blanks = " \n".repeat(3 * each(0..47))
+  b = each("b=\n", "b \{\nc=\n}\n")
+  (input, expected) = ("{header}{blanks}{b}a=\n", "{header}a=\n{blanks}{b}")
+  expect sort(input, tiny_budget()) == expected
+  expect sort_stripes(input, tiny_budget()) == expected.bytes
+  expect sort(header + blanks, tiny_budget()) == header + blanks
 }
 
 test "a mistake is refused with its line" {

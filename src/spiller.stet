@@ -143,8 +143,11 @@ pub fn Spiller.store_pending(edit self, edit tree: Tree) {
 
 pub fn Spiller.has_pending(self) -> Bool { @pending_start is not none }
 
-// Returns where all of the pending text now is.
-pub fn Spiller.end_pending(edit self, edit tree: Tree) -> Extent {
+// Returns where the pending text now is, apart from its last `leaving` bytes, which stay pending.
+pub fn Spiller.end_pending(edit self, edit tree: Tree, leaving: Size = 0) -> Extent {
   @store_pending(edit tree)
-  @text.since(@pending_start.take() else panic("it was just set"))
+  start = @pending_start.take() else panic("it was just set")
+  end = @text.end() - leaving
+  if leaving > 0 { @pending_start = end }
+  Extent { start, end }
 }

@@ -96,6 +96,15 @@ pub fn Tree.add_line(edit self) { @text_end = u32(@input.at) }
 
 pub fn Tree.drop_pending(edit self) { @pending_start = @text_end }
 
+// Leaves out the end of the pending text, until `release` is called with the same size.
+pub fn Tree.hold_back(edit self, size: Size) {
+  require size <= @pending().size
+
+  @text_end -= u32(size)
+}
+
+pub fn Tree.release(edit self, size: Size) { @text_end += u32(size) }
+
 pub fn Tree.add_entry(edit self, label: Label) {
   node = @new_node(label)
   @children.push(node)
