@@ -167,22 +167,26 @@ test "a key that doesn't fit its share of the budget is refused" {
   expect sort("a=\n{key}k=\n", tiny_budget()) fails BadLine { line: 2, mistake: :long_key }
 }
 
-// Sorts the input, checks the output, and returns how much went to the spill file.
-fn spilled_bytes(input: Str, expected: Str, memory: Budget) -> Int {
-  var sorter = Sorter.new(memory), output = List<u8>()
-  sorter.feed(input)
-  var sorted = sorter.finish()
-  sorted.each_text(bytes => output.extend(bytes))
-  expect output == expected.bytes
-  written_bytes()
+type Reading = in_order | in_stripes
+
+fn Reading.sort(self, input: [u8], memory: Budget) -> List<u8> {
+  if self is :in_order { sort_bytes(input, memory) } else { sort_stripes(input, memory) }
 }
 
 fn written_bytes() -> Int { TempFiles.write_at.calls.sum(call => call.args.data.size) }
 
+// How many times this text has been written to the temporary files.
+fn count_spilled(text: Str) -> Int {
+  var files = List.filled(file_count, List<u8>())
+  for call in TempFiles.write_at.calls { files[call.args._number].extend(call.args.data) }
+  files.sum(file => file.utf8_lossy().count(text))
+}
+
 test "only oversized sections are spilled" {
   memory = tiny_budget(text: 256, spans: 100, children: 100)
   small = "s \{\nb=\nt [\nc=\n]\n}\n"
-  expect spilled_bytes(small.repeat(10), small.repeat(10), memory) == 0
+  expect sort(small.repeat(10), memory) == small.repeat(10)
+  expect written_bytes() == 0
 
   // Wherever the tree fills, the small section that's being read stays in it.
   var sorter = Sorter.new(memory)
@@ -198,7 +202,39 @@ test "deep text is spilled once, and not again at each level" {
   text = "m = {"x".repeat(50_000)}\n"
   (opener, closer) = each(("m \{\n", "}\n"), ("m [\n", "]\n"))
   around = "{opener}a=\n".repeat(100) + text + "z=\n{closer}".repeat(100)
-  expect spilled_bytes(around, around, tiny_budget()) < 2 * text.size
+  reading = each(Reading.all)
+  expect reading.sort(around, tiny_budget()) == around.bytes
+  expect count_spilled("x".repeat(10)) == 5000
+
+  // The rest is records and references, a few for each level. Workers also log each level's events.
+  expect written_bytes() < text.size + 100 * if reading is :in_order { 500 } else { 700 }
+}
+
+test "workers spill all text just once, however it's nested and cut" (seed: Int) {
+  // No key has an x, though a number in a record may look like one.
+  input = model.text(model.made_up_file(seed, 100)).replace("x", "xxxx")
+  if input.is_empty() { return }
+  _ = sort_stripes(input, any_budget(seed))
+  expect count_spilled("xxxx") == input.count("xxxx")
+}
+
+// A section that was sorted in memory is spilled in one piece, in its final order. One that was
+// cut or taken for oversized has its brackets spilled as they're read.
+test "workers sort a small section in memory, wherever the stripes end" (seed: Int) {
+  var rng = random.new(seed), input = ""
+  for _ in 0..40 {
+    if rng.below(3) == 0 { input.add("m = {"x".repeat(rng.below(150))}\n") }
+    input.add("s \{\nb=\nt \{\nd=\nc=\n}\na=\n}\n")
+  }
+
+  _ = sort_stripes(input, tiny_budget(text: 256, spans: 100, children: 100, open: 100))
+  expect count_spilled("s \{\na=\nb=\nt \{\nc=\nd=\n}\n}\n") == 40
+}
+
+test "a last line with no ending is ended like the one before it, wherever the stripes end" {
+  entries = List.filled_by(each(20..60), number => "{number.zero_pad(2)}=\r\n").join("")
+  last = "z={"x".repeat(each(0, 100))}"
+  expect sort_stripes(entries + last, tiny_budget()) == "{entries}{last}\r\n".bytes
 }
 
 // The byte-order mark belongs to the file, and not to the line that happens to come first.

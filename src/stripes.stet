@@ -98,24 +98,26 @@ fn find_end(file: io.File, size: Size, start: Size, limits: StripeLimits) -> Siz
   size
 }
 
-// Finds the least deeply nested place where one item has ended and another starts. So a section is
-// only cut if it's about as large as the window.
+// Finds a place where one item has ended and another starts, in a section that has the whole window
+// in it. So a section is only cut if it's at least that large. A whole line follows the cut, which
+// the file's last line may need to take its ending from.
 fn find_cut(window: [u8]) -> Size? {
   var start = try window.find('\n') + 1, has_item_ended = false, depth = 0
-  var best: Size? = none, best_depth = Int.max_value()
+  var cut: Size? = none, least_depth = 0
   while window[start..].find('\n') is some(line_feed) {
     // If there's a mistake, the worker that reads this line will say so.
-    kind = syntax.classify(window[start..start + line_feed + 1]) catch _ { return best }
-    if has_item_ended and kind is not :continuation and depth < best_depth {
-      (best, best_depth) = (start, depth)
+    kind = syntax.classify(window[start..start + line_feed + 1]) catch _ { return cut }
+    if cut is none and has_item_ended and kind is not :continuation and depth == least_depth {
+      cut = start
     }
 
     has_item_ended = kind is :entry(_) | :continuation | :opener(_, _) | :closer(_)
     depth += Int(kind is :opener(_, _)) - Int(kind is :closer(_))
+    if depth < least_depth { (cut, least_depth) = (none, depth) }
     start += line_feed + 1
   }
 
-  best
+  cut
 }
 
 test find_cut {
@@ -123,5 +125,7 @@ test find_cut {
   "\na=\n|\n#\nb=\n"        => 6
   "\na=\nb=\n}\nc \{\nd=\n" => 9
   "\n#\n\na=\n|\nb"         => none
+  "long\ns \{\na=\nb=\n"    => none
+  "\na=\nb=\n}\nlong"       => none
   "a long line"             => none
 }
