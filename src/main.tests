@@ -1,7 +1,7 @@
 // These tests run the real main on a simulated machine.
 import server/scenarios {
-  CommandResult, check_all_or_nothing, read_file, run_command, set_disk_fault, start_command,
-  write_file,
+  CommandResult, check_all_or_nothing, main_host, read_file, run_command, set_disk_fault,
+  start_command, write_file,
 }
 
 const unsorted = "! v1\n# z\nz [\n  b = 1\n  | more\n  a = 2\n]\nm \{\n  d = 3\n  c = 4\n}\n"
@@ -65,12 +65,31 @@ test "duplicates are reported on standard error" with scenarios {
   })
 }
 
+// With 4M there are no workers. With 8M there are two, and a large file has a stripe for each.
+const memories: List<Text> = ["4M", "8M"]
+
+fn large_file(keys: Str) -> Text {
+  entry = " = {"x".repeat(996)}\n"
+  keys.chars
+    .map(key => "{key} [\n" + List.filled_by(760, n => "{n}{entry}").join("") + "]\n")
+    .join("")
+}
+
+test "the large file is read as those budgets say" {
+  size = large_file("cba").size
+  (small, roomy) = (Budget.of(4 << 20), Budget.of(8 << 20))
+  expect size > small.tree.text and not small.suits_stripes(size)
+  expect roomy.suits_stripes(size) and roomy.stripes.workers == 2
+  expect size > roomy.stripes.size + 2 * roomy.stripes.window
+}
+
 test "a full disk stops a sort that spills, and leaves the file as it was" with scenarios {
+  memory = memories[each(0..2)]
   with_tool(() => {
-    large = "b = {"x".repeat(1_000_000)}\na = y\n"
+    large = each(large_file("cba"), "b = {"x".repeat(2_000_000)}\na = y\n")
     write_file("large", large)
     set_disk_fault(:full)
-    for command in ["large -m 4M", "large -m 4M -o large"] {
+    for command in ["large -m {memory}", "large -m {memory} -o large"] {
       result = run_command(command)
       expect result.exit_code == 2 and result.stdout == ""
       expect result.stderr.contains("full") or result.stderr.contains("space")
@@ -80,12 +99,44 @@ test "a full disk stops a sort that spills, and leaves the file as it was" with 
   })
 }
 
-test "a file that spills is printed or saved" with scenarios {
+test "a disk that fills as the result is saved leaves the file as it was" with scenarios {
+  memory = memories[each(0..2)]
   with_tool(() => {
-    long = "b = {"x".repeat(1_000_000)}\n"
-    write_file("large", "{long}a = y\n")
-    expect run_command("large -m 4M") == CommandResult { stdout: "a = y\n{long}" }
-    expect run_command("large -m 4M -o large") == CommandResult {}
-    expect read_file("large") == "a = y\n{long}"
+    large = large_file("cba")
+    write_file("large", large)
+
+    // This is enough for the temporary files, as printing shows, but not for the result as well.
+    room = large.size * 3 / 2
+    main_host().edit_disk(disk => { disk.free_bytes = room })
+    if each(false, true) {
+      expect run_command("large -m {memory}") == CommandResult { stdout: large_file("abc") }
+    } else {
+      expect run_command("large -m {memory} -o large")
+        == CommandResult { exit_code: 2, stderr: "nestsort: \"large\": the disk is full\n" }
+    }
+
+    expect read_file("large") == large
+  })
+}
+
+test "a file that spills is printed or saved" with scenarios {
+  memory = memories[each(0..2)]
+  with_tool(() => {
+    long = "b = {"x".repeat(2_000_000)}\n"
+    (large, expected) =
+      each((large_file("cba"), large_file("abc")), ("{long}a = y\n", "a = y\n{long}"))
+    write_file("large", large)
+    expect run_command("large -m {memory}") == CommandResult { stdout: expected }
+    expect run_command("large -m {memory} -o large") == CommandResult {}
+    expect read_file("large") == expected
+  })
+}
+
+test "whatever fails, a file that workers sort in place is the old one or the new one"
+    with scenarios {
+  set_time_limit(120s)
+  with_tool(() => {
+    write_file("large", large_file("cba"))
+    check_all_or_nothing("large -m 8M -o large")
   })
 }
