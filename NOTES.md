@@ -33,6 +33,7 @@
 - The limit on a key also applies to a section's whole opening or closing line, and to a blank line.
 - A run that's killed while it saves may leave a hidden file beside the output, which the next save
   removes.
-- A file that's read in stripes fails the run with 2 if it gets shorter, or is seen to change,
-  meanwhile.
+- A file whose size or modification time changes while it's read fails the run with 2, as does one
+  whose stripes are seen to have moved. One that's replaced by a rename is sorted as it was when it
+  was opened.
 - A `--memory` above 8G acts as 8G.

@@ -30,21 +30,35 @@ fn read_some(edit reader: io.Reader, edit into: [u8]) -> Size {
   size
 }
 
-// A file that doesn't fit in memory is shared out among the cores. Anything else is read in order.
 fn sort(path: Path?, memory: Budget) -> Sorted {
-  if path is some(named) {
-    reader = io.reader(named)
-    if reader.size() is some(size) and memory.suits_stripes(size) {
-      return stripes.sort(io.open(named), size, memory)
-    }
-
-    return sort_in_order(reader, memory)
+  file = if path is some(named) {
+    io.open(named)
+  } else {
+    io.open_stdin() else return sort_in_order(io.stdin(), memory)
   }
 
-  file = io.open_stdin() else return sort_in_order(io.stdin(), memory)
-  size = file.size()
+  opened = file.stat()
+  if opened.kind is not :file { return sort_in_order(file.into_reader(), memory) }
+
+  // What was read from a file that changed may be parts of two versions, or seem to have a mistake.
+  sorted = sort_file(file, opened.size, memory) catch e {
+    check_unchanged(file, opened)
+    fail e
+  }
+
+  check_unchanged(file, opened)
+  sorted
+}
+
+fn check_unchanged(file: io.File, opened: io.Stat) {
+  now = file.stat()
+  if now.size != opened.size or now.modified != opened.modified { fail file.error(:changed) }
+}
+
+// A file that doesn't fit in memory is shared out among the cores. A smaller one is read in order.
+fn sort_file(file: io.File, size: Size, memory: Budget) -> Sorted {
   if memory.suits_stripes(size) { return stripes.sort(file, size, memory) }
-  sort_in_order(file.into_reader(), memory)
+  sort_in_order(file.reader(), memory)
 }
 
 fn sort_in_order(take reader: io.Reader, memory: Budget) -> Sorted {

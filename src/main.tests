@@ -1,7 +1,8 @@
 // These tests run the real main on a simulated machine.
+import sim
 import server/scenarios {
   CommandResult, check_all_or_nothing, main_host, read_file, run_command, set_disk_fault,
-  start_command, write_file,
+  start_command, wait, write_file,
 }
 
 const unsorted = "! v1\n# z\nz [\n  b = 1\n  | more\n  a = 2\n]\nm \{\n  d = 3\n  c = 4\n}\n"
@@ -138,5 +139,78 @@ test "whatever fails, a file that workers sort in place is the old one or the ne
   with_tool(() => {
     write_file("large", large_file("cba"))
     check_all_or_nothing("large -m 8M -o large")
+  })
+}
+
+// What another program does to the input. Only the last leaves it with a mistake.
+type Change = shortened | lengthened | rewritten | garbled
+
+fn Change.applied_to(self, text: Str) -> Text {
+  match self {
+    :shortened => text[text.find_bytes("b [") else panic("it has that section")..]
+    :lengthened => "{text}A = new\n"
+    :rewritten => text.replace("x", "y")
+    :garbled => text.replace("=", "-")
+  }
+}
+
+// Runs the command, and calls `meanwhile` just before one of its file operations.
+fn run_with_pause(command: Str, operation: Int, meanwhile: concurrent fn()) -> CommandResult {
+  (result, paused) =
+    sim.pause_at_file_operation(operation, 1m, () => run_command(command), _ => meanwhile())
+  expect paused is not none
+  result
+}
+
+const changed_message = "nestsort: \"large\": it has changed since it was read\n"
+
+test "a file that changes while it's read fails the run, and isn't saved over" with scenarios {
+  memory = memories[each(0..2)]
+  with_tool(() => {
+    write_file("large", large_file("cba"))
+    changed = each(Change.all).applied_to(large_file("cba"))
+    result = run_with_pause("large -m {memory} -o large", each(6, 20), () => {
+      wait(1s)
+      write_file("large", changed)
+    })
+
+    expect result == CommandResult { exit_code: 2, stderr: changed_message }
+    expect read_file("large") == changed
+  })
+}
+
+test "whenever a small file changes, the result is all of one version or nothing" with scenarios {
+  with_tool(() => {
+    (first, second) = (large_file("c")[..9100] + "\n]\n", "b=\na=\n" + "#\n".repeat(each(0, 9000)))
+    write_file("large", first)
+    operation = each(1..=12)
+    (result, paused) = sim.pause_at_file_operation(
+      operation,
+      1m,
+      () => run_command("large"),
+      _ => {
+        wait(1s)
+        write_file("large", second)
+      },
+    )
+
+    if operation == 12 { expect paused is none }
+    expect result == CommandResult { stdout: first }
+      or result == CommandResult { stdout: second.replace("b=\na=", "a=\nb=") }
+      or result == CommandResult { exit_code: 2, stderr: changed_message }
+  })
+}
+
+test "a file that's replaced as the run starts is sorted whole, old or new" with scenarios {
+  with_tool(() => {
+    (first, second) = (large_file("cba"), "A = new\n" + large_file("cba"))
+    write_file("large", first)
+    write_file("next", second)
+    result = run_with_pause("large -m 8M", each(1..=8), () => {
+      main_host().run_function(() => io.rename("next", "large") catch e { panic("{e}") })
+    })
+
+    expect result == CommandResult { stdout: large_file("abc") }
+      or result == CommandResult { stdout: "A = new\n" + large_file("abc") }
   })
 }

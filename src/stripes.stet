@@ -59,6 +59,12 @@ fn spill_stripe(file: io.File, stripe: Stripe, is_last: Bool) -> Report {
       size = min(into.size, stripe.end - at)
       read_exactly(file, at, edit into[..size])
       at += size
+
+      // The stripe was cut after a line feed. Without that, its last line would be split in two.
+      if at == stripe.end and not is_last and into[..size].last() is some(last) and last != '\n' {
+        fail file.error(:changed)
+      }
+
       size
     })
 

@@ -23,6 +23,16 @@ printf 'a = 2\nb = 1\n' > expected
 expect_exit 0 "$PROGRAM" in
 diff expected out
 
+# The input may also be a redirected file, or a pipe that has a name.
+expect_exit 0 "$PROGRAM" < in
+diff expected out
+expect_exit 0 sh -c 'cat in | "$PROGRAM" /dev/stdin'
+diff expected out
+mkfifo pipe
+cat in > pipe &
+expect_exit 0 "$PROGRAM" pipe
+diff expected out
+
 # A small file needs no temporary folder, and a large one says which folder it couldn't use.
 expect_exit 0 env TMPDIR="$PWD/nowhere" "$PROGRAM" in
 seq 200000 | sed 's/$/ = text/' > large
