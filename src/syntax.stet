@@ -56,6 +56,11 @@ pub fn classify(line: [u8]) -> Line fails Mistake {
   claim if succeeds and result is :entry(key) { is_key_of(line, key) }
   claim if succeeds and result is :opener(key, _) { is_key_of(line, key) }
 
+  // A key is all that comes before the line's first `=` or bracket, less the blanks around it.
+  claim if succeeds and result is :entry(key) | :opener(key, _) {
+    is_key_before(line, key, line.find_in_or_end(key_enders))
+  }
+
   start = line.skip(0, blanks)
   first = line.get(start) else fail :long_key
   match first {
@@ -90,6 +95,20 @@ pub const head_size = 64
 pub inline fn classify_common(head: [u8], size: Size) -> CommonLine {
   require head.size == head_size, size <= head_size
 
+  // Whenever it answers, `classify` says the same of any line that starts with those bytes.
+  claim every line: List<u8> {
+    if starts_line(head[..size], line) {
+      match result {
+        :entry(key) => classify(line) returns :entry(plain) and plain == key
+        :comment => classify(line) returns :comment
+        :continuation => classify(line) returns :continuation
+        :other => true
+      }
+    }
+  }
+
+  claim if result is :entry(key) { is_key_of(head[..size], key) }
+
   filled = ~masks.bitmask_x64(k => (head[k] == ' ') | (head[k] == '\t') | (head[k] == '\r'))
   start = masks.first_set_bit(filled)
   if start >= size { return :other }
@@ -104,7 +123,58 @@ pub inline fn classify_common(head: [u8], size: Size) -> CommonLine {
 
   if stop >= size or stop == start or head[stop] != '=' { return :other }
   if first == '!' or first == byte_order_mark[0] { return :other }
-  :entry(Key { start, end: (filled & ((u64(1) << stop) - 1)).bit_width() })
+  end = bit_width_below(filled, stop)
+  prove every at in 0..64 { has_bit(filled, at) == not is_blank(head[at]) }
+  prove start < end <= stop
+  prove is_key_before(head, Key { start, end }, stop)
+  prove every line: List<u8> {
+    if starts_line(head[..size], line) {
+      classify(line) returns :entry(plain) and plain == Key { start, end }
+    }
+  } by {
+    prove every at in 0..size { line[at] == head[at] }
+    entry_is_found(line, Key { start, end }, stop)
+  }
+
+  :entry(Key { start, end })
+}
+
+// Returns the position after the highest bit that's set below `stop`.
+inline fn bit_width_below(mask: u64, stop: Size) -> Size {
+  require stop < 64
+  claim result <= stop and (result == 0 or has_bit(mask, result - 1))
+  claim every at in 0..64 {
+    if result <= at < stop { not has_bit(mask, at) }
+  }
+
+  (mask & ((u64(1) << stop) - 1)).bit_width()
+}
+
+// The plain way accepts an entry that has a key, and finds that key.
+proof fn entry_is_found(line: [u8], key: Key, sign: Int) {
+  require is_key_before(line, key, sign), line[sign] == '=', line.size <= 1 << 48
+  require every at in 0..sign { line[at] != '\n' }
+  require line[key.start] is not '#' | '!' | '|' | 0xef
+  claim classify(line) returns :entry(found) and found == key
+
+  prove line.skip(0, blanks) == key.start
+  prove line[key.start..].find_in_or_end(key_enders) == sign - key.start
+}
+
+spec fn starts_line(start: [u8], line: [u8]) -> Bool {
+  start.is_prefix_of(line) and every at in 0..start.size - 1 { start[at] != '\n' }
+}
+
+spec fn is_blank(byte: u8) -> Bool { byte is ' ' | '\t' | '\r' }
+
+// `sign` is where the line's first `=` or bracket is.
+spec fn is_key_before(line: [u8], key: Key, sign: Int) -> Bool {
+  key.start < key.end <= sign < line.size
+    and (every at in 0..key.start { is_blank(line[at]) })
+    and not is_blank(line[key.start])
+    and not is_blank(line[key.end - 1])
+    and (every at in key.end..sign { is_blank(line[at]) })
+    and (every at in 0..sign { line[at] is not '=' | '{' | '}' | '[' | ']' })
 }
 
 spec fn is_key_of(line: [u8], key: Key) -> Bool { key.start < key.end < line.size }
