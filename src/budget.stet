@@ -2,6 +2,7 @@
 
 import ./blocks { StitchLimits }
 import ./runs { MergeLimits }
+import ./syntax
 import ./tree { Capacity }
 
 const kib = 1024
@@ -55,6 +56,10 @@ pub fn Budget.of(memory: Int) -> Budget {
   // The shares never add up to more than the user allowed, whether or not there are workers.
   claim fixed_memory + tree_bytes(result.tree) + other_bytes(result) <= memory
   claim result.stripes.workers * worker_bytes(result) <= memory - fixed_memory - other_bytes(result)
+
+  // The limit on a key is the one in README.md, so it's also larger than a byte-order mark.
+  claim result.max_part == (min(memory, 8 << 30) - (2 << 20)) / 256
+  claim result.max_part >= 8 << 10 > syntax.byte_order_mark.size
 
   // Once half of a tree has been cleared, any part of a line fits, and so does its offset.
   claim result.max_part <= result.tree.text / 2 and result.tree.text < 1 << 32

@@ -26,6 +26,8 @@ pub type Lines {
   last_byte: u8 = '\n',
   last_ending_was_crlf: Bool = false,
 }
+  // A whole byte-order mark can be seen at once, and the longest part of a line can be held.
+  claim byte_order_mark.size < @max_part <= @capacity
 
 // The text never moves to a larger list, since that would hold an old and a new copy at once.
 // Memory that's reserved costs nothing until it's used.
