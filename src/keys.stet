@@ -1,6 +1,7 @@
 // Sorts items by keys that are in one text. A few bytes of each key are packed into a number along
 // with the item's index, and those numbers are sorted. Only items that tie are looked at again.
-import sorted
+part proofs/keys
+
 import sorted/numbers
 
 // The text needs this many bytes after any key.
@@ -15,7 +16,7 @@ pub trait Keyed { place(self) -> Place }
 const max_compared = 3
 
 // Keys that keep on tying are compared too, which limits the recursion.
-const max_rounds = 8
+const max_rounds = 32
 
 // The result of a sort, which keeps its memory for the next one.
 pub type Ranking { indexes: List<u64> = [], pub readonly has_duplicates: Bool = false }
@@ -30,13 +31,85 @@ pub fn Ranking.new(capacity: Size) -> Ranking {
 pub inline fn Ranking.index(self, rank: Size) -> Size { Size(@indexes[rank]) }
 
 pub fn Ranking.sort<T: Keyed>(edit self, text: [u8], items: [T]) {
+  claim @lists_once(items.size)
+  claim @is_sorted(text, items)
+  claim @has_duplicates == has_equal_keys(text, items)
+
   @indexes.grow_to(items.size, 0)
   edit indexes = @indexes[..items.size]
   for at in 0..indexes.size { indexes[at] = u64(at) }
-  @has_duplicates = sort_from(text, items, edit indexes, 0, 0)
+  spec given = indexes
+  prove every at in 0..given.size { given[at] == at }
+  has_duplicates = sort_from(text, items, edit indexes, 0, 0)
+  proof each_index_once(indexes, given)
+  proof all_in_order(text, items, indexes)
+  proof equal_keys_meet(text, items, indexes)
+  spec ranked = indexes
+  @has_duplicates = has_duplicates
+  prove every rank in 0..items.size { @item_at(rank) == ranked[rank] }
+}
+
+// What `index` returns, for claims.
+pub spec fn Ranking.item_at(self, rank: Int) -> Int { Int(@indexes.get(rank) else 0) }
+
+// Each of this many items has one rank, and no two have the same.
+pub spec fn Ranking.lists_once(self, count: Int) -> Bool {
+  (every rank in 0..count { 0 <= @item_at(rank) < count })
+    and (every rank in 0..count {
+      every lower in 0..rank { @item_at(lower) != @item_at(rank) }
+    })
+    and (every index in 0..count {
+      any rank in 0..count { @item_at(rank) == index }
+    })
+}
+
+// No item precedes one that has a lower rank.
+pub spec fn Ranking.is_sorted<T: Keyed>(self, text: [u8], items: [T]) -> Bool {
+  every rank in 0..items.size {
+    every lower in 0..rank { may_follow(text, items, @item_at(rank), @item_at(lower)) }
+  }
+}
+
+pub spec fn has_equal_keys<T: Keyed>(text: [u8], items: [T]) -> Bool {
+  any index in 0..items.size {
+    any other in 0..index { key_at(text, items, other) == key_at(text, items, index) }
+  }
+}
+
+// A key's bytes. Claims need some for any place, so one that's not in the text is cut short.
+pub spec fn key_of(text: [u8], place: Place) -> [u8] {
+  end = min(Int(place.end), text.size)
+  text[min(Int(place.start), end)..end]
+}
+
+// The order that's wanted: by the keys' bytes, and by line if those are equal.
+pub spec fn precedes(text: [u8], a: Place, b: Place) -> Bool {
+  key_of(text, a) < key_of(text, b) or (key_of(text, a) == key_of(text, b) and a.line < b.line)
+}
+
+pub spec fn place_at<T: Keyed>(items: [T], index: Int) -> Place {
+  if 0 <= index < items.size { items[index].place() } else { Place { start: 0, end: 0, line: 0 } }
+}
+
+pub spec fn key_at<T: Keyed>(text: [u8], items: [T], index: Int) -> [u8] {
+  key_of(text, place_at(items, index))
+}
+
+// No item precedes the one that's listed just before it.
+spec fn is_in_order<T: Keyed>(text: [u8], items: [T], indexes: [u64]) -> Bool {
+  every at in 1..indexes.size { may_follow(text, items, indexes[at], indexes[at - 1]) }
+}
+
+// Some item has the same key as the one that's listed just before it.
+spec fn has_repeat<T: Keyed>(text: [u8], items: [T], indexes: [u64]) -> Bool {
+  any at in 1..indexes.size {
+    key_at(text, items, indexes[at]) == key_at(text, items, indexes[at - 1])
+  }
 }
 
 pub inline fn is_before(text: [u8], a: Place, b: Place) -> Bool {
+  claim result == precedes(text, a, b)
+
   (text[a.start..a.end], a.line) < (text[b.start..b.end], b.line)
 }
 
@@ -49,52 +122,136 @@ fn sort_from<T: Keyed>(
   depth: Size,
   round: Int,
 ) -> Bool {
+  proved require every index in indexes { index < items.size }
+  proved require all_agree(text, items, indexes, depth)
+  claim is_permutation(indexes, old indexes)
+  claim is_in_order(text, items, indexes)
+  claim result == has_repeat(text, items, indexes)
+
   if indexes.size <= max_compared or round == max_rounds {
     return sort_by_comparing(text, items, edit indexes)
   }
 
-  index_bits = u32(items.size - 1).bit_width()
-  index_mask = (u64(1) << index_bits) - 1
-  packed_from = pack(text, items, edit indexes, depth, index_mask) else {
-    for edit packed in indexes { packed &= index_mask }
+  mask = index_mask(items.size)
+  packed_from = pack(text, items, edit indexes, depth, mask) else {
+    unpack(edit indexes, mask)
+    prove indexes == old indexes
     return sort_by_comparing(text, items, edit indexes)
   }
 
+  spec unsorted = indexes
   numbers.sort_u64s(edit indexes)
-  tied_depth = packed_from + (64 - index_bits) / 8
+  tied_depth = packed_from + mask.leading_zeros() / 8
+  spec packed = indexes
+  spec order = unpacked(packed, mask)
+  proof sorted_numbers(text, items, old indexes, unsorted, packed, packed_from, mask)
+
   var has_duplicates = false, start = 0
   while start < indexes.size {
-    first = indexes[start]
-    indexes[start] = first & index_mask
-    var end = start + 1
-    while end < indexes.size and (indexes[end] ^ first) <= index_mask {
-      indexes[end] &= index_mask
-      end += 1
-    }
+    invariant 0 <= start <= indexes.size and indexes[start..] == packed[start..]
+    invariant is_sorted_up_to(text, items, indexes[..start], order, has_duplicates)
 
-    if end - start > 1 and sort_from(text, items, edit indexes[start..end], tied_depth, round + 1) {
-      has_duplicates = true
-    }
-
+    spec done = indexes[..start]
+    end = unpack_tie(edit indexes, start, mask)
+    prove indexes[..start] == done
+    prove indexes[end..] == packed[end..]
+    prove indexes[start..end] == order[start..end]
+    proof tie_is_apart(text, items, packed, start, end, packed_from, mask)
+    has_repeats =
+      end - start > 1 and sort_from(text, items, edit indexes[start..end], tied_depth, round + 1)
+    prove indexes[..start] == done
+    prove is_permutation(indexes[start..end], order[start..end])
+    proof tie_is_added(text, items, done, indexes[start..end], order, has_duplicates, has_repeats)
+    prove indexes[..end] == done + indexes[start..end]
+    if has_repeats { has_duplicates = true }
     start = end
   }
 
+  prove indexes[..start] == indexes and order[..start] == order
+  proof permutation_transitive(indexes, order, old indexes)
   has_duplicates
+}
+
+// The low bits, which are enough for any item's index.
+inline fn index_mask(count: Size) -> u64 {
+  claim is_mask(result) and count - 1 <= result
+
+  (u64(1) << u32(count - 1).bit_width()) - 1
+}
+
+inline fn unpack(edit packed: [u64], mask: u64) {
+  claim every k in 0..packed.size { packed[k] == (old packed)[k] & mask }
+
+  for edit number in packed { number &= mask }
+}
+
+// Unpacks the numbers from `start` on that differ only in their indexes, and returns their end.
+inline fn unpack_tie(edit packed: [u64], start: Size, mask: u64) -> Size {
+  require start < packed.size
+  claim start < result <= packed.size and is_tie(old packed, start, result, mask)
+  claim every k in 0..packed.size {
+    packed[k] == if start <= k < result { (old packed)[k] & mask } else { (old packed)[k] }
+  }
+
+  first = packed[start]
+  packed[start] = first & mask
+  var end = start + 1
+  while end < packed.size and (packed[end] ^ first) <= mask {
+    invariant start < end <= packed.size
+    invariant every k in start..end { (old packed)[k] ^ first <= mask }
+    invariant every k in 0..packed.size {
+      packed[k] == if start <= k < end { (old packed)[k] & mask } else { (old packed)[k] }
+    }
+
+    packed[end] &= mask
+    end += 1
+  }
+
+  end
 }
 
 // Puts bytes of each key above its index. It skips those that all of the keys share, and returns
 // the depth that it got to, or none if the keys ran out first.
 fn pack<T: Keyed>(text: [u8], items: [T], edit indexes: [u64], depth: Size, mask: u64) -> Size? {
+  proved require is_mask(mask) and every index in indexes { index <= mask }
+  proved require all_agree(text, items, indexes, depth)
+  claim every k in 0..indexes.size { indexes[k] & mask == (old indexes)[k] }
+  claim if result is some(reached) { all_agree(text, items, old indexes, reached) }
+  claim if result is some(reached) {
+    every k, index in old indexes {
+      indexes[k] == packed_of(key_at(text, items, index), reached, mask, index)
+    }
+  }
+
+  spec given = indexes
+  prove every k in 0..given.size { given[k] & mask == given[k] } by {
+    index_is_kept(0, mask, given[k])
+  }
+
   var at = depth
   loop {
+    invariant every k in 0..indexes.size { indexes[k] & mask == given[k] }
+    invariant all_agree(text, items, given, at)
+
     first = word_at(text, items[Size(indexes[0] & mask)].place(), at)
     var differences: u64 = 0, longest: u32 = 0
-    for edit packed in indexes {
+    for done, edit packed in indexes {
+      invariant every k in 0..indexes.size { indexes[k] & mask == given[k] }
+      invariant every k in 0..done {
+        indexes[k] == packed_of(key_at(text, items, given[k]), at, mask, given[k])
+      }
+
+      invariant every k in 0..done {
+        word_of(key_at(text, items, given[k]), at) ^ first <= differences
+      }
+
       index = packed & mask
+      prove index == given[done]
       place = items[Size(index)].place()
       word = word_at(text, place, at)
       differences |= word ^ first
       longest = max(longest, place.end - place.start)
+      proof index_is_kept(word, mask, index)
       packed = (word & ~mask) | index
     }
 
@@ -103,6 +260,13 @@ fn pack<T: Keyed>(text: [u8], items: [T], edit indexes: [u64], depth: Size, mask
     // Another pass is only worth it if it gains a few bytes, and the keys have more to give.
     shared = differences.leading_zeros() / 8
     if shared < 3 or longest <= at + (mask.leading_zeros() / 8) { return at }
+    prove every k in 0..given.size {
+      agree(key_at(text, items, given[k]), key_at(text, items, given[0]), at + shared)
+    } by {
+      fewer_leading_zeros(word_of(key_at(text, items, given[k]), at) ^ first, differences)
+      words_agree(key_at(text, items, given[k]), key_at(text, items, given[0]), at, shared)
+    }
+
     at += shared
   }
 }
@@ -121,19 +285,103 @@ const leading_bytes: [u64; 9] = [
 
 // Returns eight bytes of a key, with zeros for those past its end.
 inline fn word_at(text: [u8], place: Place, depth: Size) -> u64 {
+  claim result == word_of(key_of(text, place), depth)
+
   start = min(Int(place.start) + depth, Int(place.end))
-  text.load_be64(start) & leading_bytes[min(Int(place.end) - start, 8)]
+  size = min(Int(place.end) - start, 8)
+  loaded = text.load_be64(start)
+  proof first_byte_is_highest(text, start)
+  proof leading_bytes_are_kept(loaded, size)
+  prove every k in 0..8 {
+    padded(key_of(text, place), depth + k) == if k < size { text[start + k] } else { 0 }
+  }
+
+  proof same_bytes_same_word(loaded & leading_bytes[size], word_of(key_of(text, place), depth))
+  loaded & leading_bytes[size]
 }
 
+// A Shell sort, which needs no memory. Returns whether any of the keys are equal.
 fn sort_by_comparing<T: Keyed>(text: [u8], items: [T], edit indexes: [u64]) -> Bool {
-  sorted.sort_unstable(edit indexes, (a, b) => {
-    is_before(text, items[Size(a)].place(), items[Size(b)].place())
-  })
+  claim is_permutation(indexes, old indexes)
+  claim is_in_order(text, items, indexes)
+  claim result == has_repeat(text, items, indexes)
+
+  // A section's duplicates are in order to begin with.
+  var gap = if indexes.size <= max_compared or seems_sorted(text, items, indexes) {
+    1
+  } else {
+    indexes.size
+  }
+
+  loop {
+    invariant is_permutation(indexes, old indexes)
+
+    gap = (gap * 3 / 8) | 1
+    spec earlier = indexes
+    sort_by_insertion(text, items, edit indexes, gap)
+    proof permutation_transitive(indexes, earlier, old indexes)
+    if gap == 1 { return has_equal_neighbors(text, items, indexes) }
+  }
+}
+
+fn seems_sorted<T: Keyed>(text: [u8], items: [T], indexes: [u64]) -> Bool {
+  every at in 1..indexes.size {
+    not is_item_before(text, items, indexes[at], indexes[at - 1])
+  }
+}
+
+// Sorts the items that are `gap` apart.
+inline fn sort_by_insertion<T: Keyed>(text: [u8], items: [T], edit indexes: [u64], gap: Size) {
+  require gap > 0
+  claim is_permutation(indexes, old indexes)
+  claim if gap == 1 { is_in_order(text, items, indexes) }
+
+  for next in gap..indexes.size {
+    invariant is_permutation(indexes, old indexes)
+    invariant if gap == 1 {
+      every k in 1..min(next, indexes.size) { may_follow(text, items, indexes[k], indexes[k - 1]) }
+    }
+
+    var at = next
+    while at >= gap and is_item_before(text, items, indexes[at], indexes[at - gap]) {
+      invariant is_permutation(indexes, old indexes) and 0 <= at <= next
+      invariant if gap == 1 {
+        every k in 1..next + 1 {
+          k == at or may_follow(text, items, indexes[k], indexes[k - 1])
+        }
+      }
+
+      invariant if gap == 1 and 0 < at < next {
+        may_follow(text, items, indexes[at + 1], indexes[at - 1])
+      }
+
+      indexes.swap(at - gap, at)
+      at -= gap
+    }
+  }
+}
+
+inline fn has_equal_neighbors<T: Keyed>(text: [u8], items: [T], indexes: [u64]) -> Bool {
+  claim result == has_repeat(text, items, indexes)
 
   for at in 1..indexes.size {
+    invariant every k in 1..min(at, indexes.size) {
+      key_at(text, items, indexes[k]) != key_at(text, items, indexes[k - 1])
+    }
+
     (a, b) = (items[Size(indexes[at - 1])].place(), items[Size(indexes[at])].place())
     if text[a.start..a.end] == text[b.start..b.end] { return true }
   }
 
   false
+}
+
+spec fn may_follow<T: Keyed>(text: [u8], items: [T], later: Int, earlier: Int) -> Bool {
+  not precedes(text, place_at(items, later), place_at(items, earlier))
+}
+
+inline fn is_item_before<T: Keyed>(text: [u8], items: [T], a: u64, b: u64) -> Bool {
+  claim result == not may_follow(text, items, a, b)
+
+  is_before(text, items[Size(a)].place(), items[Size(b)].place())
 }
