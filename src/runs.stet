@@ -3,10 +3,12 @@
 //
 // A run is a series of records. Each has its piece (see blocks.stet), its line, its key's size and
 // its key. The children's text is elsewhere, so a merge doesn't move it.
+part proofs/runs
+
 import bytes { Bytes }
 import ./blocks { Piece, piece_size }
 import ./duplicates { Duplicates }
-import ./keys { Keyed, Place, Ranking }
+import ./keys { Keyed, Place, Ranking, precedes }
 import ./spill { Extent, Pile, Reader, Spill }
 import ./syntax { Order }
 
@@ -211,21 +213,140 @@ fn Merger.record(self, rank: Size) -> Record {
 
 // Sorts the records that come next, and returns false if there are none.
 fn Merger.next_batch(edit self, spill: Spill) -> Bool {
-  var bound: Place? = none
-  for edit cursor in @cursors {
-    cursor.refill(spill, edit @buffer)
-    if cursor.unread.size() == 0 { continue }
-    last = cursor.key_at(@buffer, cursor.last)
-    if bound is not some(least) or keys.is_before(@buffer, last, least) { bound = last }
+  claim if succeeds {
+    @ranking.lists_once(@batch.size) and @ranking.is_sorted(@buffer, @batch)
   }
 
-  @batch.clear()
-  for edit cursor in @cursors { cursor.take_up_to(bound, @buffer, edit @batch) }
+  for edit cursor in @cursors { cursor.refill(spill, edit @buffer) }
+  take_batch(edit @cursors, @buffer, edit @batch)
   @ranking.sort(@buffer, @batch)
   not @batch.is_empty()
 }
 
+// Replaces the batch with the buffered records that no other can come before.
+fn take_batch(edit cursors: [Cursor], buffer: [u8], edit batch: List<Buffered>) {
+  // Each record is either taken or left, and none is lost or repeated.
+  claim is_permutation(batch + all_waiting(cursors, buffer), all_waiting(old cursors, buffer))
+
+  // If the runs are in order, all that's taken comes before all that's left in the buffer.
+  claim if (every cursor in old cursors { is_ascending(buffer, cursor.waiting(buffer)) }) {
+    every taken in batch {
+      every cursor in cursors {
+        every left in cursor.waiting(buffer) { precedes(buffer, taken.key, left.key) }
+      }
+    }
+  }
+
+  // Nor is it after the last record that has been read from any run that has more.
+  claim if (every cursor in old cursors { is_ascending(buffer, cursor.waiting(buffer)) }) {
+    every taken in batch {
+      every cursor in old cursors {
+        cursor.has_ended() or not precedes(buffer, cursor.last_key(buffer), taken.key)
+      }
+    }
+  }
+
+  bound = least_last_key(cursors, buffer)
+  spec given = cursors
+  spec is_ordered = every cursor in given { is_ascending(buffer, cursor.waiting(buffer)) }
+  batch.clear()
+  for at in 0..cursors.size {
+    invariant cursors[at..] == given[at..]
+    invariant is_permutation(
+      batch + all_waiting(cursors[..at], buffer),
+      all_waiting(given[..at], buffer),
+    )
+    invariant if is_ordered {
+      every taken in batch { not is_past(buffer, bound, taken) }
+    }
+
+    invariant if is_ordered {
+      every k in 0..at {
+        every left in cursors[k].waiting(buffer) { is_past(buffer, bound, left) }
+      }
+    }
+
+    spec (earlier, done) = (batch, cursors[..at])
+    cursors[at].take_up_to(bound, buffer, edit batch)
+    prove cursors[..at + 1] == done + [cursors[at]] and given[..at + 1] == given[..at] + [given[at]]
+    proof one_more_run(buffer, done, given[..at], cursors[at], given[at], earlier, batch)
+  }
+
+  prove cursors[..cursors.size] == cursors and given[..given.size] == given
+}
+
+// Nothing that's still on the disk can come before this. It's none once all has been read.
+inline fn least_last_key(cursors: [Cursor], buffer: [u8]) -> Place? {
+  claim every cursor in cursors {
+    cursor.has_ended()
+      or result is some(least) and not precedes(buffer, cursor.last_key(buffer), least)
+  }
+
+  var bound: Place? = none
+  for at, cursor in cursors {
+    invariant every k in 0..at {
+      cursors[k].has_ended()
+        or bound is some(least) and not precedes(buffer, cursors[k].last_key(buffer), least)
+    }
+
+    if cursor.unread.size() == 0 { continue }
+    last = cursor.key_at(buffer, cursor.last)
+    if bound is not some(least) or keys.is_before(buffer, last, least) { bound = last }
+  }
+
+  bound
+}
+
+// The key and line of the record that starts here, if its numbers are in range.
+spec fn key_of_record(buffer: [u8], at: Int, lines_above: Int) -> Place? {
+  opaque
+
+  claim if result is some(key) { at + head_size == key.start <= key.end }
+
+  if not 0 <= at <= buffer.size - head_size { return none }
+  head = buffer[at..at + head_size]
+  end = at + head_size + head.load_le32(piece_size + 8)
+  line = lines_above + head.load_le64(piece_size)
+  if end > u32.max_value() or not Int.min_value() <= line <= Int.max_value() { return none }
+  Place { start: u32(at + head_size), end: u32(end), line }
+}
+
+spec fn records(buffer: [u8], at: Int, end: Int, lines_above: Int) -> [Buffered] {
+  decreases max(end - at, 0)
+
+  if at >= end { return [] }
+  key = key_of_record(buffer, at, lines_above) else return []
+  [Buffered { key }] + records(buffer, key.end, end, lines_above)
+}
+
+// The run's records that are in the buffer, and haven't been taken.
+spec fn Cursor.waiting(self, buffer: [u8]) -> [Buffered] {
+  records(buffer, @at, @end, @lines_above)
+}
+
+spec fn all_waiting(cursors: [Cursor], buffer: [u8]) -> [Buffered] {
+  cursors.flat_map(cursor => cursor.waiting(buffer))
+}
+
+spec fn Cursor.has_ended(self) -> Bool { @unread.start == @unread.end }
+
+spec fn Cursor.last_key(self, buffer: [u8]) -> Place {
+  key_of_record(buffer, @last, @lines_above) else Place { start: 0, end: 0, line: 0 }
+}
+
+spec fn is_ascending(buffer: [u8], run: [Buffered]) -> Bool {
+  every at in 0..run.size {
+    every lower in 0..at { not precedes(buffer, run[at].key, run[lower].key) }
+  }
+}
+
+spec fn is_past(buffer: [u8], bound: Place?, record: Buffered) -> Bool {
+  bound is some(limit) and precedes(buffer, limit, record.key)
+}
+
 inline fn Cursor.key_at(self, buffer: [u8], record: Size) -> Place {
+  claim key_of_record(buffer, record, @lines_above) == result
+
   head = buffer[record..record + head_size]
   start = u32(record + head_size)
   Place {
@@ -257,12 +378,37 @@ fn Cursor.refill(edit self, index: Spill, edit buffer: [u8]) {
 // Moves the records that aren't after `bound` to the batch. It tries twice as many each time, so it
 // makes few comparisons, and does little work for a run that has little to give.
 fn Cursor.take_up_to(edit self, bound: Place?, buffer: [u8], edit batch: List<Buffered>) {
+  claim (old batch).is_prefix_of(batch)
+  claim batch[old batch.size..] + @waiting(buffer) == (old self).waiting(buffer)
+  claim if is_ascending(buffer, (old self).waiting(buffer)) {
+    every taken in batch[old batch.size..] { not is_past(buffer, bound, taken) }
+  }
+
+  claim if is_ascending(buffer, (old self).waiting(buffer)) {
+    every left in @waiting(buffer) { is_past(buffer, bound, left) }
+  }
+
+  spec (run, earlier) = (@waiting(buffer), batch)
   var step = 1
   while @at < @end {
+    invariant step > 0 and 0 <= batch.size - earlier.size <= run.size
+    invariant batch == earlier + run[..batch.size - earlier.size]
+    invariant @waiting(buffer) == run[batch.size - earlier.size..]
+    invariant batch.size == earlier.size or not is_past(buffer, bound, batch[batch.size - 1])
+
     first = batch.size
     var at = @at
     while at < @end and batch.size < first + step {
+      invariant first <= batch.size <= earlier.size + run.size
+      invariant batch.size > first or at == @at
+      invariant batch == earlier + run[..batch.size - earlier.size]
+      invariant records(buffer, at, @end, @lines_above) == run[batch.size - earlier.size..]
+
       key = @key_at(buffer, at)
+      prove run[batch.size - earlier.size..]
+        == [Buffered { key }] + records(buffer, key.end, @end, @lines_above)
+      prove batch.size - earlier.size < run.size
+        and run[batch.size - earlier.size] == Buffered { key }
       batch.push(Buffered { key })
       at = key.end
     }
@@ -271,9 +417,25 @@ fn Cursor.take_up_to(edit self, bound: Place?, buffer: [u8], edit batch: List<Bu
       count =
         batch[first..].partition_point(record => not keys.is_before(buffer, limit, record.key))
       @at = batch[first + count].key.start - head_size
-      return batch.truncate(first + count)
+      spec taken = first + count - earlier.size
+      prove batch[first + count] == run[taken]
+      proof records_resume(buffer, old @at, @end, @lines_above, taken)
+      prove precedes(buffer, limit, run[taken].key)
+      prove taken == 0 or batch[first + count - 1] == run[taken - 1]
+      prove if is_ascending(buffer, run) {
+        (every record in run[..taken] { not precedes(buffer, limit, record.key) })
+          and (every record in run[taken..] { precedes(buffer, limit, record.key) })
+      } by {
+        split_at_bound(buffer, run, limit, taken)
+      }
+
+      batch.truncate(first + count)
+      prove batch[earlier.size..] == run[..taken] and @waiting(buffer) == run[taken..]
+      return
     }
 
     (@at, step) = (at, 2 * step)
   }
+
+  prove batch[earlier.size..] == run
 }

@@ -1,0 +1,73 @@
+// Facts about the records in a merge's buffer.
+part of runs
+
+// The records from any one of them on are the rest of the list.
+proof fn records_resume(buffer: [u8], at: Int, end: Int, lines_above: Int, count: Int) {
+  require 0 <= count < records(buffer, at, end, lines_above).size
+  decreases count
+  claim records(
+    buffer,
+    records(buffer, at, end, lines_above)[count].key.start - head_size,
+    end,
+    lines_above,
+  ) == records(buffer, at, end, lines_above)[count..]
+
+  if count > 0 {
+    records_resume(
+      buffer,
+      records(buffer, at, end, lines_above)[0].key.end,
+      end,
+      lines_above,
+      count - 1,
+    )
+  }
+}
+
+proof fn split_at_bound(buffer: [u8], run: [Buffered], limit: Place, count: Int) {
+  require is_ascending(buffer, run), 0 <= count <= run.size
+  require count == 0 or not precedes(buffer, limit, run[count - 1].key)
+  require count == run.size or precedes(buffer, limit, run[count].key)
+  claim every record in run[..count] { not precedes(buffer, limit, record.key) }
+  claim every record in run[count..] { precedes(buffer, limit, record.key) }
+}
+
+proof fn one_more_run(
+  buffer: [u8],
+  now: [Cursor],
+  was: [Cursor],
+  cursor: Cursor,
+  given: Cursor,
+  earlier: [Buffered],
+  batch: [Buffered],
+) {
+  require is_permutation(earlier + all_waiting(now, buffer), all_waiting(was, buffer))
+  require earlier.is_prefix_of(batch),
+    batch[earlier.size..] + cursor.waiting(buffer) == given.waiting(buffer)
+  claim is_permutation(
+    batch + all_waiting(now + [cursor], buffer),
+    all_waiting(was + [given], buffer),
+  )
+
+  prove all_waiting(now + [cursor], buffer) == all_waiting(now, buffer) + cursor.waiting(buffer)
+  prove all_waiting(was + [given], buffer) == all_waiting(was, buffer) + given.waiting(buffer)
+  prove batch == earlier + batch[earlier.size..]
+
+  shared_out(
+    earlier,
+    all_waiting(now, buffer),
+    all_waiting(was, buffer),
+    batch[earlier.size..],
+    cursor.waiting(buffer),
+  )
+}
+
+proof fn shared_out(
+  taken: [Buffered],
+  left: [Buffered],
+  all: [Buffered],
+  more_taken: [Buffered],
+  more_left: [Buffered],
+) {
+  require is_permutation(taken + left, all)
+  claim is_permutation((taken + more_taken) + (left + more_left), all + (more_taken + more_left))
+}
