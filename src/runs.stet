@@ -102,6 +102,8 @@ pub type Merger {
   cursors: List<Cursor> = [],
   batch: List<Buffered>,
   ranking: Ranking,
+  latest_key: List<u8> = [],  // of the record that the batches so far have ended with
+  latest_line: Int = -1,
 }
 
 pub fn Merger.new(limits: MergeLimits) -> Merger {
@@ -145,6 +147,8 @@ fn pop_runs(edit pile: Pile<Run>, spill: Spill, count: Int) -> List<Run> {
 
 fn Merger.open(edit self, runs: [Run], smallest_buffer: Size) {
   @cursors.clear()
+  @latest_key.clear()
+  @latest_line = -1
   var start = 0
   for run in runs {
     share = min(@limits.memory / runs.size - cursor_overhead, @limits.max_buffer)
@@ -217,11 +221,41 @@ fn Merger.next_batch(edit self, spill: Spill) -> Bool {
     @ranking.lists_once(@batch.size) and @ranking.is_sorted(@buffer, @batch)
   }
 
+  // No proof can see what's on the disk, so these two rules are checked on every call.
+  claim if succeeds and not result {
+    every cursor in @cursors { cursor.is_used_up() }
+  }
+
+  claim if succeeds and result {
+    first = keys.place_at(@batch, @ranking.item_at(0))
+    (old @latest_key[..], old @latest_line) < (keys.key_of(@buffer, first), first.line)
+  }
+
+  claim if succeeds and result {
+    last = keys.place_at(@batch, @ranking.item_at(@batch.size - 1))
+    @latest_key == keys.key_of(@buffer, last) and @latest_line == last.line
+  }
+
   for edit cursor in @cursors { cursor.refill(spill, edit @buffer) }
   take_batch(edit @cursors, @buffer, edit @batch)
   @ranking.sort(@buffer, @batch)
-  not @batch.is_empty()
+  if @batch.is_empty() {
+    if not @cursors.all(cursor => cursor.is_used_up()) { panic("a merge takes all of its runs") }
+    return false
+  }
+
+  (first, last) = (@key(0), @key(@batch.size - 1))
+  if (@buffer[first.start..first.end], first.line) <= (@latest_key[..], @latest_line) {
+    panic("each batch of a merge comes after the one before")
+  }
+
+  @latest_key.clear()
+  @latest_key.extend(@buffer[last.start..last.end])
+  @latest_line = last.line
+  true
 }
+
+fn Cursor.is_used_up(self) -> Bool { @at == @filled and @unread.start == @unread.end }
 
 // Replaces the batch with the buffered records that no other can come before.
 fn take_batch(edit cursors: [Cursor], buffer: [u8], edit batch: List<Buffered>) {
