@@ -39,7 +39,6 @@ pub fn Ranking.sort<T: Keyed>(edit self, text: [u8], items: [T]) {
   edit indexes = @indexes[..items.size]
   for at in 0..indexes.size { indexes[at] = u64(at) }
   spec given = indexes
-  prove every at in 0..given.size { given[at] == at }
   has_duplicates = sort_from(text, items, edit indexes, 0, 0)
   proof each_index_once(indexes, given)
   proof all_in_order(text, items, indexes)
@@ -153,22 +152,16 @@ fn sort_from<T: Keyed>(
 
     spec done = indexes[..start]
     end = unpack_tie(edit indexes, start, mask)
-    prove indexes[..start] == done
-    prove indexes[end..] == packed[end..]
     prove indexes[start..end] == order[start..end]
     proof tie_is_apart(text, items, packed, start, end, packed_from, mask)
     has_repeats =
       end - start > 1 and sort_from(text, items, edit indexes[start..end], tied_depth, round + 1)
-    prove indexes[..start] == done
     prove is_permutation(indexes[start..end], order[start..end])
     proof tie_is_added(text, items, done, indexes[start..end], order, has_duplicates, has_repeats)
-    prove indexes[..end] == done + indexes[start..end]
     if has_repeats { has_duplicates = true }
     start = end
   }
 
-  prove indexes[..start] == indexes and order[..start] == order
-  proof permutation_transitive(indexes, order, old indexes)
   has_duplicates
 }
 
@@ -197,12 +190,6 @@ inline fn unpack_tie(edit packed: [u64], start: Size, mask: u64) -> Size {
   packed[start] = first & mask
   var end = start + 1
   while end < packed.size and (packed[end] ^ first) <= mask {
-    invariant start < end <= packed.size
-    invariant every k in start..end { (old packed)[k] ^ first <= mask }
-    invariant every k in 0..packed.size {
-      packed[k] == if start <= k < end { (old packed)[k] & mask } else { (old packed)[k] }
-    }
-
     packed[end] &= mask
     end += 1
   }
@@ -224,9 +211,6 @@ fn pack<T: Keyed>(text: [u8], items: [T], edit indexes: [u64], depth: Size, mask
   }
 
   spec given = indexes
-  prove every k in 0..given.size { given[k] & mask == given[k] } by {
-    index_is_kept(0, mask, given[k])
-  }
 
   var at = depth
   loop {
@@ -236,11 +220,6 @@ fn pack<T: Keyed>(text: [u8], items: [T], edit indexes: [u64], depth: Size, mask
     first = word_at(text, items[Size(indexes[0] & mask)].place(), at)
     var differences: u64 = 0, longest: u32 = 0
     for done, edit packed in indexes {
-      invariant every k in 0..indexes.size { indexes[k] & mask == given[k] }
-      invariant every k in 0..done {
-        indexes[k] == packed_of(key_at(text, items, given[k]), at, mask, given[k])
-      }
-
       invariant every k in 0..done {
         word_of(key_at(text, items, given[k]), at) ^ first <= differences
       }
@@ -263,7 +242,6 @@ fn pack<T: Keyed>(text: [u8], items: [T], edit indexes: [u64], depth: Size, mask
     prove every k in 0..given.size {
       agree(key_at(text, items, given[k]), key_at(text, items, given[0]), at + shared)
     } by {
-      fewer_leading_zeros(word_of(key_at(text, items, given[k]), at) ^ first, differences)
       words_agree(key_at(text, items, given[k]), key_at(text, items, given[0]), at, shared)
     }
 
@@ -314,12 +292,8 @@ fn sort_by_comparing<T: Keyed>(text: [u8], items: [T], edit indexes: [u64]) -> B
   }
 
   loop {
-    invariant is_permutation(indexes, old indexes)
-
     gap = (gap * 3 / 8) | 1
-    spec earlier = indexes
     sort_by_insertion(text, items, edit indexes, gap)
-    proof permutation_transitive(indexes, earlier, old indexes)
     if gap == 1 { return has_equal_neighbors(text, items, indexes) }
   }
 }
@@ -337,7 +311,6 @@ inline fn sort_by_insertion<T: Keyed>(text: [u8], items: [T], edit indexes: [u64
   claim if gap == 1 { is_in_order(text, items, indexes) }
 
   for next in gap..indexes.size {
-    invariant is_permutation(indexes, old indexes)
     invariant if gap == 1 {
       every k in 1..min(next, indexes.size) { may_follow(text, items, indexes[k], indexes[k - 1]) }
     }
@@ -365,10 +338,6 @@ inline fn has_equal_neighbors<T: Keyed>(text: [u8], items: [T], indexes: [u64]) 
   claim result == has_repeat(text, items, indexes)
 
   for at in 1..indexes.size {
-    invariant every k in 1..min(at, indexes.size) {
-      key_at(text, items, indexes[k]) != key_at(text, items, indexes[k - 1])
-    }
-
     (a, b) = (items[Size(indexes[at - 1])].place(), items[Size(indexes[at])].place())
     if text[a.start..a.end] == text[b.start..b.end] { return true }
   }

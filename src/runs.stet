@@ -317,12 +317,7 @@ inline fn least_last_key(cursors: [Cursor], buffer: [u8]) -> Place? {
   }
 
   var bound: Place? = none
-  for at, cursor in cursors {
-    invariant every k in 0..at {
-      cursors[k].has_ended()
-        or bound is some(least) and not precedes(buffer, cursors[k].last_key(buffer), least)
-    }
-
+  for cursor in cursors {
     if cursor.unread.size() == 0 { continue }
     last = cursor.key_at(buffer, cursor.last)
     if bound is not some(least) or keys.is_before(buffer, last, least) { bound = last }
@@ -427,22 +422,18 @@ fn Cursor.take_up_to(edit self, bound: Place?, buffer: [u8], edit batch: List<Bu
   while @at < @end {
     invariant step > 0 and 0 <= batch.size - earlier.size <= run.size
     invariant batch == earlier + run[..batch.size - earlier.size]
+
+    // The batch has the start of the run, and the rest of it is still waiting.
     invariant @waiting(buffer) == run[batch.size - earlier.size..]
     invariant batch.size == earlier.size or not is_past(buffer, bound, batch[batch.size - 1])
 
     first = batch.size
     var at = @at
     while at < @end and batch.size < first + step {
-      invariant first <= batch.size <= earlier.size + run.size
-      invariant batch.size > first or at == @at
       invariant batch == earlier + run[..batch.size - earlier.size]
       invariant records(buffer, at, @end, @lines_above) == run[batch.size - earlier.size..]
 
       key = @key_at(buffer, at)
-      prove run[batch.size - earlier.size..]
-        == [Buffered { key }] + records(buffer, key.end, @end, @lines_above)
-      prove batch.size - earlier.size < run.size
-        and run[batch.size - earlier.size] == Buffered { key }
       batch.push(Buffered { key })
       at = key.end
     }
@@ -452,24 +443,16 @@ fn Cursor.take_up_to(edit self, bound: Place?, buffer: [u8], edit batch: List<Bu
         batch[first..].partition_point(record => not keys.is_before(buffer, limit, record.key))
       @at = batch[first + count].key.start - head_size
       spec taken = first + count - earlier.size
-      prove batch[first + count] == run[taken]
       proof records_resume(buffer, old @at, @end, @lines_above, taken)
-      prove precedes(buffer, limit, run[taken].key)
-      prove taken == 0 or batch[first + count - 1] == run[taken - 1]
       prove if is_ascending(buffer, run) {
         (every record in run[..taken] { not precedes(buffer, limit, record.key) })
           and (every record in run[taken..] { precedes(buffer, limit, record.key) })
-      } by {
-        split_at_bound(buffer, run, limit, taken)
       }
 
       batch.truncate(first + count)
-      prove batch[earlier.size..] == run[..taken] and @waiting(buffer) == run[taken..]
       return
     }
 
     (@at, step) = (at, 2 * step)
   }
-
-  prove batch[earlier.size..] == run
 }

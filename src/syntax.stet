@@ -124,15 +124,11 @@ pub inline fn classify_common(head: [u8], size: Size) -> CommonLine {
   if stop >= size or stop == start or head[stop] != '=' { return :other }
   if first == '!' or first == byte_order_mark[0] { return :other }
   end = bit_width_below(filled, stop)
-  prove every at in 0..64 { has_bit(filled, at) == not is_blank(head[at]) }
-  prove start < end <= stop
-  prove is_key_before(head, Key { start, end }, stop)
   prove every line: List<u8> {
     if starts_line(head[..size], line) {
       classify(line) returns :entry(plain) and plain == Key { start, end }
     }
   } by {
-    prove every at in 0..size { line[at] == head[at] }
     entry_is_found(line, Key { start, end }, stop)
   }
 

@@ -45,8 +45,6 @@ proof fn leading_bytes_are_kept(word: u64, count: Int) {
   require 0 <= count <= 8
   claim every k in 0..8 {
     byte_of(word & leading_bytes[count], 7 - k) == if k < count { byte_of(word, 7 - k) } else { 0 }
-  } by {
-    cases count
   }
 }
 
@@ -74,21 +72,12 @@ proof fn words_agree(a: [u8], b: [u8], depth: Int, count: Int) {
   claim agree(a, b, depth + count)
 
   first_difference(word_of(a, depth), word_of(b, depth))
-  prove every k in 0..count { padded(a, depth + k) == padded(b, depth + k) }
-  prove every at in depth..depth + count {
-    padded(a, depth + (at - depth)) == padded(b, depth + (at - depth))
-  }
 }
 
 // Padding can make different keys tie, but never puts them in the wrong order.
 proof fn byte_decides(a: [u8], b: [u8], at: Int) {
   require at >= 0, agree(a, b, at), padded(a, at) < padded(b, at)
   claim a < b
-
-  common = min(at, a.size)
-  prove every k in 0..common { a[k] == b[k] } by { prove padded(a, k) == padded(b, k) }
-  prove a[..common] == b[..common]
-  less_past(a, b, common)
 }
 
 proof fn word_decides(a: [u8], b: [u8], depth: Int) {
@@ -97,8 +86,6 @@ proof fn word_decides(a: [u8], b: [u8], depth: Int) {
 
   count = (word_of(a, depth) ^ word_of(b, depth)).leading_zeros() / 8
   first_difference(word_of(a, depth), word_of(b, depth))
-  words_agree(a, b, depth, count)
-  prove byte_of(word_of(a, depth), 7 - count) < byte_of(word_of(b, depth), 7 - count)
   byte_decides(a, b, depth + count)
 }
 
@@ -120,11 +107,6 @@ proof fn packed_order(a: [u8], b: [u8], depth: Int, mask: u64, i: u64, j: u64) {
   prove if (p | mask) < q { x < y } by bits
   if (p ^ q) <= mask { words_agree(a, b, depth, mask.leading_zeros() / 8) }
   if (p | mask) < q { word_decides(a, b, depth) }
-}
-
-proof fn fewer_leading_zeros(small: u64, large: u64) {
-  require small <= large
-  claim large.leading_zeros() <= small.leading_zeros() by bits
 }
 
 proof fn index_is_kept(word: u64, mask: u64, index: u64) {
@@ -179,7 +161,6 @@ proof fn sorted_numbers<T: Keyed>(
 
   prove unpacked(unsorted, mask) == given
 
-  permutation_map(packed, unsorted, number => number & mask)
   permutation_has_same_items(packed, unsorted)
   prove every k in 0..packed.size {
     packed[k] & mask < items.size
@@ -300,29 +281,7 @@ proof fn tie_is_added<T: Keyed>(
   claim is_sorted_up_to(text, items, done + tie, order, had_duplicates or has_repeats)
 
   (start, end) = (done.size, done.size + tie.size)
-  permutation_has_same_items(tie, order[start..end])
-  prove order[..end] == order[..start] + order[start..end]
-  prove is_permutation(done + tie, order[..end])
-  prove any j in start..end { order[j] == tie[0] }
-  prove any j in start..end { order[j] == tie[tie.size - 1] }
   prove start == 0 or key_at(text, items, done[start - 1]) < key_at(text, items, tie[0])
-  prove every k in end..order.size {
-    key_at(text, items, tie[tie.size - 1]) < key_at(text, items, order[k])
-  }
-
-  lists_are_joined(text, items, done, tie)
-}
-
-proof fn lists_are_joined<T: Keyed>(text: [u8], items: [T], low: [u64], high: [u64]) {
-  require is_in_order(text, items, low), is_in_order(text, items, high), high.size > 0
-  require low.size == 0 or key_at(text, items, low[low.size - 1]) < key_at(text, items, high[0])
-  claim is_in_order(text, items, low + high)
-  claim has_repeat(text, items, low + high)
-    == (has_repeat(text, items, low) or has_repeat(text, items, high))
-
-  both = low + high
-  prove every k in 0..low.size { low[k] == both[k] }
-  prove every k in 0..high.size { high[k] == both[low.size + k] }
 }
 
 spec fn is_each_index_once(indexes: [u64]) -> Bool {
@@ -338,14 +297,6 @@ spec fn is_each_index_once(indexes: [u64]) -> Bool {
 proof fn each_index_once(indexes: [u64], given: [u64]) {
   require is_permutation(indexes, given), every at in 0..given.size { given[at] == at }
   claim is_each_index_once(indexes)
-
-  permutation_has_same_items(indexes, given)
-  permutation_distinct(indexes, given, index => index)
-  prove every index in 0..indexes.size {
-    any rank in 0..indexes.size { indexes[rank] == index }
-  } by {
-    prove any rank in 0..indexes.size { indexes[rank] == given[index] }
-  }
 }
 
 proof fn all_in_order<T: Keyed>(text: [u8], items: [T], indexes: [u64]) {
@@ -360,16 +311,11 @@ proof fn equal_keys_meet<T: Keyed>(text: [u8], items: [T], indexes: [u64]) {
   require indexes.size == items.size, is_each_index_once(indexes), is_in_order(text, items, indexes)
   claim has_repeat(text, items, indexes) == has_equal_keys(text, items)
 
-  all_in_order(text, items, indexes)
-  if has_repeat(text, items, indexes) {
-    prove has_equal_keys(text, items)
-  } else {
+  if not has_repeat(text, items, indexes) {
     prove every rank in 0..indexes.size {
       every lower in 0..rank {
         key_at(text, items, indexes[lower]) < key_at(text, items, indexes[rank])
       }
     }
-
-    prove not has_equal_keys(text, items)
   }
 }

@@ -23,14 +23,6 @@ proof fn records_resume(buffer: [u8], at: Int, end: Int, lines_above: Int, count
   }
 }
 
-proof fn split_at_bound(buffer: [u8], run: [Buffered], limit: Place, count: Int) {
-  require is_ascending(buffer, run), 0 <= count <= run.size
-  require count == 0 or not precedes(buffer, limit, run[count - 1].key)
-  require count == run.size or precedes(buffer, limit, run[count].key)
-  claim every record in run[..count] { not precedes(buffer, limit, record.key) }
-  claim every record in run[count..] { precedes(buffer, limit, record.key) }
-}
-
 proof fn one_more_run(
   buffer: [u8],
   now: [Cursor],
@@ -47,27 +39,4 @@ proof fn one_more_run(
     batch + all_waiting(now + [cursor], buffer),
     all_waiting(was + [given], buffer),
   )
-
-  prove all_waiting(now + [cursor], buffer) == all_waiting(now, buffer) + cursor.waiting(buffer)
-  prove all_waiting(was + [given], buffer) == all_waiting(was, buffer) + given.waiting(buffer)
-  prove batch == earlier + batch[earlier.size..]
-
-  shared_out(
-    earlier,
-    all_waiting(now, buffer),
-    all_waiting(was, buffer),
-    batch[earlier.size..],
-    cursor.waiting(buffer),
-  )
-}
-
-proof fn shared_out(
-  taken: [Buffered],
-  left: [Buffered],
-  all: [Buffered],
-  more_taken: [Buffered],
-  more_left: [Buffered],
-) {
-  require is_permutation(taken + left, all)
-  claim is_permutation((taken + more_taken) + (left + more_left), all + (more_taken + more_left))
 }
