@@ -162,18 +162,62 @@ pub fn Tree.close_section<E>(edit self, found: fn([u8], Int, Int) fails E) {
   children = @children[section.first_child..]
   if @ranking.has_duplicates { @report_duplicates(children, found) }
   if section.order is :sorted {
-    var previous = section.node.first
-    for rank in 0..children.size {
-      child = children[@ranking.index(rank)]
-      @spans[previous].next = child.first
-      previous = child.last
-    }
-
-    @spans[previous].next = last
+    link(edit @spans, section.node.first, children, @ranking, last)
   }
 
   @children.truncate(section.first_child)
   @children.push(Node { ..section.node, last })
+}
+
+// Makes the children follow one another in the order of their ranks, between a section's brackets.
+inline fn link(edit spans: [Span], opener: u32, children: [Node], ranking: Ranking, closer: u32) {
+  proved require ranking.lists_once(children.size)
+
+  // The opener leads to the first child, each child to the next, and the last to the closer.
+  claim if end_apart(opener, children) {
+    every rank in 0..children.size + 1 {
+      spans.get(span_before(opener, children, ranking, rank))?.next
+        == if rank < children.size { children[ranking.item_at(rank)].first } else { closer }
+    }
+  }
+
+  // No span's text changes, and nor does any link inside a child.
+  claim every at in 0..spans.size {
+    spans[at].start == (old spans)[at].start and spans[at].end == (old spans)[at].end
+  }
+
+  claim every at in 0..spans.size {
+    spans[at] == (old spans)[at] or at == opener or any child in children { child.last == at }
+  }
+
+  var previous = opener
+  for rank in 0..children.size {
+    invariant previous == span_before(opener, children, ranking, rank)
+    invariant if end_apart(opener, children) {
+      every done in 0..rank {
+        spans.get(span_before(opener, children, ranking, done))?.next
+          == children[ranking.item_at(done)].first
+      }
+    }
+
+    child = children[ranking.index(rank)]
+    spans[previous].next = child.first
+    previous = child.last
+  }
+
+  spans[previous].next = closer
+}
+
+// No two of these end with the same span.
+spec fn end_apart(opener: u32, children: [Node]) -> Bool {
+  every at in 0..children.size {
+    children[at].last != opener
+      and every other in 0..at { children[other].last != children[at].last }
+  }
+}
+
+spec fn span_before(opener: u32, children: [Node], ranking: Ranking, rank: Int) -> u32 {
+  if rank <= 0 { opener } else { children.get(ranking.item_at(rank - 1))?.last else 0 }
 }
 
 // Keys are compared byte by byte, and equal ones keep their order. The children stay where they
