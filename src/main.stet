@@ -68,6 +68,11 @@ fn sort_in_order(take reader: io.Reader, memory: Budget) -> Sorted {
 }
 
 fn run(options: Options, memory: Budget) -> u8 {
+  // Exit code 0 means that all of the result was written, and all of the report.
+  claim if result == 0 {
+    Sorted.save_or_print returned _ and Duplicates.finish returned true
+  }
+
   cores.at_most(max(memory.stripes.workers, 1))
   sort(options.file?.path(), memory).save_or_print(options.out?.path()) catch e {
     _ = Duplicates.finish()
