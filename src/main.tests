@@ -205,12 +205,22 @@ test "a file that's replaced as the run starts is sorted whole, old or new" with
   with_tool(() => {
     (first, second) = (large_file("cba"), "A = new\n" + large_file("cba"))
     write_file("large", first)
-    write_file("next", second)
-    result = run_with_pause("large -m 8M", each(1..=8), () => {
-      main_host().run_function(() => io.rename("next", "large") catch e { panic("{e}") })
-    })
-
+    result = run_with_pause("large -m 8M", each(1..=8), () => replace_file(second))
     expect result == CommandResult { stdout: large_file("abc") }
       or result == CommandResult { stdout: "A = new\n" + large_file("abc") }
+  })
+}
+
+fn replace_file(text: Str) {
+  write_file("next", text)
+  main_host().run_function(() => io.rename("next", "large") catch e { panic("{e}") })
+}
+
+test "a new export that arrives during a sort in place isn't saved over" with scenarios {
+  with_tool(() => {
+    write_file("large", large_file("cba"))
+    result = run_with_pause("large -m 8M -o large", 20, () => replace_file("A = new\n"))
+    expect result == CommandResult { exit_code: 2, stderr: changed_message }
+    expect read_file("large") == "A = new\n"
   })
 }
