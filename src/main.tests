@@ -1,4 +1,5 @@
 // These tests run the real main on a simulated machine.
+import file_details
 import sim
 import server/scenarios {
   CommandResult, check_all_or_nothing, main_host, read_file, run_command, set_disk_fault,
@@ -143,15 +144,25 @@ test "whatever fails, a file that workers sort in place is the old one or the ne
 }
 
 // What another program does to the input. Only the last leaves it with a mistake.
-type Change = shortened | lengthened | rewritten | garbled
+type Change = shortened | lengthened | rewritten | replaced | garbled
 
 fn Change.applied_to(self, text: Str) -> Text {
   match self {
     :shortened => text[text.find_bytes("b [") else panic("it has that section")..]
     :lengthened => "{text}A = new\n"
-    :rewritten => text.replace("x", "y")
+    :rewritten | :replaced => text.replace("x", "y")
     :garbled => text.replace("=", "-")
   }
+}
+
+fn replace_file(text: Str) {
+  write_file("next", text)
+  main_host().run_function(() => io.rename("next", "large") catch e { panic("{e}") })
+}
+
+fn Change.write(self, changed: Str) {
+  wait(1s)
+  if self is :replaced { replace_file(changed) } else { write_file("large", changed) }
 }
 
 // Runs the command, and calls `meanwhile` just before one of its file operations.
@@ -168,12 +179,9 @@ test "a file that changes while it's read fails the run, and isn't saved over" w
   memory = memories[each(0..2)]
   with_tool(() => {
     write_file("large", large_file("cba"))
-    changed = each(Change.all).applied_to(large_file("cba"))
-    result = run_with_pause("large -m {memory} -o large", each(6, 20), () => {
-      wait(1s)
-      write_file("large", changed)
-    })
-
+    change = each(Change.all)
+    changed = change.applied_to(large_file("cba"))
+    result = run_with_pause("large -m {memory} -o large", each(6, 20), () => change.write(changed))
     expect result == CommandResult { exit_code: 2, stderr: changed_message }
     expect read_file("large") == changed
   })
@@ -211,16 +219,66 @@ test "a file that's replaced as the run starts is sorted whole, old or new" with
   })
 }
 
-fn replace_file(text: Str) {
-  write_file("next", text)
-  main_host().run_function(() => io.rename("next", "large") catch e { panic("{e}") })
-}
-
 test "a new export that arrives during a sort in place isn't saved over" with scenarios {
   with_tool(() => {
     write_file("large", large_file("cba"))
     result = run_with_pause("large -m 8M -o large", 20, () => replace_file("A = new\n"))
     expect result == CommandResult { exit_code: 2, stderr: changed_message }
     expect read_file("large") == "A = new\n"
+  })
+}
+
+// Makes the change just before this file operation, and returns false if the run had fewer. No
+// program can look at a file and replace it in one step, so nothing is promised for the last few,
+// when all of the result is waiting under another name.
+fn check_change_is_kept(command: Str, text: Str, change: Change, operation: Int) -> Bool {
+  (changed, stale) = (change.applied_to(text), run_command("", input: text).stdout)
+  write_file("large", text)
+  (result, paused) = sim.pause_at_file_operation(
+    operation,
+    1m,
+    () => run_command(command),
+    _ => {
+      var is_too_late = false
+      main_host().edit_disk(disk => {
+        is_too_late = disk.files.any((name, bytes) => name != "large" and bytes == stale.bytes)
+      })
+
+      change.write(changed)
+      is_too_late
+    },
+  )
+
+  is_too_late = paused else return false
+  if read_file("large") != changed and not is_too_late {
+    expect result == CommandResult {}
+    expect read_file("large") == run_command("", input: changed).stdout
+  }
+
+  true
+}
+
+test "whenever and however a file changes, a sort in place keeps the change" with scenarios {
+  with_tool(() => {
+    main_host().run_function(() => {
+      file_details.make_symlink("large", "link") catch e { panic("{e}") }
+    })
+
+    command = each("large -o large", "link -o large", "large -o link")
+    change = each(Change.all)
+    var operation = 1
+    while check_change_is_kept(command, "c = x\nb [\n]\na = x\n", change, operation) {
+      operation += 1
+    }
+  })
+}
+
+test "a sort in place that spills keeps a change too" with scenarios {
+  set_time_limit(120s)
+  memory = memories[each(0..2)]
+  with_tool(() => {
+    (command, text) = ("large -m {memory} -o large", large_file("cba"))
+    var operation = 1
+    while check_change_is_kept(command, text, :lengthened, operation) { operation += 40 }
   })
 }
