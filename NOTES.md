@@ -36,4 +36,6 @@
 - A file whose size or modification time changes while it's read fails the run with 2, as does one
   whose stripes are seen to have moved. One that's replaced by a rename is sorted as it was when it
   was opened.
+- A sort in place fails with 2, and saves nothing, if the file has been changed, replaced or removed
+  by the time the result is ready. `cat f | nestsort -o f` doesn't count as one.
 - A `--memory` above 8G acts as 8G.

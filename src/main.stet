@@ -11,6 +11,7 @@ import ./sorter { Sorter }
 import ./spill { TempFiles }
 import ./stripes
 import ./syntax { BadLine }
+import ./versions { Version }
 
 // Sorts every level of a nested translation file.
 data Options {
@@ -30,18 +31,26 @@ fn read_some(edit reader: io.Reader, edit into: [u8]) -> Size {
   size
 }
 
-fn sort(path: Path?, memory: Budget) -> Sorted {
+// Also returns what `out` was before the reading began, if it's the input itself.
+fn sort(path: Path?, out: Path?, memory: Budget) -> (Sorted, Version?) {
+  // This comes first, or a file that's replaced just after it's opened would seem to be another.
+  existing = if out is some(named) { Version.at(named) } else { none }
   file = if path is some(named) {
     io.open(named)
   } else {
-    io.open_stdin() else return sort_in_order(io.stdin(), memory)
+    io.open_stdin() else return (sort_in_order(io.stdin(), memory), none)
   }
 
-  opened = file.stat()
-  if opened.kind is not :file { return sort_in_order(file.into_reader(), memory) }
+  original = if existing is some(version) and version.is_of(file) { existing } else { none }
+  (sort_opened(file, memory), original)
+}
+
+fn sort_opened(take file: io.File, memory: Budget) -> Sorted {
+  opened = Version.of(file)
+  size = opened.size() else return sort_in_order(file.into_reader(), memory)
 
   // What was read from a file that changed may be parts of two versions, or seem to have a mistake.
-  sorted = sort_file(file, opened.size, memory) catch e {
+  sorted = sort_file(file, size, memory) catch e {
     check_unchanged(file, opened)
     fail e
   }
@@ -50,9 +59,8 @@ fn sort(path: Path?, memory: Budget) -> Sorted {
   sorted
 }
 
-fn check_unchanged(file: io.File, opened: io.Stat) {
-  now = file.stat()
-  if now.size != opened.size or now.modified != opened.modified { fail file.error(:changed) }
+fn check_unchanged(file: io.File, opened: Version) {
+  if not opened.is_same_as(Version.of(file)) { fail file.error(:changed) }
 }
 
 // A file that doesn't fit in memory is shared out among the cores. A smaller one is read in order.
@@ -74,7 +82,11 @@ fn run(options: Options, memory: Budget) -> u8 {
   }
 
   cores.at_most(max(memory.stripes.workers, 1))
-  sort(options.file?.path(), memory).save_or_print(options.out?.path()) catch e {
+  out = options.out?.path()
+  {
+    (sorted, original) = sort(options.file?.path(), out, memory)
+    sorted.save_or_print(out, original)
+  } catch e {
     _ = Duplicates.finish()
     return match e {
       BadLine(bad) => {

@@ -7,27 +7,55 @@ import ./gather { Buffers }
 import ./sorter
 import ./spill
 import ./tree { Tree }
+import ./versions { Version }
 
 // A file that was well formed, and has been sorted. In a tree, it's the only child.
 pub type Sorted = in_memory(Tree) | spilled(Stitcher)
 
 // Does what `io.save_or_print` would. That can only be written from one core, so in the usual cases
-// this does without it, and one core writes while the others gather.
-pub fn Sorted.save_or_print(take self, out: Path?) {
+// this does without it, and one core writes while the others gather. If `out` is the input itself,
+// `original` is the version that was read, and no other is saved over.
+pub fn Sorted.save_or_print(take self, out: Path?, original: Version?) {
+  if out is some(path) {
+    if original is not none or (self is :spilled(_) and is_plain_file_or_missing(path)) {
+      return @save(path, original)
+    }
+  }
+
   match take self {
     :spilled(stitcher) if out is none => { _ = stitch(stitcher, :standard_output) }
-    :spilled(stitcher) if out is some(path) and is_plain_file_or_missing(path) => {
-      var rest: Stitcher? = stitcher
-      file_changes.save_by_writer(path, (edit writer) => {
-        sink = stitch(rest.take() else panic("it's saved once"), :file(writer.take()))
-        :file(written) = take sink else panic("it was a file")
-        writer = written
-      })
-    }
     other => {
       var sorted = other
       io.save_or_print(out, add => sorted.each_text(add))
     }
+  }
+}
+
+fn Sorted.save(take self, path: Path, original: Version?) {
+  var rest: Sorted? = self
+  file_changes.save_by_writer(path, (edit writer) => {
+    (rest.take() else panic("it's saved once")).write(edit writer)
+    if original is some(version) { check_before_replacing(edit writer, path, version) }
+  })
+}
+
+fn Sorted.write(take self, edit writer: Writer) {
+  match take self {
+    :in_memory(tree) => tree.each_text(tree.children[0], text => writer.add(text))
+    :spilled(stitcher) => {
+      :file(written) = stitch(stitcher, :file(writer.take())) else panic("it was a file")
+      writer = written
+    }
+  }
+}
+
+fn check_before_replacing(edit writer: Writer, path: Path, original: Version) {
+  // Waiting for the disk can take seconds, so the file is looked at only after that.
+  claim before Version.at(_) { Writer.sync returned _ }
+
+  writer.sync()
+  if Version.at(path) is not some(now) or not original.is_same_as(now) {
+    fail io.error(path, :changed)
   }
 }
 

@@ -33,6 +33,14 @@ cat in > pipe &
 expect_exit 0 "$PROGRAM" pipe
 diff expected out
 
+# So may the output.
+expect_exit 0 "$PROGRAM" in -o /dev/stdout
+diff expected out
+expect_exit 0 sh -c '"$PROGRAM" in -o /dev/stdout | cat'
+diff expected out
+expect_exit 0 sh -c '"$PROGRAM" in -o /dev/fd/3 3>&1 | cat'
+diff expected out
+
 # A small file needs no temporary folder, and a large one says which folder it couldn't use.
 expect_exit 0 env TMPDIR="$PWD/nowhere" "$PROGRAM" in
 seq 200000 | sed 's/$/ = text/' > large
