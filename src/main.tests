@@ -160,6 +160,20 @@ fn replace_file(text: Str) {
   main_host().run_function(() => io.rename("next", "large") catch e { panic("{e}") })
 }
 
+// This is what `cp -p` does with exports that are all stamped with one time.
+fn rewrite_and_backdate(text: Str) {
+  main_host().run_function(() => {
+    {
+      file = io.open_to_write("large")
+      time = file.stat().modified
+      file.write_at(0, text)
+      file_details.set_metadata(file, modified: time)
+    } catch e {
+      panic("{e}")
+    }
+  })
+}
+
 fn Change.write(self, changed: Str) {
   wait(1s)
   if self is :replaced { replace_file(changed) } else { write_file("large", changed) }
@@ -184,6 +198,19 @@ test "a file that changes while it's read fails the run, and isn't saved over" w
     result = run_with_pause("large -m {memory} -o large", each(6, 20), () => change.write(changed))
     expect result == CommandResult { exit_code: 2, stderr: changed_message }
     expect read_file("large") == changed
+  })
+}
+
+test "a rewrite that keeps the size and the time doesn't give a mix of two versions"
+    with scenarios {
+  with_tool(() => {
+    write_file("large", large_file("cba"))
+    result = run_with_pause("large -m 4M", 20, () => {
+      wait(1s)
+      rewrite_and_backdate(large_file("cba").replace("x", "y"))
+    })
+
+    expect result == CommandResult { exit_code: 2, stderr: changed_message }
   })
 }
 
