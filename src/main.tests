@@ -144,13 +144,13 @@ test "whatever fails, a file that workers sort in place is the old one or the ne
 }
 
 // What another program does to the input. Only the last leaves it with a mistake.
-type Change = shortened | lengthened | rewritten | replaced | garbled
+type Change = shortened | lengthened | rewritten | backdated | replaced | garbled
 
 fn Change.applied_to(self, text: Str) -> Text {
   match self {
     :shortened => text[text.find_bytes("b [") else panic("it has that section")..]
     :lengthened => "{text}A = new\n"
-    :rewritten | :replaced => text.replace("x", "y")
+    :rewritten | :backdated | :replaced => text.replace("x", "y")
     :garbled => text.replace("=", "-")
   }
 }
@@ -176,7 +176,11 @@ fn rewrite_and_backdate(text: Str) {
 
 fn Change.write(self, changed: Str) {
   wait(1s)
-  if self is :replaced { replace_file(changed) } else { write_file("large", changed) }
+  match self {
+    :backdated => rewrite_and_backdate(changed)
+    :replaced => replace_file(changed)
+    else => write_file("large", changed)
+  }
 }
 
 // Runs the command, and calls `meanwhile` just before one of its file operations.
@@ -198,6 +202,21 @@ test "a file that changes while it's read fails the run, and isn't saved over" w
     result = run_with_pause("large -m {memory} -o large", each(6, 20), () => change.write(changed))
     expect result == CommandResult { exit_code: 2, stderr: changed_message }
     expect read_file("large") == changed
+  })
+}
+
+test "a file that changes while it's read is printed as it was, or not at all" with scenarios {
+  memory = memories[each(0..2)]
+  with_tool(() => {
+    write_file("large", large_file("cba"))
+    change = each(Change.all)
+    changed = change.applied_to(large_file("cba"))
+    result = run_with_pause("large -m {memory}", each(6, 20), () => change.write(changed))
+    if change is :replaced {
+      expect result == CommandResult { stdout: large_file("abc") }
+    } else {
+      expect result == CommandResult { exit_code: 2, stderr: changed_message }
+    }
   })
 }
 
