@@ -33,9 +33,8 @@
 - The limit on a key also applies to a section's whole opening or closing line, and to a blank line.
 - A run that's killed while it saves may leave a hidden file beside the output, which the next save
   removes.
-- A file whose size or modification time changes while it's read fails the run with 2, as does one
-  whose stripes are seen to have moved. One that's replaced by a rename is sorted as it was when it
-  was opened.
+- A file that changes while it's read fails the run with 2, and moving it or changing its permissions
+  counts. One that's replaced by a rename is sorted as it was when it was opened.
 - A sort in place fails with 2, and saves nothing, if the file has been changed, replaced or removed
   by the time the result is ready. `cat f | nestsort -o f` doesn't count as one.
 - A `--memory` above 8G acts as 8G.
