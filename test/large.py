@@ -7,7 +7,6 @@ import os
 import random
 import subprocess
 
-BUDGET_KIB = 16 * 1024
 rng = random.Random(1)
 
 
@@ -37,8 +36,7 @@ def nested():
     return *section("all", 4), 0
 
 
-def deep():
-    levels = 500_000
+def deep(levels=500_000):
     return "z=\nm {\n" * levels + "}\na=\n" * levels, "a=\nm {\n" * levels + "}\nz=\n" * levels, 0
 
 
@@ -58,21 +56,35 @@ def dialogue():
     return text, text, 100_000
 
 
-def every_share_at_once():
-    parts = [nested(), long_keys(), flat(), deep()]
+def in_sections(parts):
     wrap = lambda side: "".join(f"s{n} {{\n{part[side]}}}\n" for n, part in enumerate(parts))
-    return wrap(0), wrap(1), 0
+    return wrap(0), wrap(1), sum(part[2] for part in parts)
+
+
+def every_share_at_once():
+    return in_sections([nested(), long_keys(), flat(), deep()])
+
+
+def long_lines_after_the_rest():
+    """The last pass fills its buffers once reading and merging have filled theirs."""
+    return in_sections([dialogue(), deep(30_000), flat(), long_lines()])
 
 
 os.mkdir("temp")
-for shape in [dialogue, long_lines, every_share_at_once]:
+# 12M is the least budget that gets the larger buffers.
+for shape, budget_mib in [
+    (dialogue, 16),
+    (long_lines, 16),
+    (every_share_at_once, 16),
+    (long_lines_after_the_rest, 12),
+]:
     text, expected, duplicates = shape()
     # A pipe is read by one sorter, and a file by a worker on each core.
     for given, is_piped in [(text, True), (text, False), (expected, False), (expected, True)]:
         with open("in", "wb") as file:
             file.write(given.encode())
         run = subprocess.run(
-            ["/usr/bin/time", "-f", "%M", "-o", "peak", os.environ["PROGRAM"], "-m", f"{BUDGET_KIB}K"]
+            ["/usr/bin/time", "-f", "%M", "-o", "peak", os.environ["PROGRAM"], "-m", f"{budget_mib}M"]
             + ([] if is_piped else ["in"]),
             input=given.encode() if is_piped else None,
             capture_output=True,
@@ -82,6 +94,6 @@ for shape in [dialogue, long_lines, every_share_at_once]:
         assert run.stdout == expected.encode(), f"{shape.__name__}: wrong output"
         assert run.stderr.count(b"\n") == duplicates, f"{shape.__name__}: wrong report"
         peak_kib = int(open("peak").read())
-        assert peak_kib <= BUDGET_KIB, f"{shape.__name__}: took {peak_kib} KiB"
+        assert peak_kib <= budget_mib * 1024, f"{shape.__name__}: took {peak_kib} KiB"
         assert os.listdir("temp") == []
         print(f"{shape.__name__}: {len(given) >> 20} MiB in {peak_kib} KiB")
