@@ -27,6 +27,9 @@ const open_bytes = 32
 // What it takes to put each child in a run of an ordered section back in its place.
 const reorder_bytes = 2 * 32 + 48
 
+// What it takes to list one piece of a batch of output, and find the chain that it's in.
+const gather_bytes = 2 * 16 + 2 * 32 + 20
+
 // How many copies of the longest key there can be outside the tree and the merge, with spare
 // capacity.
 const key_copies = 16
@@ -53,7 +56,8 @@ pub data Budget {
 pub fn Budget.of(memory: Int) -> Budget {
   require memory >= min_memory
 
-  // The shares never add up to more than the user allowed, whether or not there are workers.
+  // The shares never add up to more than the user allowed, whether or not there are workers. The
+  // process may keep memory that's been freed, so no pass counts on having another's.
   claim fixed_memory + tree_bytes(result.tree) + other_bytes(result) <= memory
   claim result.stripes.workers * worker_bytes(result) <= memory - fixed_memory - other_bytes(result)
 
@@ -117,4 +121,12 @@ spec fn other_bytes(budget: Budget) -> Int {
     + budget.max_run * reorder_bytes
     + budget.max_part * key_copies
     + 2 * budget.buffer_size
+    + stitch_bytes(budget.stitch, max(budget.stripes.workers, 1))
+}
+
+// Each core gathers through a scratch buffer. If there are several, each may also be four batches
+// ahead of the one that's being written.
+spec fn stitch_bytes(limits: StitchLimits, cores: Int) -> Int {
+  ahead = if cores > 1 { 4 * cores } else { 0 }
+  (cores + ahead + 1) * limits.size + cores * limits.pieces * gather_bytes
 }
