@@ -72,15 +72,19 @@ pub fn Budget.of(memory: Int) -> Budget {
   // A merge can always hold two of the longest records.
   claim 2 * (result.max_part + runs.head_size + runs.cursor_overhead) <= result.merge.memory
 
+  // The last pass always has room for some output.
+  claim result.stitch.size >= 4 << 10 and result.stitch.pieces > 0
+
   usable = min(memory, max_useful_memory)
   max_part = (usable - key_free_memory) / 256
   share = (usable - fixed_memory - key_copies * max_part) / 16
   buffer_size = if memory < 12 * mib { 16 * kib } else { 128 * kib }
   text = max(worker_text, 2 * max_part)
   per_worker = 5 * text / 2 + 3 * buffer_size + 3 * max_part
+  workers = min(10 * share / per_worker, max_workers)
   Budget {
     stripes: StripeLimits {
-      workers: min(10 * share / per_worker, max_workers),
+      workers,
       tree: Capacity { text, spans: text / 32, children: text / 32, open: text / 256 },
       size: 2 * mib,
       window: 32 * kib,
@@ -92,16 +96,21 @@ pub fn Budget.of(memory: Int) -> Budget {
       open: share / open_bytes / 2,
     },
     merge: MergeLimits { memory: share, min_buffer: 4 * kib, max_buffer: 16 * kib },
-    stitch: StitchLimits {
-      size: 2 * buffer_size,
-      pieces: 2 * buffer_size / 64,
-      buffer_size: 16 * kib,
-      page_size: 512,
-    },
-    max_run: 3 * share / reorder_bytes,
+    stitch: stitch_limits(2 * (share - buffer_size), max(workers, 1)),
+    max_run: 2 * share / reorder_bytes,
     max_part,
     buffer_size,
   }
+}
+
+// Batches are whole pages, and as large as there's room for, up to the size where that stops
+// helping. A core's lists of pieces take less than two more of them.
+fn stitch_limits(memory: Size, cores: Size) -> StitchLimits {
+  require 1 <= cores <= max_workers
+
+  batches = if cores > 1 { 7 * cores + 1 } else { 4 }
+  size = min(memory / batches / (4 * kib), 64) * 4 * kib
+  StitchLimits { size, pieces: size / 64, buffer_size: 16 * kib, page_size: 512 }
 }
 
 // Whether a file of this size should be sorted in stripes, which always spills it.
