@@ -6,6 +6,7 @@ Checks the output, the number of duplicates, the peak memory, and that no tempor
 import os
 import random
 import subprocess
+from concurrent.futures import ThreadPoolExecutor
 
 rng = random.Random(1)
 
@@ -70,7 +71,27 @@ def long_lines_after_the_rest():
     return in_sections([dialogue(), deep(30_000), flat(), long_lines()])
 
 
-os.mkdir("temp")
+def check(name, budget_mib, given, is_piped, expected, duplicates):
+    os.makedirs(f"{name}/temp")
+    with open(f"{name}/in", "wb") as file:
+        file.write(given)
+    run = subprocess.run(
+        ["/usr/bin/time", "-f", "%M", "-o", f"{name}/peak", os.environ["PROGRAM"], "-m", f"{budget_mib}M"]
+        + ([] if is_piped else [f"{name}/in"]),
+        input=given if is_piped else None,
+        capture_output=True,
+        env={**os.environ, "TMPDIR": os.path.abspath(f"{name}/temp")},
+    )
+    os.remove(f"{name}/in")
+    assert run.returncode == 0, (name, run.stderr[-500:])
+    assert run.stdout == expected, f"{name}: wrong output"
+    assert run.stderr.count(b"\n") == duplicates, f"{name}: wrong report"
+    peak_kib = int(open(f"{name}/peak").read())
+    assert peak_kib <= budget_mib * 1024, f"{name}: took {peak_kib} KiB"
+    assert os.listdir(f"{name}/temp") == []
+    print(f"{name}: {len(given) >> 20} MiB in {peak_kib} KiB")
+
+
 # 12M is the least budget that gets the larger buffers.
 for shape, budget_mib in [
     (dialogue, 16),
@@ -79,21 +100,13 @@ for shape, budget_mib in [
     (long_lines_after_the_rest, 12),
 ]:
     text, expected, duplicates = shape()
+    text, expected = text.encode(), expected.encode()
     # A pipe is read by one sorter, and a file by a worker on each core.
-    for given, is_piped in [(text, True), (text, False), (expected, False), (expected, True)]:
-        with open("in", "wb") as file:
-            file.write(given.encode())
-        run = subprocess.run(
-            ["/usr/bin/time", "-f", "%M", "-o", "peak", os.environ["PROGRAM"], "-m", f"{budget_mib}M"]
-            + ([] if is_piped else ["in"]),
-            input=given.encode() if is_piped else None,
-            capture_output=True,
-            env={**os.environ, "TMPDIR": os.path.abspath("temp")},
-        )
-        assert run.returncode == 0, (shape.__name__, run.stderr[-500:])
-        assert run.stdout == expected.encode(), f"{shape.__name__}: wrong output"
-        assert run.stderr.count(b"\n") == duplicates, f"{shape.__name__}: wrong report"
-        peak_kib = int(open("peak").read())
-        assert peak_kib <= budget_mib * 1024, f"{shape.__name__}: took {peak_kib} KiB"
-        assert os.listdir("temp") == []
-        print(f"{shape.__name__}: {len(given) >> 20} MiB in {peak_kib} KiB")
+    ways = [(text, True), (text, False), (expected, False), (expected, True)]
+    with ThreadPoolExecutor() as pool:
+        checks = [
+            pool.submit(check, f"{shape.__name__}-{n}", budget_mib, *way, expected, duplicates)
+            for n, way in enumerate(ways)
+        ]
+    for done in checks:
+        done.result()
