@@ -10,6 +10,13 @@
   other blank line, or else rule 2 would break whenever a key with a blank line above it came first.
   So an exporter that always puts one below its header should end the header with a `!` line instead.
 - **Should duplicates fail the run?** They don't: the output is complete, and the exit code is 0.
+- **Should UTF-16 files, or lines that end in CR alone, be refused?** They're taken as bytes. UTF-16 is
+  usually refused at some line, but a file with no sections can come out garbled, with exit code 0.
+  A CR-only file that starts with an entry or a comment is one line, so it comes out unsorted.
+- **Should an export say where it ends?** The format has no end marker, so one that was cut short
+  outside any section, as when a pipe's writer dies, is sorted as if it were whole.
+- **May the budget decide which files are accepted?** It does for very long keys: one of 9,000 bytes
+  is sorted by default, and refused with `--memory 4M`.
 
 ## Rules that must always hold
 1. No entry is lost, repeated or changed, and each keeps its parent and its comments.
