@@ -2,8 +2,8 @@
 import file_details
 import sim
 import server/scenarios {
-  CommandResult, check_all_or_nothing, main_host, read_file, run_command, set_disk_fault,
-  start_command, wait, write_file,
+  CommandResult, check_all_or_nothing, main_host, read_file, read_file_bytes, run_command,
+  set_disk_fault, start_command, wait, write_file,
 }
 
 const unsorted = "! v1\n# z\nz [\n  b = 1\n  | more\n  a = 2\n]\nm \{\n  d = 3\n  c = 4\n}\n"
@@ -30,6 +30,49 @@ test "a mistake in the input exits with 1, and writes nothing" with scenarios {
     expect run_command("", input: "a=\nb \{\n") == refused
     expect run_command("-o in", input: "a=\nb \{\n") == refused
     expect read_file("in") == unsorted
+  })
+}
+
+// Each character takes `width` bytes, as in UTF-16 or UTF-32.
+fn widened(text: Str, width: Size, is_big_endian: Bool = false) -> List<u8> {
+  text.char_list().flat_map(char => {
+    bytes = u32(Int(char)).le_bytes()
+    if is_big_endian { bytes[..width].reversed() } else { copy bytes[..width] }
+  })
+}
+
+fn refusal(line: Int, message: Str) -> CommandResult {
+  CommandResult { exit_code: 1, stderr: "nestsort: line {line}: {message}\n" }
+}
+
+const zero_message = "a zero byte can't be in a line. If this is UTF-16, convert it to UTF-8"
+
+// However it's read, the file gets this answer, and isn't saved over.
+fn check_refused(contents: [u8], expected: CommandResult) {
+  write_file("f", contents)
+  for memory in ["4M", "8M", "64M"] {
+    expect run_command("f -m {memory} -o f") == expected
+    expect run_command("f -m {memory}") == expected
+    expect run_command("-m {memory}", input: contents) == expected
+    expect read_file_bytes("f") is some(kept) and kept == contents
+  }
+}
+
+test "a UTF-16 or UTF-32 export is refused, and left as it was" with scenarios {
+  text = each("", "\u{feff}")
+    + each("b = Two\r\na = One", "b = Two\na = One\n", "menu \{\r\n  b = Two\r\n  a = One\r\n}\r\n")
+  export = widened(text, each(2, 4), is_big_endian: each(false, true))
+  with_tool(() => check_refused(export, refusal(1, zero_message)))
+}
+
+test "a zero byte is refused at its line, unless an earlier one is wrong" with scenarios {
+  with_tool(() => {
+    further = "    | {"and more ".repeat(10)}\u{0} text\n"
+    check_refused("menu \{\n  b = Two\n  a = One\n{further}}\n", refusal(4, zero_message))
+    check_refused(
+      "a = 1\nno sign here\n# \u{0}\n",
+      refusal(2, "expected `key = text`, a section's bracket or a comment"),
+    )
   })
 }
 
