@@ -75,10 +75,10 @@ pub fn made_up_file(seed: Int, max_text: Int) -> Item {
 fn Maker.item(edit self, depth: Int) -> Item {
   @items_left -= 1
 
-  // These have long shared starts, keys that start others, and bytes that look like padding.
+  // These have long shared starts, keys that start others, and the lowest byte that's allowed.
   key = @pick(["k", "menu.", "menu.file.recent.", "é"])
-    + @pick(["", "a", "b", "a b", "a\u{0}", "abc"])
-    + @pick(["", "", "1", "2", "\u{0}"])
+    + @pick(["", "a", "b", "a b", "a\u{1}", "abc"])
+    + @pick(["", "", "1", "2", "\u{1}"])
   comments = @comments()
   start = @pick(["", "  ", "\t"]) + key + @pick(["", " "])
   if depth == 40 or @rng.below(100) >= @nesting {

@@ -43,9 +43,9 @@ fn Sorter.feed(edit self, input: [u8], chunk_size: Size = 1000) {
   })
 }
 
-fn sort_bytes(input: [u8], memory: Budget) -> List<u8> {
+fn sort_bytes(input: [u8], memory: Budget, chunk_size: Size = 1000) -> List<u8> {
   var sorter = Sorter.new(memory), output = List<u8>()
-  sorter.feed(input)
+  sorter.feed(input, chunk_size)
   var sorted = sorter.finish()
   sorted.each_text(bytes => output.extend(bytes))
   output
@@ -263,6 +263,60 @@ test "whatever is accepted keeps all of its lines, and stays sorted" (
   expect sort_bytes(input, tiny) == output
   expect sort_stripes(input, tiny) == output
   expect sort_bytes(output, tiny) == output
+}
+
+// However the input arrives, it's refused in the same way.
+fn check_refused(input: [u8], memory: Budget, line: Int, mistake: Mistake) {
+  for chunk_size in [1, 7, 1000] {
+    expect sort_bytes(input, memory, chunk_size) fails BadLine { line: line, mistake: mistake }
+  }
+
+  expect sort_stripes(input, memory) fails BadLine { line: line, mistake: mistake }
+}
+
+fn refusal(input: [u8], memory: Budget) -> BadLine? {
+  _ = sort_bytes(input, memory) catch BadLine(bad) { return bad }
+  none
+}
+
+// The same file with a letter for each zero shows what else is wrong with it.
+test "a line with a zero byte is refused, unless a mistake above it or its key comes first" (
+  seed: Int,
+) {
+  var rng = random.new(seed), input = concat([model.text(model.made_up_file(seed, 300)), "z="])
+  for _ in 0..rng.below(3) {
+    input[rng.below(input.size)] = "\n\r =#|!\{}[]k"[rng.below(12)]
+  }
+
+  for _ in 0..=rng.below(3) { input.insert(rng.below(input.size + 1), 0) }
+  line = input[..input.find_or_end(0)].count(byte => byte == '\n') + 1
+  memory = each(Budget.of(budget.min_memory), any_budget(seed))
+  if refusal(input.replace([0], "k"), memory) is some(bad)
+      and ((bad.line < line and bad.mistake is not :never_closed)
+        or bad == BadLine { line, mistake: :long_key }) {
+    check_refused(input, memory, bad.line, bad.mistake)
+  } else {
+    check_refused(input, memory, line, :zero_byte)
+  }
+}
+
+test "a zero byte is found anywhere in a line, and wins over the line's other mistakes" {
+  start = each("k=", "#", "k=\n|", "|", "!", "=", "k }", "k \{ k", "\u{feff}k=")
+  above = each("", "a=\n".repeat(50) + "\n")
+  line = (above + start).count("\n") + 1
+  text = "x".repeat(each(0, 1, 28, 29, 30, 31, 64, 127, 128, 300))
+  below = each("", "\n", "x".repeat(200) + "\nwrong\n")
+  check_refused("{above}{start}{text}\u{0}{below}", tiny_budget(), line, :zero_byte)
+}
+
+test "a zero byte doesn't hide a mistake in the line above, or a key that's too long" {
+  long = "x".repeat(each(0..140))
+  check_refused("|{long}\n\u{0}\n", tiny_budget(), 1, :stray_continuation)
+  check_refused("a={long}\n\u{0}\n", tiny_budget(), 2, :zero_byte)
+  key = "k".repeat(31) + long
+  for wrong in ["\u{0}{key}=", "{key}k\u{0}=", "{key}k=\u{0}"] {
+    check_refused("a=\n{wrong}\n", tiny_budget(), 2, :long_key)
+  }
 }
 
 test "a failing disk gives a failure, and never a wrong result" {

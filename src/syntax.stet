@@ -37,6 +37,7 @@ pub table Mistake    | message: Str {
   stray_closer       | "there's no open section to close"
   wrong_closer       | "this bracket doesn't match the one that opened the section"
   never_closed       | "this section is never closed"
+  zero_byte          | "a zero byte can't be in a line. If this is UTF-16, convert it to UTF-8"
 }
 
 pub data BadLine { line: Int, mistake: Mistake }
