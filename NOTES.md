@@ -10,8 +10,7 @@
   other blank line, or else rule 2 would break whenever a key with a blank line above it came first.
   So an exporter that always puts one below its header should end the header with a `!` line instead.
 - **Should duplicates fail the run?** They don't: the output is complete, and the exit code is 0.
-- **Should UTF-16 files, or lines that end in CR alone, be refused?** They're taken as bytes. UTF-16 is
-  usually refused at some line, but a file with no sections can come out garbled, with exit code 0.
+- **Should lines that end in CR alone be refused?** They're taken as bytes.
   A CR-only file that starts with an entry or a comment is one line, so it comes out unsorted.
 - **Should an export say where it ends?** The format has no end marker, so one that was cut short
   outside any section, as when a pipe's writer dies, is sorted as if it were whole.
@@ -35,7 +34,9 @@
 - A byte-order mark stays at the top, and so do blank lines that have a `!` line below them. A key
   that starts with such a mark is refused.
 - Each line keeps its own ending, LF or CR LF. A last line with none is ended like the one before it.
-- Text isn't checked for being UTF-8, and keys aren't normalized or folded to one case.
+- A line with a zero byte is refused for that, whatever else is wrong with it, unless its key is over
+  the limit.
+- Text isn't otherwise checked for being UTF-8, and keys aren't normalized or folded to one case.
 - Nothing may follow a section's bracket on its line, not even a comment.
 - The limit on a key also applies to a section's whole opening or closing line, and to a blank line.
 - A run that's killed while it saves may leave a hidden file beside the output, which the next save

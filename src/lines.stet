@@ -1,6 +1,6 @@
 // Holds input where it was read, and cuts it into lines without needing the whole of a long one.
 import masks
-import ./syntax { byte_order_mark }
+import ./syntax { Mistake, byte_order_mark }
 
 // Vector code may load this many bytes from anywhere in the input, so the text ends with spare
 // ones.
@@ -11,6 +11,9 @@ const read_size = 128 * 1024
 const scan_size = 4096
 
 type Place = file_start | line_start | long_line
+
+// A sign that the input isn't lines of text. The line that has the byte `at` is refused for it.
+data Flaw { at: Size, mistake: Mistake }
 
 pub type Lines {
   capacity: Size,
@@ -25,6 +28,7 @@ pub type Lines {
   place: Place = :file_start,
   last_byte: u8 = '\n',
   last_ending_was_crlf: Bool = false,
+  flaw: Flaw? = none,  // the first that has been read
 }
   // A whole byte-order mark can be seen at once, and the longest part of a line can be held.
   claim byte_order_mark.size < @max_part <= @capacity
@@ -44,6 +48,7 @@ pub fn Lines.restart(edit self, is_file_start: Bool) {
   (@filled, @at, @scanned, @next_end, @end_count) = (0, 0, 0, 0, 0)
   @place = if is_file_start { :file_start } else { :line_start }
   (@last_byte, @last_ending_was_crlf) = ('\n', false)
+  @flaw = none
 }
 
 pub fn Lines.is_full(self) -> Bool { @filled >= @capacity }
@@ -76,35 +81,59 @@ fn Lines.note_input(edit self, size: Size) {
     @last_ending_was_crlf = (input[..at].last() else @last_byte) == '\r'
   }
 
+  if @flaw is none and input.find(0) is some(at) {
+    @flaw = Flaw { at: @filled + at, mistake: :zero_byte }
+  }
+
   @last_byte = input[size - 1]
   @filled += size
 }
 
 // Moves past the next line, or as much of a long one as there is, and returns where it starts.
 // It also moves past the file's byte-order mark and the rest of a long line, which aren't returned.
-pub fn Lines.next(edit self) -> Size? {
+// It fails if the line that it found last time has a flaw.
+pub fn Lines.next(edit self) -> Size? fails Mistake {
   if @place is :file_start and not @skip_mark() { return none }
-  loop {
-    while @next_end == @end_count and @scanned < @filled { @scan() }
-    start = @at
-    was_in_line = @place is :long_line
-    if @next_end < @end_count {
-      (@at, @place) = (@ends[@next_end], :line_start)
-      @next_end += 1
-    } else if was_in_line or @filled - start >= @max_part {
-      (@at, @place) = (@filled, :long_line)
-      if was_in_line { return none }
-    } else {
-      return none
-    }
+  if not @finish_line() { return none }
+  start = @at
+  if @move_to_line_end() { return start }
+  if @filled - start < @max_part { return none }
+  (@at, @place) = (@filled, :long_line)
+  start
+}
 
-    if not was_in_line { return start }
+// Moves past the rest of the line that `next` found, and fails if it has a flaw. Returns false if
+// the line goes on after what has been read.
+fn Lines.finish_line(edit self) -> Bool fails Mistake {
+  if @place is :long_line and not @move_to_line_end() { @at = @filled }
+  if @flaw is some(flaw) and flaw.at < @at { fail flaw.mistake }
+  @place is not :long_line
+}
+
+// Returns false, and doesn't move, if no further line feed has been read.
+inline fn Lines.move_to_line_end(edit self) -> Bool {
+  while @next_end == @end_count and @scanned < @filled { @scan() }
+  if @next_end == @end_count { return false }
+  (@at, @place) = (@ends[@next_end], :line_start)
+  @next_end += 1
+  true
+}
+
+// Returns the flaw in the line that `next` found, if it has one. The rest of a long line is read
+// over the text, so this is for a caller that has given up on the input.
+pub fn Lines.find_flaw<E>(edit self, source: fn(edit [u8]) -> Size fails E) -> Mistake? {
+  loop {
+    has_ended = @finish_line() catch mistake { return mistake }
+    if has_ended { return none }
+    @drop_first(@at)
+    _ = @read(source)
   }
 }
 
-// Returns the ends of some whole lines that come next, for a caller that takes many at once.
+// Returns the ends of some whole lines that come next, for a caller that takes many at once. Once a
+// flaw has been read, the lines up to it are left to `next`.
 pub fn Lines.coming_ends(self) -> [u32] {
-  if @place is :line_start { @ends[@next_end..@end_count] } else { @ends[..0] }
+  if @place is :line_start and @flaw is none { @ends[@next_end..@end_count] } else { @ends[..0] }
 }
 
 // Moves past that many of those lines.
@@ -173,6 +202,7 @@ pub fn Lines.drop_first(edit self, size: Size) {
 
   @text.copy_items(size, 0, @filled - size)
   for edit end in @ends[@next_end..@end_count] { end -= u32(size) }
+  if edit @flaw is some(flaw) { flaw.at -= size }
   @filled -= size
   @at -= size
   @scanned -= size

@@ -88,7 +88,12 @@ pub fn Sorter.read<E>(edit self, source: fn(edit [u8]) -> Size fails E) {
     }
 
     has_more = @tree.read(source)
-    @add_lines()
+    @add_lines() catch Mistake(mistake) {
+      // A flaw anywhere in the line wins over its other mistakes, except for a key that's too long.
+      flaw = if mistake is :long_key { none } else { @tree.find_flaw(source) }
+      fail BadLine { line: @line, mistake: flaw else mistake }
+    }
+
     if not has_more { return }
   }
 }
@@ -99,7 +104,7 @@ fn Sorter.add_lines(edit self) {
     if not @tree.has_room_for_line() { @make_room() }
     if not @tree.next_line() { return }
     @line += 1
-    @add_line() catch Mistake(mistake) { fail BadLine { line: @line, mistake } }
+    @add_line()
   }
 }
 

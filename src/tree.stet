@@ -2,7 +2,7 @@
 // It's divided into spans, and sorting a section only changes which span follows which.
 import ./keys { Keyed, Place, Ranking }
 import ./lines { Lines }
-import ./syntax { Key, Order }
+import ./syntax { Key, Mistake, Order }
 
 // What an entry or a section is sorted by. The key's offsets count from its first comment.
 pub data Label { key: Key, line: Int }
@@ -81,11 +81,16 @@ pub fn Tree.read<E>(edit self, source: fn(edit [u8]) -> Size fails E) -> Bool {
 }
 
 // Goes on to the next line, and returns false if more has to be read first. Whatever came before
-// that line is added to the pending text.
+// that line is added to the pending text. It fails as `Lines.next` does.
 pub fn Tree.next_line(edit self) -> Bool {
   start = @input.next()
   @text_end = u32(start else @input.at)
   start is not none
+}
+
+// See `Lines.find_flaw`. The tree can only be restarted after this.
+pub fn Tree.find_flaw<E>(edit self, source: fn(edit [u8]) -> Size fails E) -> Mistake? {
+  @input.find_flaw(source)
 }
 
 // Returns the line that `next_line` found, or the start of it if it's long.
