@@ -76,6 +76,20 @@ test "a zero byte is refused at its line, unless an earlier one is wrong" with s
   })
 }
 
+const cr_message = "lines have to end in LF or CR LF, not in CR alone"
+
+test "a file whose lines end in CR alone is refused, and left as it was" with scenarios {
+  with_tool(() => check_refused("b = 2\ra = 1\ra = 3\r", refusal(1, cr_message)))
+}
+
+test "a CR is kept if the file has an LF, or if it's the last byte" with scenarios {
+  with_tool(() => {
+    expect run_command("", input: "b = two\rparts\r\na = 1\r\n")
+      == CommandResult { stdout: "a = 1\r\nb = two\rparts\r\n" }
+    expect run_command("", input: "a = 1\r") == CommandResult { stdout: "a = 1\r\n" }
+  })
+}
+
 test "a missing file or a wrong option exits with 2" with scenarios {
   with_tool(() => {
     expect run_command("x")
