@@ -319,6 +319,36 @@ test "a zero byte doesn't hide a mistake in the line above, or a key that's too 
   }
 }
 
+test "any export is refused if its lines end in CR alone" (seed: Int) {
+  export = model.text(model.made_up_file(seed, 300)) + "y=\nz=" + each("", "\n")
+  input = export.replace("\r\n", "\n").replace("\n", "\r")
+  memory = each(Budget.of(budget.min_memory), any_budget(seed))
+
+  // Blank lines count as the first key's indentation, and could put it over the limit.
+  check_refused("#{input}", memory, 1, :cr_endings)
+  check_refused(input, Budget.of(budget.min_memory), 1, :cr_endings)
+  check_refused("#{input}\u{0}", memory, 1, :zero_byte)
+}
+
+test "only a file that has no LF, and a CR before its last byte, is refused for its CRs" {
+  bytes = ["", "\r", "\n#", "x"]
+  (first, second, third) = (bytes[each(0..4)], bytes[each(0..4)], bytes[each(0..4)])
+  input = "a={first}{"x".repeat(each(0, 29, 124, 125, 300))}{second}{third}"
+  if not input.has('\n') and input[..input.size - 1].has('\r') {
+    return check_refused(input, tiny_budget(), 1, :cr_endings)
+  }
+
+  output = sort_stripes(input, tiny_budget())
+  expect output.strip_prefix(input) is some(ending) and (ending == "\n" or ending == "\r\n")
+  expect sort_bytes(input, tiny_budget(), each(1, 1000)) == output
+}
+
+test "a stray CR is kept in a last line that has no LF, wherever the stripes end" {
+  entries = List.filled_by(each(20..60), number => "{number.zero_pad(2)}=\n").join("")
+  last = "z=\r{"x".repeat(each(1, 200))}"
+  expect sort_stripes(entries + last, tiny_budget()) == "{entries}{last}\n".bytes
+}
+
 test "a failing disk gives a failure, and never a wrong result" {
   file = model.made_up_file(each(1, 2), 100)
   input = model.text(file)

@@ -38,6 +38,7 @@ pub table Mistake    | message: Str {
   wrong_closer       | "this bracket doesn't match the one that opened the section"
   never_closed       | "this section is never closed"
   zero_byte          | "a zero byte can't be in a line. If this is UTF-16, convert it to UTF-8"
+  cr_endings         | "lines have to end in LF or CR LF, not in CR alone"
 }
 
 pub data BadLine { line: Int, mistake: Mistake }
