@@ -10,8 +10,6 @@
   other blank line, or else rule 2 would break whenever a key with a blank line above it came first.
   So an exporter that always puts one below its header should end the header with a `!` line instead.
 - **Should duplicates fail the run?** They don't: the output is complete, and the exit code is 0.
-- **Should lines that end in CR alone be refused?** They're taken as bytes.
-  A CR-only file that starts with an entry or a comment is one line, so it comes out unsorted.
 - **Should an export say where it ends?** The format has no end marker, so one that was cut short
   outside any section, as when a pipe's writer dies, is sorted as if it were whole.
 - **May the budget decide which files are accepted?** It does for very long keys: one of 9,000 bytes
@@ -36,6 +34,8 @@
 - Each line keeps its own ending, LF or CR LF. A last line with none is ended like the one before it.
 - A line with a zero byte is refused for that, whatever else is wrong with it, unless its key is over
   the limit.
+- A file whose lines end in CR alone is refused at line 1. It gets another message only if it has a
+  zero byte, its key is over the limit, or it's nothing but a closing bracket.
 - Text isn't otherwise checked for being UTF-8, and keys aren't normalized or folded to one case.
 - Nothing may follow a section's bracket on its line, not even a comment.
 - The limit on a key also applies to a section's whole opening or closing line, and to a blank line.

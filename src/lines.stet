@@ -12,6 +12,9 @@ const scan_size = 4096
 
 type Place = file_start | line_start | long_line
 
+// How the file's lines end, going by what has been read. One LF anywhere settles it.
+type Endings = unknown | cr_alone | line_feeds
+
 // A sign that the input isn't lines of text. The line that has the byte `at` is refused for it.
 data Flaw { at: Size, mistake: Mistake }
 
@@ -28,6 +31,7 @@ pub type Lines {
   place: Place = :file_start,
   last_byte: u8 = '\n',
   last_ending_was_crlf: Bool = false,
+  endings: Endings = :unknown,
   flaw: Flaw? = none,  // the first that has been read
 }
   // A whole byte-order mark can be seen at once, and the longest part of a line can be held.
@@ -43,11 +47,13 @@ pub fn Lines.new(capacity: Size, max_part: Size) -> Lines {
   Lines { capacity, max_part, text, ends: List.filled(min(capacity, scan_size) + 64, u32(0)) }
 }
 
-// Starts on other input. If that's from the middle of a file, it can't have a byte-order mark.
+// Starts on other input. If that's from the middle of a file, it can't have a byte-order mark,
+// and there was a line feed before it.
 pub fn Lines.restart(edit self, is_file_start: Bool) {
   (@filled, @at, @scanned, @next_end, @end_count) = (0, 0, 0, 0, 0)
   @place = if is_file_start { :file_start } else { :line_start }
   (@last_byte, @last_ending_was_crlf) = ('\n', false)
+  @endings = if is_file_start { :unknown } else { :line_feeds }
   @flaw = none
 }
 
@@ -69,6 +75,7 @@ pub fn Lines.read<E>(edit self, source: fn(edit [u8]) -> Size fails E) -> Bool {
 // An unfinished last line may be sorted above others, so it's ended as the line before it was.
 fn Lines.end_last_line(edit self) {
   if @at == @filled and @place is not :long_line { return }
+  if @flaw is none and @endings is :cr_alone { @flaw = Flaw { at: @filled, mistake: :cr_endings } }
   ending: [u8] = if @last_ending_was_crlf and @last_byte != '\r' { "\r\n" } else { "\n" }
   @text.grow_to(@filled + ending.size + padding, 0)
   @text[@filled..@filled + ending.size].copy_from(ending)
@@ -79,6 +86,9 @@ fn Lines.note_input(edit self, size: Size) {
   input = @text[@filled..@filled + size]
   if input.find_last('\n') is some(at) {
     @last_ending_was_crlf = (input[..at].last() else @last_byte) == '\r'
+    @endings = :line_feeds
+  } else if @endings is :unknown and (@last_byte == '\r' or input[..size - 1].contains("\r")) {
+    @endings = :cr_alone
   }
 
   if @flaw is none and input.find(0) is some(at) {
