@@ -1,4 +1,7 @@
 import random
+import runtime
+import sim
+import tasks
 
 data Item { at: Place }
 
@@ -42,4 +45,22 @@ test "keys may go on tying for any number of rounds" {
   keys = List.filled_by(300, size => concat(["k".repeat(size), "a"]))
   check_sort(keys, edit rng)
   check_sort(keys + keys[290..291].list(), edit rng)
+}
+
+// Returns the file where the sort of these keys panics, if it does.
+fn file_of_panic(text_size: Size, places: List<Place>) -> Text? {
+  sim.allow_panics(1)
+  tasks.isolated(() => {
+    var ranking = Ranking.new(0)
+    ranking.sort(List.filled(text_size, u8('k')), places.map(at => Item { at }))
+  }) catch _ {
+    return runtime.last_stop()?.file
+  }
+
+  none
+}
+
+test "a text that stops at its last key is caught at the call" {
+  places = List.filled_by(4, at => Place { start: u32(at), end: u32(at + 1), line: at })
+  expect file_of_panic(4, places) == "src/keys.tests"
 }
