@@ -64,3 +64,14 @@ test "a text that stops at its last key is caught at the call" {
   places = List.filled_by(4, at => Place { start: u32(at), end: u32(at + 1), line: at })
   expect file_of_panic(4, places) == "src/keys.tests"
 }
+
+test "a call is caught exactly when a key or its padding is outside the text" {
+  (start, end, text_size) = (each(0..4), each(0..4), each(0..14))
+  var places = List.filled_by(each(0, 1, 5), line => Place { start: 0, end: 0, line })
+  places.insert(places.size / 2, Place { start: u32(start), end: u32(end), line: 9 })
+  if start <= end and end + 8 <= text_size {
+    expect file_of_panic(text_size, places) is none
+  } else {
+    expect file_of_panic(text_size, places) == "src/keys.tests"
+  }
+}
