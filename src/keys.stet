@@ -10,6 +10,9 @@ pub const padding = 8
 // Where a key is in the text. Items with equal keys are sorted by their lines.
 pub data Place { start: u32, end: u32, line: Int }
 
+// Whether the text has all of this key, and the padding after it.
+inline fn Place.lies_in(self, text: [u8]) -> Bool { @start <= @end <= text.size - padding }
+
 pub trait Keyed { place(self) -> Place }
 
 // It's quicker to compare a few keys than to pack them.
@@ -31,6 +34,7 @@ pub fn Ranking.new(capacity: Size) -> Ranking {
 pub inline fn Ranking.index(self, rank: Size) -> Size { Size(@indexes[rank]) }
 
 pub fn Ranking.sort<T: Keyed>(edit self, text: [u8], items: [T]) {
+  require every item in items { item.place().lies_in(text) }
   claim @lists_once(items.size)
   claim @is_sorted(text, items)
   claim @has_duplicates == has_equal_keys(text, items)

@@ -34,8 +34,10 @@ pub fn Runs.new() -> Runs { Runs {} }
 pub const head_size = piece_size + 12
 
 // Adds a record to the run that's being written, and returns its size. The caller supplies them in
-// order. The key is in `text`, which has to go on for 64 bytes after its start.
+// order.
 pub inline fn add_record(edit spill: Spill, text: [u8], key: Place, piece: Piece) -> Size {
+  require key.start <= key.end <= text.size, key.start + 64 <= text.size
+
   edit head = spill.spare()
   piece.store(edit head)
   head.store_le64(piece_size, u64(key.line))
@@ -238,6 +240,8 @@ fn Merger.next_batch(edit self, spill: Spill) -> Bool {
 
   for edit cursor in @cursors { cursor.refill(spill, edit @buffer) }
   take_batch(edit @cursors, @buffer, edit @batch)
+
+  // allow(slow-guard): one pass over the batch is little beside sorting it.
   @ranking.sort(@buffer, @batch)
   if @batch.is_empty() {
     if not @cursors.all(cursor => cursor.is_used_up()) { panic("a merge takes all of its runs") }

@@ -100,6 +100,8 @@ pub fn Spill.add(edit self, data: [u8]) {
 // Adds `text[start..end]`. If that's at most `n` bytes it copies exactly `n`, which takes no
 // branches, so the text has to go on that far.
 pub inline fn Spill.add_range<n>(edit self, text: [u8], start: Size, end: Size) {
+  require start <= end <= text.size, start + n <= text.size
+
   if end - start > n { return @add(text[start..end]) }
   edit to = @spare()[..n]
   from = text[start..start + n]

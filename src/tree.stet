@@ -228,6 +228,7 @@ spec fn span_before(opener: u32, children: [Node], ranking: Ranking, rank: Int) 
 // Keys are compared byte by byte, and equal ones keep their order. The children stay where they
 // are, and `sorted_child` gives the result.
 pub fn Tree.sort_children(edit self, start: Size, end: Size) {
+  // allow(slow-guard): one pass over the children is little beside sorting them.
   @ranking.sort(@input.text, @children[start..end])
 }
 
