@@ -2,6 +2,7 @@
 """Sorts files of several awkward shapes with the built program, each far larger than its budget.
 
 Checks the output, the number of duplicates, the peak memory, and that no temporary file is left.
+Large files that have to be refused are held to the same budgets.
 """
 import os
 import random
@@ -71,25 +72,41 @@ def long_lines_after_the_rest():
     return in_sections([dialogue(), deep(30_000), flat(), long_lines()])
 
 
-def check(name, budget_mib, given, is_piped, expected, duplicates):
+def run_within(name, budget_mib, given, is_piped, options=()):
+    """Runs the program, and checks its memory, and that it leaves its input and no temporary file."""
     os.makedirs(f"{name}/temp")
     with open(f"{name}/in", "wb") as file:
         file.write(given)
     run = subprocess.run(
-        ["/usr/bin/time", "-f", "%M", "-o", f"{name}/peak", os.environ["PROGRAM"], "-m", f"{budget_mib}M"]
+        ["/usr/bin/time", "-qf", "%M", "-o", f"{name}/peak", os.environ["PROGRAM"], "-m", f"{budget_mib}M"]
+        + [*options]
         + ([] if is_piped else [f"{name}/in"]),
         input=given if is_piped else None,
         capture_output=True,
         env={**os.environ, "TMPDIR": os.path.abspath(f"{name}/temp")},
     )
+    assert open(f"{name}/in", "rb").read() == given, f"{name}: the input has changed"
     os.remove(f"{name}/in")
-    assert run.returncode == 0, (name, run.stderr[-500:])
-    assert run.stdout == expected, f"{name}: wrong output"
-    assert run.stderr.count(b"\n") == duplicates, f"{name}: wrong report"
     peak_kib = int(open(f"{name}/peak").read())
     assert peak_kib <= budget_mib * 1024, f"{name}: took {peak_kib} KiB"
     assert os.listdir(f"{name}/temp") == []
     print(f"{name}: {len(given) >> 20} MiB in {peak_kib} KiB")
+    return run
+
+
+def check(name, budget_mib, given, is_piped, expected, duplicates):
+    run = run_within(name, budget_mib, given, is_piped)
+    assert run.returncode == 0, (name, run.stderr[-500:])
+    assert run.stdout == expected, f"{name}: wrong output"
+    assert run.stderr.count(b"\n") == duplicates, f"{name}: wrong report"
+
+
+def check_refused(name, given, message):
+    for budget_mib, is_piped in [(4, False), (12, False), (12, True)]:
+        folder = f"{name}-{budget_mib}-{is_piped}"
+        run = run_within(folder, budget_mib, given, is_piped, ["-o", f"{folder}/in"])
+        answer = (run.returncode, run.stdout, run.stderr.decode())
+        assert answer == (1, b"", f"nestsort: {message}\n"), (folder, answer)
 
 
 # 12M is the least budget that gets the larger buffers.
@@ -110,3 +127,14 @@ for shape, budget_mib in [
         ]
     for done in checks:
         done.result()
+
+# Each is refused for something that's far into it.
+ZERO = "a zero byte can't be in a line. If this is UTF-16, convert it to UTF-8"
+CR = "lines have to end in LF or CR LF, not in CR alone"
+entries = b"".join(b"key%07d = text\n" % n for n in range(1_000_000))
+long = b"x" * 30_000_000
+check_refused("zero_in_a_comment", entries + b"# \0\n" + entries, f"line 1000001: {ZERO}")
+check_refused("zero_in_a_long_text", entries + b"a = " + long + b"\0", f"line 1000001: {ZERO}")
+check_refused("zero_after_a_mistake", entries + b"= " + long + b"\0\n", f"line 1000001: {ZERO}")
+check_refused("cr_alone", entries.replace(b"\n", b"\r"), f"line 1: {CR}")
+check_refused("cr_after_a_mistake", b"= " + long + b"\ra = 1", f"line 1: {CR}")
