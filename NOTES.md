@@ -1,19 +1,7 @@
 # Notes
 
 ## Open questions
-- **Should a repeated key in an ordered section be reported?** SPEC.md makes no exception, so it is.
-  A dialogue that uses speakers' names as keys will get a report for each repeat.
-- **Should duplicates be put in order among themselves?** They keep the input's order, because a
-  program that reads the file may let the first or the last one win. So two exports that list the
-  same duplicates in different orders still differ after sorting.
-- **Whose is a blank line between the header and the first key?** It moves with that key, like any
-  other blank line, or else rule 2 would break whenever a key with a blank line above it came first.
-  So an exporter that always puts one below its header should end the header with a `!` line instead.
-- **Should duplicates fail the run?** They don't: the output is complete, and the exit code is 0.
-- **Should an export say where it ends?** The format has no end marker, so one that was cut short
-  outside any section, as when a pipe's writer dies, is sorted as if it were whole.
-- **May the budget decide which files are accepted?** It does for very long keys: one of 9,000 bytes
-  is sorted by default, and refused with `--memory 4M`.
+None.
 
 ## Rules that must always hold
 1. No entry is lost, repeated or changed, and each keeps its parent and its comments.
@@ -22,13 +10,19 @@
 4. Sorting the output again changes nothing.
 5. The command stays within its memory budget, and the budget never changes the output.
 6. Only oversized sections go to disk, and deep text isn't copied again at every level.
-7. A run that fails never damages my file, or passes off part of a result as the whole.
+7. A run that fails never damages my file, or passes off part of a result as the whole. A file
+   that's refused is left exactly as it was, even when `-o` names it.
+8. A zero byte, or lines that end in CR alone, get a file refused whatever the budget and the cores,
+   and whether it's read from a file or a pipe.
 
 ## Other rules
+- A repeated key is reported in an ordered section too.
+- Duplicates keep the input's order, so two exports that list them differently still differ.
 - An entry and a section with the same key are duplicates. Sections with the same key aren't merged.
 - Each repeat of a key gets one line in the report, with line numbers from the input. A section's
   duplicates are listed when it closes, by key. A key is shown up to its 200th byte.
 - If the report can't be written, the output is still complete, but the exit code is 2.
+- A blank line between the header and the first key moves with that key.
 - A byte-order mark stays at the top, and so do blank lines that have a `!` line below them. A key
   that starts with such a mark is refused.
 - Each line keeps its own ending, LF or CR LF. A last line with none is ended like the one before it.
@@ -38,6 +32,8 @@
   zero byte, its key is over the limit, or it's nothing but a closing bracket.
 - Text isn't otherwise checked for being UTF-8, and keys aren't normalized or folded to one case.
 - Nothing may follow a section's bracket on its line, not even a comment.
+- A key that's too long for the budget is refused, though a larger budget may accept it. Every budget
+  that accepts a file gives the same output.
 - The limit on a key also applies to a section's whole opening or closing line, and to a blank line.
 - A run that's killed while it saves may leave a hidden file beside the output, which the next save
   removes.
