@@ -14,14 +14,19 @@ None.
    that's refused is left exactly as it was, even when `-o` names it.
 8. A zero byte, or lines that end in CR alone, get a file refused whatever the budget and the cores,
    and whether it's read from a file or a pipe.
+9. A comparison reports every difference that counts exactly once, and nothing else.
+10. One `--memory` covers the whole comparison, however wide, deep or long the sections, paths and
+    texts are, and never changes the report.
+11. Sorting either export first never changes the report.
+12. A report is never saved over an export, and there's none if a line of either is refused.
 
 ## Other rules
 - A repeated key is reported in an ordered section too.
 - Duplicates keep the input's order, so two exports that list them differently still differ.
 - An entry and a section with the same key are duplicates. Sections with the same key aren't merged.
-- Each repeat of a key gets one line in the report, with line numbers from the input. A section's
+- Each repeat of a key gets one line on standard error, with line numbers from the input. A section's
   duplicates are listed when it closes, by key. A key is shown up to its 200th byte.
-- If the report can't be written, the output is still complete, but the exit code is 2.
+- If the duplicates can't be reported, the output is still complete, but the exit code is 2.
 - A blank line between the header and the first key moves with that key.
 - A byte-order mark stays at the top, and so do blank lines that have a `!` line below them. A key
   that starts with such a mark is refused.
@@ -42,3 +47,11 @@ None.
 - A sort in place fails with 2, and saves nothing, if the file has been changed, replaced or removed
   by the time the result is ready. `cat f | nestsort -o f` doesn't count as one.
 - A `--memory` above 8G acts as 8G.
+- A comparison reads all of OLD before it opens FILE, and doesn't read FILE if OLD is refused.
+- In a comparison, a CR that's the file's very last byte is a line ending, as it is once sorted.
+- Repeats of a key are paired by their places, whatever their kinds. So if OLD has an entry and then
+  a section with one key, and FILE has just the section, both are removed and the section is added.
+- A report has keys and texts byte for byte, with nothing escaped.
+- `/dev/stdin` counts as standard input, and one pipe can't be both exports.
+- `-o` can't name the file that standard input is redirected from, if that's an export.
+  `cat f | nestsort --compare old -o f` can't be noticed, and saves the report over f.
