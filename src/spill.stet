@@ -1,4 +1,4 @@
-// The temporary files. Each is only ever added to, and isn't created until it's first written.
+// The temporary files. Each isn't created until it's first written. A sort only ever adds to them.
 //
 // An address names a byte of any of them: it's the file's number, followed by 56 bits of offset.
 import bytes { Bytes }
@@ -138,6 +138,52 @@ pub fn Spill.read(self, address: Int, edit into: [u8]) {
       @buffer[..@used][address + on_disk - buffer_start..][..into.size - on_disk]
     )
   }
+}
+
+// Replaces bytes that were added earlier.
+pub inline fn Spill.rewrite(edit self, address: Int, data: [u8]) {
+  require @end() - @size() <= address <= @end() - data.size
+
+  at = address - (@end() - @used)
+  if at < @flushed {
+    TempFiles.write_at(@number, @offset + at, data.first_items(@flushed - at))
+  }
+
+  if at + data.size > 0 {
+    @buffer[max(at, 0)..at + data.size].copy_from(data[max(-at, 0)..])
+  }
+}
+
+// Keeps only the first `size` bytes. If that empties the buffer, half of it is filled from the
+// disk, so that going up and down at the edge doesn't keep paging.
+pub fn Spill.truncate(edit self, size: Size) {
+  require size <= @size()
+
+  if size < @offset {
+    offset = max(size - @buffer_size / 2, 0)
+    if offset < size {
+      TempFiles.read_at(@number, offset, edit @buffer[..size - offset])
+    }
+
+    (@offset, @flushed) = (offset, size - offset)
+  }
+
+  @used = size - @offset
+  @flushed = min(@flushed, @used)
+}
+
+// With `pop`, this makes the whole spill a stack. Unlike a pile, that uses its space again.
+pub inline fn Spill.push<n>(edit self, numbers: [Int; n]) {
+  for at, number in numbers { @spare().store_le64(8 * at, u64(number)) }
+  @keep(8 * n)
+}
+
+pub inline fn Spill.pop<n>(edit self) -> [Int; n] {
+  var numbers = [0; n], saved = [u8(0); spare_size]
+  @read(@end() - 8 * n, edit saved[..8 * n])
+  @truncate(@size() - 8 * n)
+  for at in 0..n { numbers[at] = Int(saved.load_le64(8 * at)) }
+  numbers
 }
 
 // A stack that's kept in a spill, where each item is followed by the place of the one below.

@@ -55,6 +55,54 @@ test "a pile acts as a stack, whatever is added between its items" (steps: List<
   }
 }
 
+type Edit = add(List<u8>) | rewrite(at: u8, data: List<u8>) | truncate(by: u8) | flush
+
+test "a spill can be rewritten and cut short, on the disk, in the buffer or across both" (
+  edits: List<Edit>,
+) {
+  var spill = Spill.new(1, 16), model = List<u8>()
+  first = spill.end()
+  for step in edits {
+    match step {
+      :add(data) => {
+        spill.add(data)
+        model.extend(data)
+      }
+      :rewrite(at, data) => {
+        start = Int(at) % (model.size + 1)
+        part = data.first_items(model.size - start)
+        spill.rewrite(first + start, part)
+        model[start..start + part.size].copy_from(part)
+      }
+      :truncate(size) => {
+        model.truncate(model.size - Int(size) % (model.size + 1))
+        spill.truncate(model.size)
+      }
+      :flush => spill.flush()
+    }
+
+    var found = List.filled(spill.size(), u8(0))
+    spill.read(first, edit found)
+    expect found == model
+  }
+}
+
+test "a spill acts as a stack of numbers" (steps: List<u32?>) {
+  var spill = Spill.new(1, 40), model = List<[Int; 2]>()
+  for step in steps {
+    if step is some(number) {
+      numbers = [Int(number), Int(number) << 30]
+      spill.push(numbers)
+      model.push(numbers)
+    } else if model.pop() is some(top) {
+      expect spill.pop<2>() == top
+    }
+  }
+
+  while model.pop() is some(top) { expect spill.pop<2>() == top }
+  expect spill.size() == 0
+}
+
 test "the folder isn't needed until the buffer fills" with TempFiles = temp_files(1, "missing") {
   var spill = Spill.new(0, 16)
   spill.add("fifteen bytes..")
