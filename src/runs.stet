@@ -72,6 +72,31 @@ pub fn add_pieces_by_line(edit spill: Spill, run: Extent, limits: MergeLimits) {
   for (_, piece) in pieces { blocks.add_piece(edit spill, piece) }
 }
 
+// Reads one run, a record at a time.
+pub type RunReader { reader: Reader, head: (Piece, Int, Size)? = none }
+
+pub fn RunReader.new(spill: Spill, run: Extent, limits: MergeLimits) -> RunReader {
+  var records = RunReader { reader: Reader.new(run, min(run.size(), limits.max_buffer)) }
+  records.advance(spill)
+  records
+}
+
+// Returns none after the last.
+pub inline fn RunReader.record(self) -> Record? {
+  (piece, line, key_size) = try @head
+  Record { key: @reader.last(key_size), line, piece }
+}
+
+pub fn RunReader.advance(edit self, spill: Spill) {
+  @head = none
+  if @reader.is_finished() { return }
+  @reader.advance(spill, head_size)
+  head = @reader.last(head_size)
+  key_size = Size(head.load_le32(piece_size + 8))
+  @head = (Piece.load(head), Int(head.load_le64(piece_size)), key_size)
+  @reader.advance(spill, key_size)
+}
+
 // What a merge needs for each run, beside its buffer.
 pub const cursor_overhead = 256
 
@@ -172,7 +197,8 @@ fn Merger.open(edit self, runs: [Run], smallest_buffer: Size) {
   @buffer.grow_to(start + keys.padding + 64, 0)
 }
 
-fn Merger.write_run(edit self, edit spill: Spill) -> Extent {
+// Merges the runs that it was started on into one.
+pub fn Merger.write_run(edit self, edit spill: Spill) -> Extent {
   start = spill.end()
   while @next_batch(spill) {
     for rank in 0..@batch.size {
