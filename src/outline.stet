@@ -160,7 +160,7 @@ pub type Outline {
 }
 
 // The children at the top of the export.
-pub fn Outline.top(self) -> Extent { @spill.since(@spill.end() - @spill.size()) }
+pub fn Outline.top(self) -> Extent { @spill.all() }
 
 // Returns the first of some children that are side by side, and holds its key.
 pub inline fn Outline.first(edit self, children: Extent) -> Child? {

@@ -4,6 +4,7 @@ import file_changes { Writer }
 import io
 import ./blocks { Stitcher }
 import ./gather { Buffers }
+import ./outline { Outliner }
 import ./sorter
 import ./spill
 import ./tree { Tree }
@@ -70,18 +71,32 @@ pub fn Sorted.each_text<E>(edit self, add: fn([u8]) fails E) {
   }
 }
 
+// Gives all of the result to the outliner. The sort's temporary files are then free for another.
+pub fn Sorted.outline(take self, take outliner: Outliner) -> Outliner {
+  match take self {
+    :in_memory(tree) => tree.each_text(tree.children[0], text => outliner.add(text))
+    :spilled(stitcher) => {
+      :outline(filled) = stitch(stitcher, :outline(outliner)) else panic("it was an outline")
+      outliner = filled
+    }
+  }
+
+  outliner
+}
+
 // If the name can't be looked at, `io.save_or_print` is left to say why.
 fn is_plain_file_or_missing(path: Path) -> Bool {
   stat = io.stat_no_follow(path) catch _ { return false }
   stat is not some(found) or found.kind is :file
 }
 
-type Sink = standard_output | file(Writer)
+type Sink = standard_output | file(Writer) | outline(Outliner)
 
 fn Sink.add(edit self, take text: List<u8>) {
   match edit self {
     :standard_output => io.with_stdout(add => add(text))
     :file(writer) => writer.add(text)
+    :outline(outliner) => outliner.add(text)
   }
 
   Buffers.give_back(text)

@@ -79,6 +79,8 @@ pub inline fn Spill.end(self) -> Int { (@number << offset_bits) + @offset + @use
 // Returns all that was added from this address on.
 pub fn Spill.since(self, start: Int) -> Extent { Extent { start, end: @end() } }
 
+pub fn Spill.all(self) -> Extent { @since(@number << offset_bits) }
+
 // A short item is quickest to add by writing it here, and then calling `keep`.
 pub inline fn Spill.spare(self) -> edit [u8] { @buffer[@used..@used + spare_size] }
 
@@ -142,7 +144,7 @@ pub fn Spill.read(self, address: Int, edit into: [u8]) {
 
 // Replaces bytes that were added earlier.
 pub inline fn Spill.rewrite(edit self, address: Int, data: [u8]) {
-  require @end() - @size() <= address <= @end() - data.size
+  require @all().start <= address <= @end() - data.size
 
   at = address - (@end() - @used)
   if at < @flushed {
