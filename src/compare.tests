@@ -3,6 +3,9 @@ import ./budget { Budget }
 import ./runs { MergeLimits }
 import ./sorter { Sorter }
 import ./spill { TempFiles }
+import ./stripes
+import ./tiny { any_budget, tiny_budget }
+import ./model
 import ./output
 
 with Fs, Disk, FileInfo, FileControl = FakeDisk.new()
@@ -18,26 +21,32 @@ const tiny_limits = CompareLimits {
   },
 }
 
-fn sort(export: [u8]) -> output.Sorted {
-  var sorter = Sorter.new(Budget.of(budget.min_memory)), at = 0
+// Returns the export sorted by workers, if the budget has any, and otherwise in order.
+fn sort(export: [u8], memory: Budget) -> output.Sorted {
+  io.save("in", export, durable: false)
+  file = io.open("in")
+  if memory.suits_stripes(export.size) { return stripes.sort(file, export.size, memory) }
+  var sorter = Sorter.new(memory), at = 0
   sorter.read((edit into) => {
-    chunk = export[at..].first_items(into.size)
-    into[..chunk.size].copy_from(chunk)
-    at += chunk.size
-    chunk.size
+    size = file.read_at(at, edit into)
+    at += size
+    size
   })
 
   sorter.finish()
 }
 
-fn outline_of(side: Side, export: [u8], limits: CompareLimits) -> outline.Outline {
-  sort(export).outline(side.outliner(40, limits)).finish(limits.buffer_size)
-}
-
-fn compare(older: [u8], newer: [u8], limits: CompareLimits = tiny_limits) -> Text {
+fn compare(
+  older: [u8],
+  newer: [u8],
+  memory: Budget = Budget.of(budget.min_memory),
+  limits: CompareLimits = tiny_limits,
+) -> Text {
+  first = sort(older, memory).outline(Side.older.outliner(memory.max_part, limits))
+  second = sort(newer, memory).outline(Side.newer.outliner(memory.max_part, limits))
   outlines = Outlines {
-    older: outline_of(:older, older, limits),
-    newer: outline_of(:newer, newer, limits),
+    older: first.finish(limits.buffer_size),
+    newer: second.finish(limits.buffer_size),
   }
 
   var text = List<u8>()
@@ -109,4 +118,65 @@ test "a path may be far longer than the buffers" {
   (top, bottom) = ("a=\nlevel{opener}\n".repeat(40), "{closer}\n".repeat(40))
   expect compare("{top}x=1\n{bottom}z=1\n", "{top}x=2\n{bottom}z=2\n")
     == "changed{" level{opener}".repeat(40)} x\n-1\n+2\nchanged z\n-1\n+2\n"
+}
+
+const roomy_limits = CompareLimits {
+  buffer_size: 4096,
+  records: RecordLimits { ..tiny_limits.records, text: 4096, count: 100 },
+}
+
+fn without_workers(memory: Budget) -> Budget {
+  Budget { ..memory, stripes: budget.StripeLimits { ..memory.stripes, workers: 0 } }
+}
+
+test "the report matches a plain model's, whatever the budget" (seed: Int) {
+  older = model.made_up_file(seed, 300)
+  newer = model.edited(older, seed, 300)
+  (memory, limits) = each(
+    (Budget.of(budget.min_memory), roomy_limits),
+    (any_budget(seed), tiny_limits),
+    (without_workers(any_budget(seed)), tiny_limits),
+  )
+  expect compare(model.text(older), model.text(newer), memory, limits)
+    == model.changes(older, newer)
+}
+
+test "two exports that have nothing to do with each other match the model too" (
+  seed: Int,
+  other: Int,
+) {
+  (older, newer) = (model.made_up_file(seed, 50), model.made_up_file(other, 50))
+  expect compare(model.text(older), model.text(newer)) == model.changes(older, newer)
+}
+
+fn sorted_text(export: [u8]) -> List<u8> {
+  var sorted = sort(export, Budget.of(budget.min_memory)), text = List<u8>()
+  sorted.each_text(bytes => text.extend(bytes))
+  text
+}
+
+test "sorting either export first never changes the report" (seed: Int) {
+  file = model.made_up_file(seed, 50)
+  last = each("", "k=1", "k=1\r")
+  (older, newer) = (model.text(file) + last, model.text(model.edited(file, seed, 50)))
+  expected = compare(older, newer)
+  expect compare(sorted_text(older), newer) == expected
+  expect compare(older, sorted_text(newer)) == expected
+  expect compare(older, sorted_text(older)) == ""
+}
+
+test "a failing disk gives a failure, and never a wrong report" {
+  older = model.made_up_file(1, 50)
+  newer = model.edited(older, 1, 50)
+  expected = model.changes(older, newer)
+  expect expected.contains("reordered")
+  memory = without_workers(Budget { ..tiny_budget(text: 1024), buffer_size: 2048 })
+  limits = CompareLimits { ..tiny_limits, buffer_size: 256 }
+  simulate(() => with TempFiles = spill.temp_files(file_count, ".") {
+    found = compare(model.text(older), model.text(newer), memory, limits) catch io.Error(_) {
+      return
+    }
+
+    expect found == expected
+  })
 }

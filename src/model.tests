@@ -1,5 +1,5 @@
-// Makes up translation files, and sorts them in the plainest way. It uses none of the program's
-// code.
+// Makes up translation files, and sorts and compares them in the plainest way. It uses none of the
+// program's code.
 import random
 
 // An entry is all in its `top`. A section's `bottom` has its last comments and its closing line.
@@ -56,6 +56,73 @@ pub fn duplicates(item: Item, lines_above: Int = 0) -> List<Duplicate> {
   inner + own.sorted_by(duplicate => duplicate.key)
 }
 
+// What follows the key in a path, which also tells the three kinds apart.
+fn bracket(item: Item) -> Text {
+  if item.bottom.is_empty() { "" } else if item.is_ordered { " [" } else { " \{" }
+}
+
+fn signed_text(item: Item, sign: Str) -> Text {
+  var signed = ""
+  if not bracket(item).is_empty() { return signed }
+  for at, line in item.top.trim_suffix("\n").split('\n').list() {
+    after = line.cut(if at == 0 { '=' } else { '|' }).1 else panic("it has a sign")
+    signed.add("{sign}{after.trim_suffix("\r")}\n")
+  }
+
+  signed
+}
+
+fn lone_changes(item: Item, above: Str, word: Str, sign: Str) -> Text {
+  path = "{above} {item.key}{bracket(item)}"
+  children = if item.is_ordered { item.children } else { item.children.sorted_by(c => c.key) }
+  "{word}{path}\n{signed_text(item, sign)}"
+    + children.map(child => lone_changes(child, path, word, sign)).join("")
+}
+
+// A child's key, and how many times that key has come before it.
+fn identities(item: Item) -> List<(Text, Int)> {
+  List.filled_by(item.children.size, at => {
+    key = item.children[at].key
+    (copy key, item.children[..at].count(child => child.key == key))
+  })
+}
+
+// The report on two files, or on two sections that are paired.
+pub fn changes(older: Item, newer: Item, path: Str = "") -> Text {
+  (old_ids, new_ids) = (identities(older), identities(newer))
+  var removals = Map<(Text, Int), Text>(), others = Map<(Text, Int), Text>()
+  var partners = List<Int>()
+  for at, child in older.children {
+    removals[old_ids[at]] = lone_changes(child, path, "removed", "-")
+  }
+
+  for at, child in newer.children {
+    id = new_ids[at]
+    if old_ids.find(id) is some(partner) and bracket(older.children[partner]) == bracket(child) {
+      partners.push(partner)
+      removals[id] = ""
+      others[id] = pair_changes(older.children[partner], child, path)
+    } else {
+      others[id] = lone_changes(child, path, "added", "+")
+    }
+  }
+
+  if older.is_ordered {
+    reordered = if partners.is_sorted() { "" } else { "reordered{path}\n" }
+    return reordered + removals.values().join("") + others.values().join("")
+  }
+
+  ids = Set.of(old_ids + new_ids).keys().sorted()
+  ids.map(id => "{removals.get(id) else ""}{others.get(id) else ""}").join("")
+}
+
+fn pair_changes(older: Item, newer: Item, above: Str) -> Text {
+  path = "{above} {older.key}{bracket(older)}"
+  if not bracket(older).is_empty() { return changes(older, newer, path) }
+  if signed_text(older, "") == signed_text(newer, "") { return "" }
+  "changed{path}\n{signed_text(older, "-")}{signed_text(newer, "+")}"
+}
+
 // `nesting` is the percentage of items that are sections, and `max_text` the longest text or
 // comment.
 type Maker { rng: random.Rng, items_left: Int, nesting: Int, width: Int, max_text: Int }
@@ -72,13 +139,40 @@ pub fn made_up_file(seed: Int, max_text: Int) -> Item {
   Item { key: "", top, children, bottom: maker.comments() }
 }
 
-fn Maker.item(edit self, depth: Int) -> Item {
-  @items_left -= 1
+// A later export of the same strings, with anything from no edits to many.
+pub fn edited(file: Item, seed: Int, max_text: Int) -> Item {
+  var maker = Maker { rng: random.stream(seed, 2), items_left: 40, nesting: 40, width: 3, max_text }
+  rarity = [8, 20, 100][maker.rng.below(3)]
+  shuffled(maker.edited(file, rarity), edit maker.rng)
+}
 
+fn Maker.edited(edit self, item: Item, rarity: Int) -> Item {
+  var children = List<Item>()
+  for child in item.children {
+    match @rng.below(rarity) {
+      0 => {}
+      1 => children.append([@item(0), copy child])
+      2 => children.push(@item_with(child.key, 0))
+      3 => children.insert(@rng.below(children.size + 1), @edited(child, rarity))
+      4 => children.push(Item { ..child, top: child.top.replace("1\n", "2\n") })
+      5 => children.push(Item { ..child, top: child.top.replace("\r\n", "\n"), comments: "" })
+      else => children.push(@edited(child, rarity))
+    }
+  }
+
+  Item { ..item, children }
+}
+
+fn Maker.item(edit self, depth: Int) -> Item {
   // These have long shared starts, keys that start others, and the lowest byte that's allowed.
   key = @pick(["k", "menu.", "menu.file.recent.", "é"])
     + @pick(["", "a", "b", "a b", "a\u{1}", "abc"])
     + @pick(["", "", "1", "2", "\u{1}"])
+  @item_with(key, depth)
+}
+
+fn Maker.item_with(edit self, key: Str, depth: Int) -> Item {
+  @items_left -= 1
   comments = @comments()
   start = @pick(["", "  ", "\t"]) + key + @pick(["", " "])
   if depth == 40 or @rng.below(100) >= @nesting {
