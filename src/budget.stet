@@ -1,6 +1,9 @@
 // Shares out the memory that the user allows.
 
 import ./blocks { StitchLimits }
+import ./compare { CompareLimits }
+import ./pairing
+import ./records { RecordLimits }
 import ./runs { MergeLimits }
 import ./syntax
 import ./tree { Capacity }
@@ -31,8 +34,14 @@ const reorder_bytes = 2 * 32 + 48
 const gather_bytes = 2 * 16 + 2 * 32 + 20
 
 // How many copies of the longest key there can be outside the tree and the merge, with spare
-// capacity.
+// capacity. A comparison has as many again of its own.
 const key_copies = 16
+
+// What it takes to sort one of a comparison's records, beside its key.
+const record_bytes = 40 + 8
+
+// A comparison has seven spills, two outliners' input, two outlines' windows and four readers.
+const compare_buffers = 15
 
 // More cores than this would only wait for the one that merges.
 pub const max_workers = 8
@@ -75,13 +84,77 @@ pub fn Budget.of(memory: Int) -> Budget {
   // The last pass always has room for some output.
   claim result.stitch.size >= 4 << 10 and result.stitch.pieces > 0
 
-  usable = min(memory, max_useful_memory)
-  max_part = (usable - key_free_memory) / 256
-  share = (usable - fixed_memory - key_copies * max_part) / 16
-  buffer_size = if memory < 12 * mib { 16 * kib } else { 128 * kib }
-  text = max(worker_text, 2 * max_part)
-  per_worker = 5 * text / 2 + 3 * buffer_size + 3 * max_part
-  workers = min(10 * share / per_worker, max_workers)
+  share = (spare_memory(memory) - key_copies * key_limit(memory)) / 16
+  Budget.of_share(memory, share, count_workers(memory, share))
+}
+
+// Both exports are sorted, one after the other, and then compared.
+pub data CompareBudget { sort: Budget, limits: CompareLimits }
+
+pub fn CompareBudget.of(memory: Int) -> CompareBudget {
+  require memory >= min_memory
+
+  // On one core, the second sort asks for the same lists that the first has freed. Workers' cores
+  // keep what they've freed, so with those, each sort has to have its own share.
+  claim if result.sort.stripes.workers == 0 {
+    fixed_memory + tree_bytes(result.sort.tree) + other_bytes(result.sort) + compare_bytes(result)
+      <= memory
+  } else {
+    reading =
+      max(tree_bytes(result.sort.tree), result.sort.stripes.workers * worker_bytes(result.sort))
+    fixed_memory + 2 * (reading + other_bytes(result.sort)) + compare_bytes(result) <= memory
+  }
+
+  // The limit on a key is the same as for a sort, and the sorts have room for what they need.
+  claim result.sort.max_part == Budget.of(memory).max_part
+  claim result.sort.max_part <= result.sort.tree.text / 2 and result.sort.tree.text < 1 << 32
+  claim result.sort.max_part <= result.sort.stripes.tree.text / 2
+    and result.sort.stripes.tree.text < 1 << 32
+  claim 2 * (result.sort.max_part + runs.head_size + runs.cursor_overhead)
+    <= result.sort.merge.memory
+  claim result.sort.stitch.size >= 4 << 10 and result.sort.stitch.pieces > 0
+
+  // Pairing can hold the longest key, and merge two of the longest records.
+  claim pairing.order_key_size <= result.sort.max_part <= result.limits.records.text < 1 << 31
+  claim 2 * (result.sort.max_part + runs.head_size + runs.cursor_overhead)
+    <= result.limits.records.merge.memory
+  claim result.limits.records.count > 0 and result.limits.buffer_size >= 4 << 10
+
+  // A sort takes 16 shares and its keys, and the comparison takes 8 and its keys.
+  keys = key_copies * key_limit(memory)
+  parallel_share = (spare_memory(memory) - 3 * keys) / (2 * 16 + 8)
+  workers = count_workers(memory, parallel_share)
+  share = if workers > 1 { parallel_share } else { (spare_memory(memory) - 2 * keys) / (16 + 8) }
+  buffer_size = min(share / (16 * kib), 32) * 4 * kib
+  merge = MergeLimits { memory: share, min_buffer: 4 * kib, max_buffer: min(buffer_size, 16 * kib) }
+  CompareBudget {
+    sort: Budget.of_share(memory, share, if workers > 1 { workers } else { 0 }),
+    limits: CompareLimits {
+      buffer_size,
+      records: RecordLimits { text: share, count: share / record_bytes, merge },
+    },
+  }
+}
+
+fn spare_memory(memory: Int) -> Int { min(memory, max_useful_memory) - fixed_memory }
+
+fn key_limit(memory: Int) -> Int { (min(memory, max_useful_memory) - key_free_memory) / 256 }
+
+fn spill_buffer_size(memory: Int) -> Size {
+  if memory < 12 * mib { 16 * kib } else { 128 * kib }
+}
+
+fn worker_text_size(memory: Int) -> Size { max(worker_text, 2 * key_limit(memory)) }
+
+fn count_workers(memory: Int, share: Size) -> Size {
+  per_worker =
+    5 * worker_text_size(memory) / 2 + 3 * spill_buffer_size(memory) + 3 * key_limit(memory)
+  min(10 * share / per_worker, max_workers)
+}
+
+// A sort that takes 16 times `share`, beside its copies of a key.
+fn Budget.of_share(memory: Int, share: Size, workers: Size) -> Budget {
+  (text, buffer_size) = (worker_text_size(memory), spill_buffer_size(memory))
   Budget {
     stripes: StripeLimits {
       workers,
@@ -98,7 +171,7 @@ pub fn Budget.of(memory: Int) -> Budget {
     merge: MergeLimits { memory: share, min_buffer: 4 * kib, max_buffer: 16 * kib },
     stitch: stitch_limits(2 * (share - buffer_size), max(workers, 1)),
     max_run: 2 * share / reorder_bytes,
-    max_part,
+    max_part: key_limit(memory),
     buffer_size,
   }
 }
@@ -131,6 +204,15 @@ spec fn other_bytes(budget: Budget) -> Int {
     + budget.max_part * key_copies
     + 2 * budget.buffer_size
     + stitch_bytes(budget.stitch, max(budget.stripes.workers, 1))
+}
+
+spec fn compare_bytes(budget: CompareBudget) -> Int {
+  records = budget.limits.records
+  records.text
+    + records.count * record_bytes
+    + 2 * records.merge.memory
+    + budget.sort.max_part * key_copies
+    + compare_buffers * max(budget.limits.buffer_size, records.merge.max_buffer)
 }
 
 // Each core gathers through a scratch buffer. If there are several, each may also be four batches
