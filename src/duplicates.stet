@@ -1,9 +1,13 @@
 // Tells the user about keys that a section has more than once.
 import printf
+import system
 
 // A section's duplicates are found when it closes, in the order of their keys.
 pub port Duplicates {
   found(key: [u8], line: Int, first_line: Int)
+
+  // The duplicates that are found from now on are said to be in this file.
+  name_file(name: Str)
 
   // Returns whether the whole report was written.
   finish() -> Bool
@@ -13,17 +17,19 @@ const max_shown_key = 200
 const max_buffered = 16 * 1024
 
 // A file that was exported twice has millions of duplicates, so their lines are written in batches.
-pub locked type Report { buffer: Text = "", is_incomplete: Bool = false }
+pub locked type Report { prefix: Text = "nestsort", buffer: Text = "", is_incomplete: Bool = false }
 
 pub fn Report.new() -> Report { Report {} }
 
 pub Report is Duplicates {
   fn found(edit self, key: [u8], line: Int, first_line: Int) {
     @buffer.add(
-      "nestsort: line {line}: duplicate key \"{shown(key)}\", first on line {first_line}\n"
+      "{@prefix}: line {line}: duplicate key \"{shown(key)}\", first on line {first_line}\n"
     )
     if @buffer.size >= max_buffered { @flush() }
   }
+
+  fn name_file(edit self, name: Str) { @prefix = "nestsort: {system.unquoted_line(name)}" }
 
   fn finish(edit self) -> Bool {
     @flush()

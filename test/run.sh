@@ -58,6 +58,36 @@ if [ -e /dev/full ]; then
   expect_exit 2 sh -c '"$PROGRAM" twice 2> /dev/full'
 fi
 
+# Either export of a comparison may be a pipe or a redirected file.
+printf 'a = 3\nb = 1\n' > new
+printf 'changed a\n- 2\n+ 3\n' > changes
+expect_exit 3 sh -c 'cat in | "$PROGRAM" --compare - new'
+diff changes out
+expect_exit 3 "$PROGRAM" --compare in -o report < new
+diff changes report
+mkfifo other
+{ cat in > pipe; cat new > other; } &
+expect_exit 3 "$PROGRAM" --compare pipe other
+diff changes out
+expect_exit 3 env TMPDIR="$PWD/nowhere" "$PROGRAM" --compare in new
+
+# One input can't be both exports, and the report can't replace a redirected one.
+expect_exit 2 "$PROGRAM" --compare /dev/stdin < in
+expect_text err 'standard input'
+expect_exit 2 sh -c 'cat in | "$PROGRAM" --compare /dev/fd/3 3<&0'
+expect_text err 'one pipe'
+for command in '--compare in -o new < new' '--compare - in -o new < new' '--compare in -o new <> new'; do
+  expect_exit 2 sh -c "\"\$PROGRAM\" $command"
+  expect_text err 'one of the exports'
+  expect_text new 'a = 3'
+done
+
+if [ -e /dev/full ]; then
+  expect_exit 2 sh -c '"$PROGRAM" --compare in new > /dev/full'
+  expect_exit 2 sh -c '"$PROGRAM" --compare twice in 2> /dev/full'
+  expect_text out 'removed b'
+fi
+
 expect_exit 2 "$PROGRAM" missing
 expect_text err 'no such file or folder'
 
