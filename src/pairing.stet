@@ -1,7 +1,6 @@
 // Pairs the children of two ordered sections, which aren't in key order and may be of any width.
 // Each side's keys are sorted, the two are joined, and the result is sorted into the report's
 // order.
-import arrays
 import ./outline { Outline }
 import ./records { RecordLimits, RecordSorter }
 import ./runs { Record, RunReader }
@@ -138,10 +137,10 @@ fn Sides.order_key(self) -> [u8; order_key_size] {
 }
 
 fn Sides.from_order_key(key: [u8]) -> Sides {
-  [newer_start, older_start, newer_end, older_end] =
-    arrays.map([0, 8, 16, 24], at => Int(~key.load_be64(at)))
   Sides {
-    older: Extent { start: older_start, end: older_end },
-    newer: Extent { start: newer_start, end: newer_end },
+    older: Extent { start: address_in(key, 1), end: address_in(key, 3) },
+    newer: Extent { start: address_in(key, 0), end: address_in(key, 2) },
   }
 }
+
+fn address_in(key: [u8], at: Size) -> Int { Int(~key.load_be64(8 * at)) }
