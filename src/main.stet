@@ -128,6 +128,7 @@ fn compare_exports(exports: Exports, out: Path?, memory: CompareBudget) -> Bool 
   }
 
   claim before io.save_or_print(saved, _) { Exports.check_output(out: saved) returned _ }
+  claim if succeeds { io.save_or_print returned _ }
 
   exports.check_inputs()
   exports.check_output(out)
