@@ -1,13 +1,14 @@
 # Notes
 
 ## Open questions
-None.
+- With `--natural`, which of `take007` and `take7` should come first? The ticket gives them the same
+  place, but rule 2 needs an order. For now their bytes decide, so `take007` is first.
 
 ## Rules that must always hold
 1. No entry is lost, repeated or changed, and each keeps its parent and its comments.
 2. Exports that differ only in order sort to the same file, but an ordered section keeps its sequence.
 3. Every duplicate key is kept, and I'm told about it.
-4. Sorting the output again changes nothing.
+4. Sorting the output again, in the same order, changes nothing.
 5. The command stays within its memory budget, and the budget never changes the output.
 6. Only oversized sections go to disk, and deep text isn't copied again at every level.
 7. A run that fails never damages my file, or passes off part of a result as the whole. A file
@@ -19,13 +20,20 @@ None.
     texts are, and never changes the report.
 11. Sorting either export first never changes the report.
 12. A report is never saved over an export, and there's none if a line of either is refused.
+13. With `--natural`, at the top and in each `{` section, a smaller number comes before a larger one
+    where the keys are otherwise alike.
+14. Without `--natural`, keys are in order of their bytes, and the option costs no time.
 
 ## Other rules
 - A repeated key is reported in an ordered section too.
 - Duplicates keep the input's order, so two exports that list them differently still differ.
 - An entry and a section with the same key are duplicates. Sections with the same key aren't merged.
+- With `--natural`, keys that differ only in leading zeros are still different keys. They aren't
+  duplicates, and a comparison doesn't pair them. Zeros only count once all else has tied, so `a1x`
+  comes before `a01y`.
 - Each repeat of a key gets one line on standard error, with line numbers from the input. A section's
-  duplicates are listed when it closes, by key. A key is shown up to its 200th byte.
+  duplicates are listed when it closes, by key, which with `--natural` is in that order. A key is
+  shown up to its 200th byte.
 - If the duplicates can't be reported, the output is still complete, but the exit code is 2.
 - A blank line between the header and the first key moves with that key.
 - A byte-order mark stays at the top, and so do blank lines that have a `!` line below them. A key
