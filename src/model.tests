@@ -18,6 +18,25 @@ pub fn text(item: Item) -> Text {
   item.comments + item.top + item.children.map(child => text(child)).join("") + item.bottom
 }
 
+// Keys are in natural order when these are in order. Every number is padded to one width, so that
+// its bytes compare as its value does. Keys that tie go by their own bytes.
+pub fn natural_rank(key: Str) -> (List<u8>, Text) {
+  runs = key.bytes.chunks_by(byte => '0' <= byte <= '9')
+  padded = runs.flat_map(run => {
+    concat(["0".repeat(if '0' <= run[0] <= '9' { 32 - run.size } else { 0 }), run])
+  })
+
+  (padded, copy key)
+}
+
+// These have numbers of many sizes, with and without leading zeros, among the bytes on either side
+// of the digits. None is over 28 bytes.
+pub fn numbered_key(edit rng: random.Rng) -> Text {
+  parts = ["0", "00", "1", "2", "9", "10", "9999999", "1000000", "/", ":", "step", "é"]
+  kinds = [3, 8, 12, 12][rng.below(4)]
+  List.filled_by(1 + rng.below(4), _ => parts[rng.below(kinds)]).join("")
+}
+
 pub fn sorted(item: Item) -> Item {
   var children = List<Item>()
   for child in item.children {

@@ -1,0 +1,36 @@
+import random
+import ./model
+
+// Each key comes before all that follow it, and before no other.
+fn check_ascending(words: Str) {
+  keys = words.words().list()
+  for at, key in keys {
+    for other_at, other in keys { expect is_before(key, other) == (at < other_at) }
+  }
+}
+
+test "numbers compare by value, however long they are" {
+  check_ascending(
+    "3 12 take0 take007 take8 take10 take18446744073709551616"
+      + " take18446744073709551617 take{"9".repeat(29)} take1{"0".repeat(29)}"
+      + " take{"9".repeat(300)} take1{"0".repeat(300)} take1{"0".repeat(299)}1"
+  )
+}
+
+test "signs, points, commas and other scripts' digits are ordinary bytes" {
+  check_ascending("V20 v v,9 v,10 v-5 v-10 v/ v1 v1.9 v1.10 v1a v2 v10 v: v_1 v١٠ v٢")
+}
+
+test "leading zeros only count once all else has tied" {
+  check_ascending("a a0 a00 a0x a001 a01 a1 a01. a1x a01y a01y2 a1y02 a1y2 a001y3 a2")
+}
+
+test "any two keys compare as the plain model says" (seed: Int) {
+  var rng = random.new(seed)
+  keys = List.filled_by(20, _ => model.numbered_key(edit rng))
+  for a in keys {
+    for b in keys {
+      expect is_before(a, b) == (model.natural_rank(a) < model.natural_rank(b))
+    }
+  }
+}
