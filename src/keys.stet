@@ -3,6 +3,7 @@
 part proofs/keys
 
 import sorted/numbers
+import ./natural
 
 // The text needs this many bytes after any key.
 pub const padding = 8
@@ -15,6 +16,26 @@ inline fn Place.lies_in(self, text: [u8]) -> Bool { @start <= @end <= text.size 
 
 pub trait Keyed { place(self) -> Place }
 
+// Which of two keys comes first. In either order, two keys only tie if they have the same bytes.
+pub type Collation = bytewise | natural
+
+pub spec fn Collation.precedes(self, a: [u8], b: [u8]) -> Bool {
+  match self {
+    :bytewise => a < b
+    :natural => natural.precedes(a, b)
+  }
+}
+
+// Compares two keys, and if they're equal, their lines.
+pub inline fn Collation.is_before(self, a: [u8], a_line: Int, b: [u8], b_line: Int) -> Bool {
+  claim result == (@precedes(a, b) or (a == b and a_line < b_line))
+
+  match self {
+    :bytewise => (a, a_line) < (b, b_line)
+    :natural => if a == b { a_line < b_line } else { natural.is_before(a, b) }
+  }
+}
+
 // It's quicker to compare a few keys than to pack them.
 const max_compared = 3
 
@@ -22,10 +43,14 @@ const max_compared = 3
 const max_rounds = 32
 
 // The result of a sort, which keeps its memory for the next one.
-pub type Ranking { indexes: List<u64> = [], pub readonly has_duplicates: Bool = false }
+pub type Ranking {
+  pub readonly collation: Collation,
+  indexes: List<u64> = [],
+  pub readonly has_duplicates: Bool = false,
+}
 
-pub fn Ranking.new(capacity: Size) -> Ranking {
-  var ranking = Ranking {}
+pub fn Ranking.new(capacity: Size, collation: Collation) -> Ranking {
+  var ranking = Ranking { collation }
   ranking.indexes.reserve_exact(capacity)
   ranking
 }
@@ -35,18 +60,24 @@ pub inline fn Ranking.index(self, rank: Size) -> Size { Size(@indexes[rank]) }
 
 pub fn Ranking.sort<T: Keyed>(edit self, text: [u8], items: [T]) {
   require every item in items { item.place().lies_in(text) }
+  claim @collation == old @collation
   claim @lists_once(items.size)
   claim @is_sorted(text, items)
   claim @has_duplicates == has_equal_keys(text, items)
 
+  collation = @collation
   @indexes.grow_to(items.size, 0)
   edit indexes = @indexes[..items.size]
   for at in 0..indexes.size { indexes[at] = u64(at) }
   spec given = indexes
-  has_duplicates = sort_from(text, items, edit indexes, 0, 0)
+  has_duplicates = match collation {
+    :bytewise => sort_from(text, items, edit indexes, 0, 0)
+    :natural => sort_by_comparing(:natural, text, items, edit indexes)
+  }
+
   proof each_index_once(indexes, given)
-  proof all_in_order(text, items, indexes)
-  proof equal_keys_meet(text, items, indexes)
+  proof all_in_order(collation, text, items, indexes)
+  proof equal_keys_meet(collation, text, items, indexes)
   spec ranked = indexes
   @has_duplicates = has_duplicates
   prove every rank in 0..items.size { @item_at(rank) == ranked[rank] }
@@ -69,7 +100,9 @@ pub spec fn Ranking.lists_once(self, count: Int) -> Bool {
 // No item precedes one that has a lower rank.
 pub spec fn Ranking.is_sorted<T: Keyed>(self, text: [u8], items: [T]) -> Bool {
   every rank in 0..items.size {
-    every lower in 0..rank { may_follow(text, items, @item_at(rank), @item_at(lower)) }
+    every lower in 0..rank {
+      may_follow(@collation, text, items, @item_at(rank), @item_at(lower))
+    }
   }
 }
 
@@ -85,9 +118,10 @@ pub spec fn key_of(text: [u8], place: Place) -> [u8] {
   text[min(Int(place.start), end)..end]
 }
 
-// The order that's wanted: by the keys' bytes, and by line if those are equal.
-pub spec fn precedes(text: [u8], a: Place, b: Place) -> Bool {
-  key_of(text, a) < key_of(text, b) or (key_of(text, a) == key_of(text, b) and a.line < b.line)
+// The order that's wanted: by key, and by line if those are equal.
+pub spec fn precedes(collation: Collation, text: [u8], a: Place, b: Place) -> Bool {
+  collation.precedes(key_of(text, a), key_of(text, b))
+    or (key_of(text, a) == key_of(text, b) and a.line < b.line)
 }
 
 pub spec fn place_at<T: Keyed>(items: [T], index: Int) -> Place {
@@ -99,8 +133,15 @@ pub spec fn key_at<T: Keyed>(text: [u8], items: [T], index: Int) -> [u8] {
 }
 
 // No item precedes the one that's listed just before it.
-spec fn is_in_order<T: Keyed>(text: [u8], items: [T], indexes: [u64]) -> Bool {
-  every at in 1..indexes.size { may_follow(text, items, indexes[at], indexes[at - 1]) }
+spec fn is_in_order<T: Keyed>(
+  collation: Collation,
+  text: [u8],
+  items: [T],
+  indexes: [u64],
+) -> Bool {
+  every at in 1..indexes.size {
+    may_follow(collation, text, items, indexes[at], indexes[at - 1])
+  }
 }
 
 // Some item has the same key as the one that's listed just before it.
@@ -110,10 +151,10 @@ spec fn has_repeat<T: Keyed>(text: [u8], items: [T], indexes: [u64]) -> Bool {
   }
 }
 
-pub inline fn is_before(text: [u8], a: Place, b: Place) -> Bool {
-  claim result == precedes(text, a, b)
+pub inline fn is_before(collation: Collation, text: [u8], a: Place, b: Place) -> Bool {
+  claim result == precedes(collation, text, a, b)
 
-  (text[a.start..a.end], a.line) < (text[b.start..b.end], b.line)
+  collation.is_before(text[a.start..a.end], a.line, text[b.start..b.end], b.line)
 }
 
 // Sorts the indexes of items whose keys agree up to `depth`, once short ones are padded with zeros.
@@ -128,18 +169,18 @@ fn sort_from<T: Keyed>(
   proved require every index in indexes { index < items.size }
   proved require all_agree(text, items, indexes, depth)
   claim is_permutation(indexes, old indexes)
-  claim is_in_order(text, items, indexes)
+  claim is_in_order(:bytewise, text, items, indexes)
   claim result == has_repeat(text, items, indexes)
 
   if indexes.size <= max_compared or round == max_rounds {
-    return sort_by_comparing(text, items, edit indexes)
+    return sort_by_comparing(:bytewise, text, items, edit indexes)
   }
 
   mask = index_mask(items.size)
   packed_from = pack(text, items, edit indexes, depth, mask) else {
     unpack(edit indexes, mask)
     prove indexes == old indexes
-    return sort_by_comparing(text, items, edit indexes)
+    return sort_by_comparing(:bytewise, text, items, edit indexes)
   }
 
   spec unsorted = indexes
@@ -283,13 +324,18 @@ inline fn word_at(text: [u8], place: Place, depth: Size) -> u64 {
 }
 
 // A Shell sort, which needs no memory. Returns whether any of the keys are equal.
-fn sort_by_comparing<T: Keyed>(text: [u8], items: [T], edit indexes: [u64]) -> Bool {
+fn sort_by_comparing<T: Keyed>(
+  collation: Collation,
+  text: [u8],
+  items: [T],
+  edit indexes: [u64],
+) -> Bool {
   claim is_permutation(indexes, old indexes)
-  claim is_in_order(text, items, indexes)
+  claim is_in_order(collation, text, items, indexes)
   claim result == has_repeat(text, items, indexes)
 
   // A section's duplicates are in order to begin with.
-  var gap = if indexes.size <= max_compared or seems_sorted(text, items, indexes) {
+  var gap = if indexes.size <= max_compared or seems_sorted(collation, text, items, indexes) {
     1
   } else {
     indexes.size
@@ -297,39 +343,47 @@ fn sort_by_comparing<T: Keyed>(text: [u8], items: [T], edit indexes: [u64]) -> B
 
   loop {
     gap = (gap * 3 / 8) | 1
-    sort_by_insertion(text, items, edit indexes, gap)
+    sort_by_insertion(collation, text, items, edit indexes, gap)
     if gap == 1 { return has_equal_neighbors(text, items, indexes) }
   }
 }
 
-fn seems_sorted<T: Keyed>(text: [u8], items: [T], indexes: [u64]) -> Bool {
+fn seems_sorted<T: Keyed>(collation: Collation, text: [u8], items: [T], indexes: [u64]) -> Bool {
   every at in 1..indexes.size {
-    not is_item_before(text, items, indexes[at], indexes[at - 1])
+    not is_item_before(collation, text, items, indexes[at], indexes[at - 1])
   }
 }
 
 // Sorts the items that are `gap` apart.
-inline fn sort_by_insertion<T: Keyed>(text: [u8], items: [T], edit indexes: [u64], gap: Size) {
+inline fn sort_by_insertion<T: Keyed>(
+  collation: Collation,
+  text: [u8],
+  items: [T],
+  edit indexes: [u64],
+  gap: Size,
+) {
   require gap > 0
   claim is_permutation(indexes, old indexes)
-  claim if gap == 1 { is_in_order(text, items, indexes) }
+  claim if gap == 1 { is_in_order(collation, text, items, indexes) }
 
   for next in gap..indexes.size {
     invariant if gap == 1 {
-      every k in 1..min(next, indexes.size) { may_follow(text, items, indexes[k], indexes[k - 1]) }
+      every k in 1..min(next, indexes.size) {
+        may_follow(collation, text, items, indexes[k], indexes[k - 1])
+      }
     }
 
     var at = next
-    while at >= gap and is_item_before(text, items, indexes[at], indexes[at - gap]) {
+    while at >= gap and is_item_before(collation, text, items, indexes[at], indexes[at - gap]) {
       invariant is_permutation(indexes, old indexes) and 0 <= at <= next
       invariant if gap == 1 {
         every k in 1..next + 1 {
-          k == at or may_follow(text, items, indexes[k], indexes[k - 1])
+          k == at or may_follow(collation, text, items, indexes[k], indexes[k - 1])
         }
       }
 
       invariant if gap == 1 and 0 < at < next {
-        may_follow(text, items, indexes[at + 1], indexes[at - 1])
+        may_follow(collation, text, items, indexes[at + 1], indexes[at - 1])
       }
 
       indexes.swap(at - gap, at)
@@ -349,12 +403,24 @@ inline fn has_equal_neighbors<T: Keyed>(text: [u8], items: [T], indexes: [u64]) 
   false
 }
 
-spec fn may_follow<T: Keyed>(text: [u8], items: [T], later: Int, earlier: Int) -> Bool {
-  not precedes(text, place_at(items, later), place_at(items, earlier))
+spec fn may_follow<T: Keyed>(
+  collation: Collation,
+  text: [u8],
+  items: [T],
+  later: Int,
+  earlier: Int,
+) -> Bool {
+  not precedes(collation, text, place_at(items, later), place_at(items, earlier))
 }
 
-inline fn is_item_before<T: Keyed>(text: [u8], items: [T], a: u64, b: u64) -> Bool {
-  claim result == not may_follow(text, items, a, b)
+inline fn is_item_before<T: Keyed>(
+  collation: Collation,
+  text: [u8],
+  items: [T],
+  a: u64,
+  b: u64,
+) -> Bool {
+  claim result == not may_follow(collation, text, items, a, b)
 
-  is_before(text, items[Size(a)].place(), items[Size(b)].place())
+  is_before(collation, text, items[Size(a)].place(), items[Size(b)].place())
 }

@@ -2,6 +2,7 @@ import random
 import runtime
 import sim
 import tasks
+import ./model
 
 data Item { at: Place }
 
@@ -10,7 +11,7 @@ Item is Keyed {
 }
 
 // Compares with std's sort. Lines are shuffled, so that an index can't stand in for one.
-fn check_sort(keys: [List<u8>], edit rng: random.Rng) {
+fn check_sort(keys: [List<u8>], edit rng: random.Rng, collation: Collation = :bytewise) {
   var text = List<u8>(), places = List<Place>(), lines = List.filled_by(keys.size, at => at)
   rng.shuffle(edit lines)
   for at, key in keys {
@@ -19,10 +20,11 @@ fn check_sort(keys: [List<u8>], edit rng: random.Rng) {
   }
 
   text.grow_by(padding, 0xff)
-  var ranking = Ranking.new(0)
+  ranks = keys.map(key => model.rank(key, is_natural: collation is :natural))
+  var ranking = Ranking.new(0, collation)
   ranking.sort(text, places.map(at => Item { at }))
   expect List.filled_by(keys.size, rank => ranking.index(rank))
-    == List.filled_by(keys.size, at => at).sorted_by(at => (keys[at][..], lines[at]))
+    == List.filled_by(keys.size, at => at).sorted_by(at => (ranks[at], lines[at]))
   expect ranking.has_duplicates == (Set.of(keys).size < keys.size)
 }
 
@@ -40,6 +42,16 @@ test "keys are sorted by their bytes, and then by their lines" (seed: Int) {
   check_sort(keys, edit rng)
 }
 
+test "in natural order, keys are sorted by their numbers, and then by their lines" (seed: Int) {
+  var rng = random.new(seed)
+  start = ["", "item.quest.", "act007.scene1"][rng.below(3)]
+  keys = List.filled_by(rng.below([8, 70, 600][rng.below(3)]), _ => {
+    concat([start, model.numbered_key(edit rng)])
+  })
+
+  check_sort(keys, edit rng, :natural)
+}
+
 test "keys may go on tying for any number of rounds" {
   var rng = random.new(1)
   keys = List.filled_by(300, size => concat(["k".repeat(size), "a"]))
@@ -51,7 +63,7 @@ test "keys may go on tying for any number of rounds" {
 fn file_of_panic(text_size: Size, places: List<Place>) -> Text? {
   sim.allow_panics(1)
   tasks.isolated(() => {
-    var ranking = Ranking.new(0)
+    var ranking = Ranking.new(0, :bytewise)
     ranking.sort(List.filled(text_size, u8('k')), places.map(at => Item { at }))
   }) catch _ {
     return runtime.last_stop()?.file

@@ -32,7 +32,7 @@ pub type Oversized {
 }
 
 pub fn Oversized.new(budget: Budget) -> Oversized {
-  Oversized { budget, merger: Merger.new(budget.merge) }
+  Oversized { budget, merger: Merger.new(budget.merge, :bytewise) }
 }
 
 pub fn Oversized.handle(edit self, edit index: Spill, event: Event) {

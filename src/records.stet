@@ -1,4 +1,4 @@
-// Sorts any number of records into one run, by their keys and then their lines.
+// Sorts any number of records into one run, by their keys' bytes and then their lines.
 import ./blocks { Piece }
 import ./keys { Keyed, Place, Ranking }
 import ./runs { MergeLimits, Merger, Record, Run, RunReader, Runs }
@@ -30,8 +30,8 @@ pub type RecordSorter {
 pub fn RecordSorter.new(limits: RecordLimits) -> RecordSorter {
   var sorter = RecordSorter {
     limits,
-    ranking: Ranking.new(limits.count),
-    merger: Merger.new(limits.merge),
+    ranking: Ranking.new(limits.count, :bytewise),
+    merger: Merger.new(limits.merge, :bytewise),
   }
 
   sorter.text.reserve_exact(limits.text + padding)

@@ -8,7 +8,7 @@ part proofs/runs
 import bytes { Bytes }
 import ./blocks { Piece, piece_size }
 import ./duplicates { Duplicates }
-import ./keys { Keyed, Place, Ranking, precedes }
+import ./keys { Collation, Keyed, Place, Ranking, precedes }
 import ./spill { Extent, Pile, Reader, Spill }
 import ./syntax { Order }
 
@@ -133,16 +133,17 @@ pub type Merger {
   latest_line: Int = -1,
 }
 
-pub fn Merger.new(limits: MergeLimits) -> Merger {
+pub fn Merger.new(limits: MergeLimits, collation: Collation) -> Merger {
   most_records = limits.memory / head_size
-  var merger = Merger { limits, buffer: [], batch: [], ranking: Ranking.new(most_records) }
+  ranking = Ranking.new(most_records, collation)
+  var merger = Merger { limits, buffer: [], batch: [], ranking }
   merger.buffer.reserve_exact(limits.memory + keys.padding + 64)
   merger.batch.reserve_exact(most_records)
   merger
 }
 
-// Starts on a section's runs. It merges them into longer ones, until they're few enough to be read
-// side by side.
+// Starts on a section's runs, which have to be in its own collation. It merges them into longer
+// ones, until they're few enough to be read side by side.
 pub fn Merger.start(edit self, edit spill: Spill, runs: Runs) {
   smallest_buffer = max(runs.longest, @limits.min_buffer)
   width = @limits.memory / (smallest_buffer + cursor_overhead)
@@ -256,7 +257,9 @@ fn Merger.next_batch(edit self, spill: Spill) -> Bool {
 
   claim if succeeds and result {
     first = keys.place_at(@batch, @ranking.item_at(0))
-    (old @latest_key[..], old @latest_line) < (keys.key_of(@buffer, first), first.line)
+    key = keys.key_of(@buffer, first)
+    @ranking.collation.precedes(old @latest_key, key)
+      or (old @latest_key == key and old @latest_line < first.line)
   }
 
   claim if succeeds and result {
@@ -264,8 +267,9 @@ fn Merger.next_batch(edit self, spill: Spill) -> Bool {
     @latest_key == keys.key_of(@buffer, last) and @latest_line == last.line
   }
 
+  collation = @ranking.collation
   for edit cursor in @cursors { cursor.refill(spill, edit @buffer) }
-  take_batch(edit @cursors, @buffer, edit @batch)
+  take_batch(collation, edit @cursors, @buffer, edit @batch)
 
   // allow(slow-guard): one pass over the batch is little beside sorting it.
   @ranking.sort(@buffer, @batch)
@@ -275,7 +279,12 @@ fn Merger.next_batch(edit self, spill: Spill) -> Bool {
   }
 
   (first, last) = (@key(0), @key(@batch.size - 1))
-  if (@buffer[first.start..first.end], first.line) <= (@latest_key[..], @latest_line) {
+  if not collation.is_before(
+    @latest_key,
+    @latest_line,
+    @buffer[first.start..first.end],
+    first.line,
+  ) {
     panic("each batch of a merge comes after the one before")
   }
 
@@ -288,31 +297,43 @@ fn Merger.next_batch(edit self, spill: Spill) -> Bool {
 fn Cursor.is_used_up(self) -> Bool { @at == @filled and @unread.start == @unread.end }
 
 // Replaces the batch with the buffered records that no other can come before.
-fn take_batch(edit cursors: [Cursor], buffer: [u8], edit batch: List<Buffered>) {
+fn take_batch(
+  collation: Collation,
+  edit cursors: [Cursor],
+  buffer: [u8],
+  edit batch: List<Buffered>,
+) {
   // Each record is either taken or left, and none is lost or repeated.
   claim is_permutation(batch + all_waiting(cursors, buffer), all_waiting(old cursors, buffer))
 
   // If the runs are in order, all that's taken comes before all that's left in the buffer.
-  claim if (every cursor in old cursors { is_ascending(buffer, cursor.waiting(buffer)) }) {
+  claim if (every cursor in old cursors {
+    is_ascending(collation, buffer, cursor.waiting(buffer))
+  }) {
     every taken in batch {
       every cursor in cursors {
-        every left in cursor.waiting(buffer) { precedes(buffer, taken.key, left.key) }
+        every left in cursor.waiting(buffer) { precedes(collation, buffer, taken.key, left.key) }
       }
     }
   }
 
   // Nor is it after the last record that has been read from any run that has more.
-  claim if (every cursor in old cursors { is_ascending(buffer, cursor.waiting(buffer)) }) {
+  claim if (every cursor in old cursors {
+    is_ascending(collation, buffer, cursor.waiting(buffer))
+  }) {
     every taken in batch {
       every cursor in old cursors {
-        cursor.has_ended() or not precedes(buffer, cursor.last_key(buffer), taken.key)
+        cursor.has_ended() or not precedes(collation, buffer, cursor.last_key(buffer), taken.key)
       }
     }
   }
 
-  bound = least_last_key(cursors, buffer)
+  bound = least_last_key(collation, cursors, buffer)
   spec given = cursors
-  spec is_ordered = every cursor in given { is_ascending(buffer, cursor.waiting(buffer)) }
+  spec is_ordered = every cursor in given {
+    is_ascending(collation, buffer, cursor.waiting(buffer))
+  }
+
   batch.clear()
   for at in 0..cursors.size {
     invariant cursors[at..] == given[at..]
@@ -321,17 +342,17 @@ fn take_batch(edit cursors: [Cursor], buffer: [u8], edit batch: List<Buffered>) 
       all_waiting(given[..at], buffer),
     )
     invariant if is_ordered {
-      every taken in batch { not is_past(buffer, bound, taken) }
+      every taken in batch { not is_past(collation, buffer, bound, taken) }
     }
 
     invariant if is_ordered {
       every k in 0..at {
-        every left in cursors[k].waiting(buffer) { is_past(buffer, bound, left) }
+        every left in cursors[k].waiting(buffer) { is_past(collation, buffer, bound, left) }
       }
     }
 
     spec (earlier, done) = (batch, cursors[..at])
-    cursors[at].take_up_to(bound, buffer, edit batch)
+    cursors[at].take_up_to(collation, bound, buffer, edit batch)
     prove cursors[..at + 1] == done + [cursors[at]] and given[..at + 1] == given[..at] + [given[at]]
     proof one_more_run(buffer, done, given[..at], cursors[at], given[at], earlier, batch)
   }
@@ -340,17 +361,17 @@ fn take_batch(edit cursors: [Cursor], buffer: [u8], edit batch: List<Buffered>) 
 }
 
 // Nothing that's still on the disk can come before this. It's none once all has been read.
-inline fn least_last_key(cursors: [Cursor], buffer: [u8]) -> Place? {
+inline fn least_last_key(collation: Collation, cursors: [Cursor], buffer: [u8]) -> Place? {
   claim every cursor in cursors {
     cursor.has_ended()
-      or result is some(least) and not precedes(buffer, cursor.last_key(buffer), least)
+      or result is some(least) and not precedes(collation, buffer, cursor.last_key(buffer), least)
   }
 
   var bound: Place? = none
   for cursor in cursors {
     if cursor.unread.size() == 0 { continue }
     last = cursor.key_at(buffer, cursor.last)
-    if bound is not some(least) or keys.is_before(buffer, last, least) { bound = last }
+    if bound is not some(least) or keys.is_before(collation, buffer, last, least) { bound = last }
   }
 
   bound
@@ -393,14 +414,14 @@ spec fn Cursor.last_key(self, buffer: [u8]) -> Place {
   key_of_record(buffer, @last, @lines_above) else Place { start: 0, end: 0, line: 0 }
 }
 
-spec fn is_ascending(buffer: [u8], run: [Buffered]) -> Bool {
+spec fn is_ascending(collation: Collation, buffer: [u8], run: [Buffered]) -> Bool {
   every at in 0..run.size {
-    every lower in 0..at { not precedes(buffer, run[at].key, run[lower].key) }
+    every lower in 0..at { not precedes(collation, buffer, run[at].key, run[lower].key) }
   }
 }
 
-spec fn is_past(buffer: [u8], bound: Place?, record: Buffered) -> Bool {
-  bound is some(limit) and precedes(buffer, limit, record.key)
+spec fn is_past(collation: Collation, buffer: [u8], bound: Place?, record: Buffered) -> Bool {
+  bound is some(limit) and precedes(collation, buffer, limit, record.key)
 }
 
 inline fn Cursor.key_at(self, buffer: [u8], record: Size) -> Place {
@@ -436,15 +457,21 @@ fn Cursor.refill(edit self, index: Spill, edit buffer: [u8]) {
 
 // Moves the records that aren't after `bound` to the batch. It tries twice as many each time, so it
 // makes few comparisons, and does little work for a run that has little to give.
-fn Cursor.take_up_to(edit self, bound: Place?, buffer: [u8], edit batch: List<Buffered>) {
+fn Cursor.take_up_to(
+  edit self,
+  collation: Collation,
+  bound: Place?,
+  buffer: [u8],
+  edit batch: List<Buffered>,
+) {
   claim (old batch).is_prefix_of(batch)
   claim batch[old batch.size..] + @waiting(buffer) == (old self).waiting(buffer)
-  claim if is_ascending(buffer, (old self).waiting(buffer)) {
-    every taken in batch[old batch.size..] { not is_past(buffer, bound, taken) }
+  claim if is_ascending(collation, buffer, (old self).waiting(buffer)) {
+    every taken in batch[old batch.size..] { not is_past(collation, buffer, bound, taken) }
   }
 
-  claim if is_ascending(buffer, (old self).waiting(buffer)) {
-    every left in @waiting(buffer) { is_past(buffer, bound, left) }
+  claim if is_ascending(collation, buffer, (old self).waiting(buffer)) {
+    every left in @waiting(buffer) { is_past(collation, buffer, bound, left) }
   }
 
   spec (run, earlier) = (@waiting(buffer), batch)
@@ -455,7 +482,8 @@ fn Cursor.take_up_to(edit self, bound: Place?, buffer: [u8], edit batch: List<Bu
 
     // The batch has the start of the run, and the rest of it is still waiting.
     invariant @waiting(buffer) == run[batch.size - earlier.size..]
-    invariant batch.size == earlier.size or not is_past(buffer, bound, batch[batch.size - 1])
+    invariant batch.size == earlier.size
+      or not is_past(collation, buffer, bound, batch[batch.size - 1])
 
     first = batch.size
     var at = @at
@@ -468,15 +496,17 @@ fn Cursor.take_up_to(edit self, bound: Place?, buffer: [u8], edit batch: List<Bu
       at = key.end
     }
 
-    if bound is some(limit) and keys.is_before(buffer, limit, batch[batch.size - 1].key) {
-      count =
-        batch[first..].partition_point(record => not keys.is_before(buffer, limit, record.key))
+    if bound is some(limit)
+        and keys.is_before(collation, buffer, limit, batch[batch.size - 1].key) {
+      count = batch[first..].partition_point(
+        record => not keys.is_before(collation, buffer, limit, record.key)
+      )
       @at = batch[first + count].key.start - head_size
       spec taken = first + count - earlier.size
       proof records_resume(buffer, old @at, @end, @lines_above, taken)
-      prove if is_ascending(buffer, run) {
-        (every record in run[..taken] { not precedes(buffer, limit, record.key) })
-          and (every record in run[taken..] { precedes(buffer, limit, record.key) })
+      prove if is_ascending(collation, buffer, run) {
+        (every record in run[..taken] { not precedes(collation, buffer, limit, record.key) })
+          and (every record in run[taken..] { precedes(collation, buffer, limit, record.key) })
       }
 
       batch.truncate(first + count)

@@ -1,5 +1,6 @@
 import random
 import system { FakeDisk }
+import ./model
 import ./spill { TempFiles }
 
 with Fs, Disk, FileInfo, FileControl = FakeDisk.new()
@@ -13,18 +14,30 @@ fn piece_for(line: Int) -> Piece {
   if line % 3 == 0 { :block(extent) } else { :text(extent) }
 }
 
+fn in_order(records: [(List<u8>, Int)], collation: Collation) -> List<(List<u8>, Int)> {
+  records.sorted_by(((key, line)) => (model.rank(key, is_natural: collation is :natural), line))
+}
+
+fn any_key(edit rng: random.Rng, collation: Collation) -> List<u8> {
+  match collation {
+    :bytewise =>
+      concat(["k".repeat(rng.below(3) * 7), rng.bytes(rng.below(3)).map(byte => byte % 2)])
+    :natural => copy model.numbered_key(edit rng).bytes.first_items(16)
+  }
+}
+
 test "merging any number of runs sorts their records by key and line" (seed: Int, width: Width) {
+  collation = each(Collation.all)
   var rng = random.new(seed), spill = Spill.new(0, 64), runs = Runs.new()
   var all = List<(List<u8>, Int)>()
   for _ in 0..rng.below(40) {
     var run = List<(List<u8>, Int)>()
     for _ in 0..rng.below([5, 40][rng.below(2)]) {
-      key = concat(["k".repeat(rng.below(3) * 7), rng.bytes(rng.below(3)).map(byte => byte % 2)])
-      run.push((key, all.size + run.size))
+      run.push((any_key(edit rng, collation), all.size + run.size))
     }
 
     start = spill.end()
-    sizes = run.sorted().map(((key, line)) => {
+    sizes = in_order(run, collation).map(((key, line)) => {
       add_lone_record(edit spill, Record { key, line, piece: piece_for(line) })
     })
 
@@ -33,10 +46,10 @@ test "merging any number of runs sorts their records by key and line" (seed: Int
   }
 
   limits = MergeLimits { memory: width * (44 + cursor_overhead), min_buffer: 10, max_buffer: 400 }
-  var merger = Merger.new(limits)
+  var merger = Merger.new(limits, collation)
   merger.start(edit spill, runs)
   expect merger.cursors.size <= width
-  all.sort()
+  all = in_order(all, collation)
   var count = 0
   while merger.next_batch(spill) {
     for rank in 0..merger.batch.size {

@@ -47,7 +47,7 @@ pub type Tree {
 // costs nothing until it's used.
 pub fn Tree.new(capacity: Capacity, max_part: Size) -> Tree {
   input = Lines.new(capacity.text, max_part)
-  var tree = Tree { capacity, input, ranking: Ranking.new(capacity.children) }
+  var tree = Tree { capacity, input, ranking: Ranking.new(capacity.children, :bytewise) }
   tree.spans.reserve_exact(capacity.spans)
   tree.children.reserve_exact(capacity.children)
   tree.open.reserve_exact(capacity.open)

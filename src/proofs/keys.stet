@@ -258,7 +258,7 @@ spec fn is_sorted_up_to<T: Keyed>(
   opaque
   done.size <= order.size
     and is_permutation(done, order[..done.size])
-    and is_in_order(text, items, done)
+    and is_in_order(:bytewise, text, items, done)
     and has_duplicates == has_repeat(text, items, done)
     and (done.size == 0 or every k in done.size..order.size {
       key_at(text, items, done[done.size - 1]) < key_at(text, items, order[k])
@@ -277,7 +277,7 @@ proof fn tie_is_added<T: Keyed>(
   require is_sorted_up_to(text, items, done, order, had_duplicates), tie.size > 0
   require is_split_at(text, items, order, done.size, done.size + tie.size)
   require is_permutation(tie, order[done.size..done.size + tie.size])
-  require is_in_order(text, items, tie), has_repeats == has_repeat(text, items, tie)
+  require is_in_order(:bytewise, text, items, tie), has_repeats == has_repeat(text, items, tie)
   claim is_sorted_up_to(text, items, done + tie, order, had_duplicates or has_repeats)
 
   (start, end) = (done.size, done.size + tie.size)
@@ -299,22 +299,26 @@ proof fn each_index_once(indexes: [u64], given: [u64]) {
   claim is_each_index_once(indexes)
 }
 
-proof fn all_in_order<T: Keyed>(text: [u8], items: [T], indexes: [u64]) {
-  require is_in_order(text, items, indexes)
+proof fn all_in_order<T: Keyed>(collation: Collation, text: [u8], items: [T], indexes: [u64]) {
+  require is_in_order(collation, text, items, indexes)
   claim every rank in 0..indexes.size {
-    every lower in 0..rank { may_follow(text, items, indexes[rank], indexes[lower]) }
+    every lower in 0..rank {
+      may_follow(collation, text, items, indexes[rank], indexes[lower])
+    }
   }
 }
 
 // In a sorted list, if any two keys are equal then two neighbors are.
-proof fn equal_keys_meet<T: Keyed>(text: [u8], items: [T], indexes: [u64]) {
-  require indexes.size == items.size, is_each_index_once(indexes), is_in_order(text, items, indexes)
+proof fn equal_keys_meet<T: Keyed>(collation: Collation, text: [u8], items: [T], indexes: [u64]) {
+  require indexes.size == items.size,
+    is_each_index_once(indexes),
+    is_in_order(collation, text, items, indexes)
   claim has_repeat(text, items, indexes) == has_equal_keys(text, items)
 
   if not has_repeat(text, items, indexes) {
     prove every rank in 0..indexes.size {
       every lower in 0..rank {
-        key_at(text, items, indexes[lower]) < key_at(text, items, indexes[rank])
+        collation.precedes(key_at(text, items, indexes[lower]), key_at(text, items, indexes[rank]))
       }
     }
   }
