@@ -25,8 +25,8 @@ const tiny_limits = CompareLimits {
 fn sort(export: [u8], memory: Budget) -> output.Sorted {
   io.save("in", export, durable: false)
   file = io.open("in")
-  if memory.suits_stripes(export.size) { return stripes.sort(file, export.size, memory) }
-  var sorter = Sorter.new(memory), at = 0
+  if memory.suits_stripes(export.size) { return stripes.sort(file, export.size, memory, :bytewise) }
+  var sorter = Sorter.new(memory, :bytewise), at = 0
   sorter.read((edit into) => {
     size = file.read_at(at, edit into)
     at += size

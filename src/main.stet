@@ -71,12 +71,12 @@ fn check_unchanged(file: io.File, opened: Version) {
 
 // A file that doesn't fit in memory is shared out among the cores. A smaller one is read in order.
 fn sort_file(file: io.File, size: Size, memory: Budget) -> Sorted {
-  if memory.suits_stripes(size) { return stripes.sort(file, size, memory) }
+  if memory.suits_stripes(size) { return stripes.sort(file, size, memory, :bytewise) }
   sort_in_order(file.reader(), memory)
 }
 
 fn sort_in_order(take reader: io.Reader, memory: Budget) -> Sorted {
-  var whole = Sorter.new(memory)
+  var whole = Sorter.new(memory, :bytewise)
   whole.read((edit into) => read_some(edit reader, edit into))
   whole.finish()
 }

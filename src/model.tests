@@ -41,11 +41,12 @@ pub fn numbered_key(edit rng: random.Rng) -> Text {
   List.filled_by(1 + rng.below(4), _ => parts[rng.below(kinds)]).join("")
 }
 
-pub fn sorted(item: Item) -> Item {
+pub fn sorted(item: Item, is_natural: Bool = false) -> Item {
   var children = List<Item>()
   for child in item.children {
-    at = if item.is_ordered { children.size } else { children.count(c => c.key <= child.key) }
-    children.insert(at, sorted(child))
+    own = rank(child.key, is_natural)
+    at = children.count(earlier => item.is_ordered or rank(earlier.key, is_natural) <= own)
+    children.insert(at, sorted(child, is_natural))
   }
 
   Item { ..item, children }
@@ -65,18 +66,18 @@ pub fn shuffled(item: Item, edit rng: random.Rng) -> Item {
 }
 
 // Lists the duplicates in `item`, which starts after `lines_above` lines.
-pub fn duplicates(item: Item, lines_above: Int = 0) -> List<Duplicate> {
+pub fn duplicates(item: Item, lines_above: Int = 0, is_natural: Bool = false) -> List<Duplicate> {
   var inner = List<Duplicate>(), own = List<Duplicate>(), first_lines = Map<Text, Int>()
   var above = lines_above + item.comments.count("\n") + item.top.count("\n")
   for child in item.children {
     line = above + child.comments.count("\n") + 1
     first_line = first_lines.get_or_insert(child.key, line)
     if first_line != line { own.push(Duplicate { key: child.key, line, first_line }) }
-    inner.append(duplicates(child, above))
+    inner.append(duplicates(child, above, is_natural))
     above += text(child).count("\n")
   }
 
-  inner + own.sorted_by(duplicate => duplicate.key)
+  inner + own.sorted_by(duplicate => rank(duplicate.key, is_natural))
 }
 
 // What follows the key in a path, which also tells the three kinds apart.
@@ -148,14 +149,21 @@ fn pair_changes(older: Item, newer: Item, above: Str) -> Text {
 
 // `nesting` is the percentage of items that are sections, and `max_text` the longest text or
 // comment.
-type Maker { rng: random.Rng, items_left: Int, nesting: Int, width: Int, max_text: Int }
+type Maker {
+  rng: random.Rng,
+  items_left: Int,
+  nesting: Int,
+  width: Int,
+  max_text: Int,
+  is_numbered: Bool,
+}
 
-pub fn made_up_file(seed: Int, max_text: Int) -> Item {
+pub fn made_up_file(seed: Int, max_text: Int, is_numbered: Bool = false) -> Item {
   var rng = random.new(seed)
   items_left = rng.below(120)
   nesting = [0, 10, 40, 90][rng.below(4)]
   width = [2, 5, 40][rng.below(3)]
-  var maker = Maker { rng, items_left, nesting, width, max_text }
+  var maker = Maker { rng, items_left, nesting, width, max_text, is_numbered }
   top = maker.pick(["", "\u{feff}"]) + maker.pick(["", "! v1\n", "\n! v1\n\n!{maker.words()}\n"])
   var children = List<Item>()
   while maker.items_left > 0 { children.push(maker.item(0)) }
@@ -163,8 +171,16 @@ pub fn made_up_file(seed: Int, max_text: Int) -> Item {
 }
 
 // A later export of the same strings, with anything from no edits to many.
-pub fn edited(file: Item, seed: Int, max_text: Int) -> Item {
-  var maker = Maker { rng: random.stream(seed, 2), items_left: 40, nesting: 40, width: 3, max_text }
+pub fn edited(file: Item, seed: Int, max_text: Int, is_numbered: Bool = false) -> Item {
+  var maker = Maker {
+    rng: random.stream(seed, 2),
+    items_left: 40,
+    nesting: 40,
+    width: 3,
+    max_text,
+    is_numbered,
+  }
+
   rarity = [8, 20, 100][maker.rng.below(3)]
   shuffled(maker.edited(file, rarity), edit maker.rng)
 }
@@ -187,6 +203,11 @@ fn Maker.edited(edit self, item: Item, rarity: Int) -> Item {
 }
 
 fn Maker.item(edit self, depth: Int) -> Item {
+  // With its indentation and its bracket, this has to fit the tiny budgets' limit on a key.
+  if @is_numbered {
+    return @item_with(numbered_key(edit @rng).first_bytes(26), depth)
+  }
+
   // These have long shared starts, keys that start others, and the lowest byte that's allowed.
   key = @pick(["k", "menu.", "menu.file.recent.", "é"])
     + @pick(["", "a", "b", "a b", "a\u{1}", "abc"])

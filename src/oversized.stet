@@ -7,6 +7,7 @@ import ./blocks { Piece, Stitcher }
 import ./budget { Budget }
 import ./duplicates { Duplicates }
 import ./events { Event }
+import ./keys { Collation }
 import ./runs { Merger, Record, Run, Runs }
 import ./spill { Extent, Pile, Spill }
 import ./syntax { BadLine, Order }
@@ -31,8 +32,8 @@ pub type Oversized {
   whole_file: Extent? = none,  // its block, once it has ended
 }
 
-pub fn Oversized.new(budget: Budget) -> Oversized {
-  Oversized { budget, merger: Merger.new(budget.merge, :bytewise) }
+pub fn Oversized.new(budget: Budget, collation: Collation) -> Oversized {
+  Oversized { budget, merger: Merger.new(budget.merge, collation) }
 }
 
 pub fn Oversized.handle(edit self, edit index: Spill, event: Event) {

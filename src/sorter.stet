@@ -1,5 +1,6 @@
 // Reads a translation file piece by piece, and then gives it back in order.
 import ./budget { Budget }
+import ./keys { Collation }
 import ./output { Sorted }
 import ./oversized { Oversized }
 import ./spill { Extent, Spill }
@@ -32,11 +33,11 @@ pub type Sorter {
   pub readonly line: Int = 0,
 }
 
-pub fn Sorter.new(budget: Budget) -> Sorter {
+pub fn Sorter.new(budget: Budget, collation: Collation) -> Sorter {
   (index, text) = (Spill.new(0, budget.buffer_size), Spill.new(1, budget.buffer_size))
   Sorter {
-    tree: Tree.new(budget.tree, budget.max_part),
-    spiller: Spiller.new(text, index, budget.max_run, :direct(Oversized.new(budget))),
+    tree: Tree.new(budget.tree, budget.max_part, collation),
+    spiller: Spiller.new(text, index, budget.max_run, :direct(Oversized.new(budget, collation))),
   }
 }
 
@@ -44,14 +45,14 @@ pub fn Sorter.new(budget: Budget) -> Sorter {
 pub fn run_file(worker: Size) -> Int { 1 + files_per_worker * worker + 1 }
 
 // A sorter for stripes (see stripes.stet).
-pub fn Sorter.new_worker(budget: Budget, number: Size) -> Sorter {
+pub fn Sorter.new_worker(budget: Budget, collation: Collation, number: Size) -> Sorter {
   first_file = 1 + files_per_worker * number
   text = Spill.new(first_file, budget.buffer_size)
   index = Spill.new(run_file(number), budget.buffer_size)
   log = Spill.new(first_file + 2, budget.buffer_size)
   start = log.end()
   Sorter {
-    tree: Tree.new(budget.stripes.tree, budget.max_part),
+    tree: Tree.new(budget.stripes.tree, budget.max_part, collation),
     spiller: Spiller.new(text, index, budget.max_run, :logged(log, start)),
   }
 }

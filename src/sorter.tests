@@ -20,17 +20,22 @@ fn Sorter.feed(edit self, input: [u8], chunk_size: Size = 1000) {
   })
 }
 
-fn sort_bytes(input: [u8], memory: Budget, chunk_size: Size = 1000) -> List<u8> {
-  var sorter = Sorter.new(memory), output = List<u8>()
+fn sort_bytes(
+  input: [u8],
+  memory: Budget,
+  chunk_size: Size = 1000,
+  collation: Collation = :bytewise,
+) -> List<u8> {
+  var sorter = Sorter.new(memory, collation), output = List<u8>()
   sorter.feed(input, chunk_size)
   var sorted = sorter.finish()
   sorted.each_text(bytes => output.extend(bytes))
   output
 }
 
-fn sort_stripes(input: [u8], memory: Budget) -> List<u8> {
+fn sort_stripes(input: [u8], memory: Budget, collation: Collation = :bytewise) -> List<u8> {
   io.save("in", input, durable: false)
-  var sorted = stripes.sort(io.open("in"), input.size, memory), output = List<u8>()
+  var sorted = stripes.sort(io.open("in"), input.size, memory, collation), output = List<u8>()
   sorted.each_text(bytes => output.extend(bytes))
   output
 }
@@ -146,8 +151,40 @@ test "a key that doesn't fit its share of the budget is refused" {
 
 type Reading = in_order | in_stripes
 
-fn Reading.sort(self, input: [u8], memory: Budget) -> List<u8> {
-  if self is :in_order { sort_bytes(input, memory) } else { sort_stripes(input, memory) }
+fn Reading.sort(self, input: [u8], memory: Budget, collation: Collation = :bytewise) -> List<u8> {
+  match self {
+    :in_order => sort_bytes(input, memory, collation: collation)
+    :in_stripes => sort_stripes(input, memory, collation)
+  }
+}
+
+test "in natural order too, the output and the report match the model's" (seed: Int) {
+  file = model.made_up_file(seed, 100, is_numbered: true)
+  if model.text(file).is_empty() { return }
+  (reading, memory) = each(
+    (Reading.in_order, Budget.of(budget.min_memory)),
+    (Reading.in_order, any_budget(seed)),
+    (Reading.in_stripes, any_budget(seed)),
+  )
+  expect reading.sort(model.text(file), memory, :natural)
+    == model.text(model.sorted(file, is_natural: true)).bytes
+  expect reported() == model.duplicates(file, is_natural: true)
+}
+
+test "in natural order too, two exports sort to one file, which stays sorted" (seed: Int) {
+  var rng = random.new(seed)
+  file = model.made_up_file(seed, 100, is_numbered: true)
+  output = sort_bytes(model.text(file), any_budget(seed), collation: :natural)
+  other = model.text(model.shuffled(file, edit rng))
+  expect sort_bytes(other, Budget.of(budget.min_memory), collation: :natural) == output
+  expect sort_bytes(output, tiny_budget(), collation: :natural) == output
+}
+
+test "keys that differ in leading zeros aren't duplicates, and don't hide one" {
+  memory = each(Budget.of(budget.min_memory), tiny_budget(spans: 4, children: 4))
+  expect each(Reading.all).sort("t7=1\nt10=\nt007=\nt7=2\nt07=\n", memory, :natural)
+    == "t007=\nt07=\nt7=1\nt7=2\nt10=\n".bytes
+  expect reported() == [model.Duplicate { key: "t7", line: 4, first_line: 1 }]
 }
 
 fn written_bytes() -> Int { TempFiles.write_at.calls.sum(call => call.args.data.size) }
@@ -166,7 +203,7 @@ test "only oversized sections are spilled" {
   expect written_bytes() == 0
 
   // Wherever the tree fills, the small section that's being read stays in it.
-  var sorter = Sorter.new(memory)
+  var sorter = Sorter.new(memory, :bytewise)
   for line in small.repeat(100).lines() {
     sorter.feed("{line}\n")
     expect sorter.spiller.listener is :direct(oversized) and (oversized.innermost?.line else 0) == 0

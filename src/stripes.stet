@@ -5,6 +5,7 @@ import cores
 import io
 import ./budget { Budget, StripeLimits }
 import ./events
+import ./keys { Collation }
 import ./output { Sorted }
 import ./oversized { Oversized }
 import ./sorter { Sorter }
@@ -28,10 +29,10 @@ fn IdleWorkers.give_back(edit self, take worker: Sorter) { @sorters.push(worker)
 type Replay { oversized: Oversized, index: Spill, lines_above: Int = 0 }
 
 // Sorts the first `size` bytes of the file.
-pub fn sort(file: io.File, size: Size, memory: Budget) -> Sorted {
+pub fn sort(file: io.File, size: Size, memory: Budget, collation: Collation) -> Sorted {
   require size > 0
 
-  sorters = List.filled_by(cores.count(), number => Sorter.new_worker(memory, number))
+  sorters = List.filled_by(cores.count(), number => Sorter.new_worker(memory, collation, number))
   with Workers = IdleWorkers { sorters } {
     (replay, _) = cores.fold_stream(
       Stripe { start: 0, end: 0 },
@@ -41,7 +42,10 @@ pub fn sort(file: io.File, size: Size, memory: Budget) -> Sorted {
         stripe
       },
       :in_order,
-      Replay { oversized: Oversized.new(memory), index: Spill.new(0, memory.buffer_size) },
+      Replay {
+        oversized: Oversized.new(memory, collation),
+        index: Spill.new(0, memory.buffer_size),
+      },
       stripe => spill_stripe(file, stripe, stripe.end == size),
       (edit replay, take report) => replay.add(report),
     )

@@ -7,7 +7,7 @@ with TempFiles = spill.temp_files(sorter.file_count, ".")
 // Reads a stripe that was cut from the start of some earlier version of the file.
 fn count_lines(contents: Str, end: Size) -> Int {
   io.save("in", contents, durable: false)
-  with Workers = IdleWorkers { sorters: [Sorter.new_worker(Budget.of(8 << 20), 0)] } {
+  with Workers = IdleWorkers { sorters: [Sorter.new_worker(Budget.of(8 << 20), :bytewise, 0)] } {
     spill_stripe(io.open("in"), Stripe { start: 0, end }, is_last: false).line_count
   }
 }

@@ -1,6 +1,6 @@
 // The sections that are in memory. Their text stays where it was read, in the input's order.
 // It's divided into spans, and sorting a section only changes which span follows which.
-import ./keys { Keyed, Place, Ranking }
+import ./keys { Collation, Keyed, Place, Ranking }
 import ./lines { Lines }
 import ./syntax { Key, Mistake, Order }
 
@@ -45,9 +45,9 @@ pub type Tree {
 
 // The lists never grow, since that would hold an old and a new copy at once. Memory that's reserved
 // costs nothing until it's used.
-pub fn Tree.new(capacity: Capacity, max_part: Size) -> Tree {
+pub fn Tree.new(capacity: Capacity, max_part: Size, collation: Collation) -> Tree {
   input = Lines.new(capacity.text, max_part)
-  var tree = Tree { capacity, input, ranking: Ranking.new(capacity.children, :bytewise) }
+  var tree = Tree { capacity, input, ranking: Ranking.new(capacity.children, collation) }
   tree.spans.reserve_exact(capacity.spans)
   tree.children.reserve_exact(capacity.children)
   tree.open.reserve_exact(capacity.open)
@@ -225,8 +225,8 @@ spec fn span_before(opener: u32, children: [Node], ranking: Ranking, rank: Int) 
   if rank <= 0 { opener } else { children.get(ranking.item_at(rank - 1))?.last else 0 }
 }
 
-// Keys are compared byte by byte, and equal ones keep their order. The children stay where they
-// are, and `sorted_child` gives the result.
+// Keys are sorted by the tree's collation, and equal ones keep their order. The children stay where
+// they are, and `sorted_child` gives the result.
 pub fn Tree.sort_children(edit self, start: Size, end: Size) {
   // allow(slow-guard): one pass over the children is little beside sorting them.
   @ranking.sort(@input.text, @children[start..end])

@@ -25,7 +25,7 @@ fn add_line(edit tree: Tree, line: [u8]) {
 const roomy = Capacity { text: 100, spans: 100, children: 100, open: 100 }
 
 fn tree_of(words: Str, capacity: Capacity = roomy) -> Tree {
-  var tree = Tree.new(capacity, 8)
+  var tree = Tree.new(capacity, 8, :bytewise)
   add_words(edit tree, words)
   tree
 }
