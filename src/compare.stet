@@ -3,6 +3,7 @@
 // Input can nest without limit, so the path and the children that are still to come are both kept
 // in spills.
 import io
+import ./keys { Collation }
 import ./outline { Child, Outliner }
 import ./pairing { Outlines, Pairer, Sides, nothing }
 import ./records { RecordLimits }
@@ -33,6 +34,7 @@ pub fn Side.outliner(self, max_part: Size, limits: CompareLimits) -> Outliner {
 
 type Walk {
   outlines: Outlines,
+  collation: Collation,
   pairer: Pairer,
   waiting: Spill,  // a stack of children to go on with, each with the size of its path
   path: Spill,     // a space, a key and any bracket for each level
@@ -41,15 +43,18 @@ type Walk {
   differs: Bool = false,
 }
 
-// Passes on the report, and returns whether it has anything in it.
+// Passes on the report, and returns whether it has anything in it. `collation` is the one that both
+// exports were sorted with.
 pub fn report(
   take outlines: Outlines,
+  collation: Collation,
   limits: CompareLimits,
   add: fn([u8]) fails io.Error,
 ) -> Bool {
   top = Sides { older: outlines.older.top(), newer: outlines.newer.top() }
   var walk = Walk {
     outlines,
+    collation,
     pairer: Pairer.new(File.pairs.spill(limits), limits.records),
     waiting: File.waiting.spill(limits),
     path: File.path.spill(limits),
@@ -89,7 +94,7 @@ inline fn Walk.next(edit self, children: Sides) -> Next? {
   (old_key, new_key) = (@outlines.older.bytes(was.key), @outlines.newer.bytes(now.key))
   if old_key == new_key {
     if was.kind == now.kind { :pair(was, now) } else { :clash(was, now) }
-  } else if old_key < new_key {
+  } else if @collation.is_before(old_key, new_key) {
     :lone(:older, was)
   } else {
     :lone(:newer, now)

@@ -22,11 +22,11 @@ const tiny_limits = CompareLimits {
 }
 
 // Returns the export sorted by workers, if the budget has any, and otherwise in order.
-fn sort(export: [u8], memory: Budget) -> output.Sorted {
+fn sort(export: [u8], memory: Budget, collation: Collation) -> output.Sorted {
   io.save("in", export, durable: false)
   file = io.open("in")
-  if memory.suits_stripes(export.size) { return stripes.sort(file, export.size, memory, :bytewise) }
-  var sorter = Sorter.new(memory, :bytewise), at = 0
+  if memory.suits_stripes(export.size) { return stripes.sort(file, export.size, memory, collation) }
+  var sorter = Sorter.new(memory, collation), at = 0
   sorter.read((edit into) => {
     size = file.read_at(at, edit into)
     at += size
@@ -41,16 +41,17 @@ fn compare(
   newer: [u8],
   memory: Budget = Budget.of(budget.min_memory),
   limits: CompareLimits = tiny_limits,
+  collation: Collation = :bytewise,
 ) -> Text {
-  first = sort(older, memory).outline(Side.older.outliner(memory.max_part, limits))
-  second = sort(newer, memory).outline(Side.newer.outliner(memory.max_part, limits))
+  first = sort(older, memory, collation).outline(Side.older.outliner(memory.max_part, limits))
+  second = sort(newer, memory, collation).outline(Side.newer.outliner(memory.max_part, limits))
   outlines = Outlines {
     older: first.finish(limits.buffer_size),
     newer: second.finish(limits.buffer_size),
   }
 
   var text = List<u8>()
-  differs = report(outlines, limits, bytes => text.extend(bytes))
+  differs = report(outlines, collation, limits, bytes => text.extend(bytes))
   expect differs == not text.is_empty()
   text.utf8_lossy()
 }
@@ -149,8 +150,8 @@ test "two exports that have nothing to do with each other match the model too" (
   expect compare(model.text(older), model.text(newer)) == model.changes(older, newer)
 }
 
-fn sorted_text(export: [u8]) -> List<u8> {
-  var sorted = sort(export, Budget.of(budget.min_memory)), text = List<u8>()
+fn sorted_text(export: [u8], collation: Collation = :bytewise) -> List<u8> {
+  var sorted = sort(export, Budget.of(budget.min_memory), collation), text = List<u8>()
   sorted.each_text(bytes => text.extend(bytes))
   text
 }
@@ -163,6 +164,30 @@ test "sorting either export first never changes the report" (seed: Int) {
   expect compare(sorted_text(older), newer) == expected
   expect compare(older, sorted_text(newer)) == expected
   expect compare(older, sorted_text(older)) == ""
+}
+
+test "in natural order too, the report matches the model's" (seed: Int) {
+  older = model.made_up_file(seed, 50, is_numbered: true)
+  newer = model.edited(older, seed, 50, is_numbered: true)
+  (memory, limits) =
+    each((Budget.of(budget.min_memory), roomy_limits), (any_budget(seed), tiny_limits))
+  expect compare(model.text(older), model.text(newer), memory, limits, :natural)
+    == model.changes(older, newer, is_natural: true)
+}
+
+test "sorting an export in one order never changes a report in the other" (seed: Int) {
+  file = model.made_up_file(seed, 50, is_numbered: true)
+  (older, newer) = (model.text(file), model.text(model.edited(file, seed, 50, is_numbered: true)))
+  expect compare(sorted_text(older, :natural), newer) == compare(older, newer)
+  expect compare(older, sorted_text(newer), collation: :natural)
+    == compare(older, newer, collation: :natural)
+}
+
+test "keys that differ in leading zeros aren't paired" {
+  expect compare("t7=a\nt10=b\n", "t10=b\nt007=a\n", collation: :natural)
+    == "added t007\n+a\nremoved t7\n-a\n"
+  expect compare("s [\nt7=a\n]\n", "s [\nt007=a\n]\n", collation: :natural)
+    == "removed s [ t7\n-a\nadded s [ t007\n+a\n"
 }
 
 test "a failing disk gives a failure, and never a wrong report" {

@@ -26,13 +26,12 @@ pub spec fn Collation.precedes(self, a: [u8], b: [u8]) -> Bool {
   }
 }
 
-// Compares two keys, and if they're equal, their lines.
-pub inline fn Collation.is_before(self, a: [u8], a_line: Int, b: [u8], b_line: Int) -> Bool {
-  claim result == (@precedes(a, b) or (a == b and a_line < b_line))
+pub inline fn Collation.is_before(self, a: [u8], b: [u8]) -> Bool {
+  claim result == @precedes(a, b)
 
   match self {
-    :bytewise => (a, a_line) < (b, b_line)
-    :natural => if a == b { a_line < b_line } else { natural.is_before(a, b) }
+    :bytewise => a < b
+    :natural => natural.is_before(a, b)
   }
 }
 
@@ -154,7 +153,8 @@ spec fn has_repeat<T: Keyed>(text: [u8], items: [T], indexes: [u64]) -> Bool {
 pub inline fn is_before(collation: Collation, text: [u8], a: Place, b: Place) -> Bool {
   claim result == precedes(collation, text, a, b)
 
-  collation.is_before(text[a.start..a.end], a.line, text[b.start..b.end], b.line)
+  (a_key, b_key) = (text[a.start..a.end], text[b.start..b.end])
+  if a_key == b_key { a.line < b.line } else { collation.is_before(a_key, b_key) }
 }
 
 // Sorts the indexes of items whose keys agree up to `depth`, once short ones are padded with zeros.

@@ -142,7 +142,8 @@ fn compare_exports(exports: Exports, out: Path?, memory: CompareBudget) -> Bool 
   exports.check_output(out)
   var rest: Outlines? = outlines, differs = false
   io.save_or_print(out, add => {
-    differs = compare.report(rest.take() else panic("it's written once"), memory.limits, add)
+    differs =
+      compare.report(rest.take() else panic("it's written once"), :bytewise, memory.limits, add)
   })
 
   differs

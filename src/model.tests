@@ -96,11 +96,16 @@ fn signed_text(item: Item, sign: Str) -> Text {
   signed
 }
 
-fn lone_changes(item: Item, above: Str, word: Str, sign: Str) -> Text {
+fn lone_changes(item: Item, above: Str, word: Str, sign: Str, is_natural: Bool) -> Text {
   path = "{above} {item.key}{bracket(item)}"
-  children = if item.is_ordered { item.children } else { item.children.sorted_by(c => c.key) }
+  children = if item.is_ordered {
+    item.children
+  } else {
+    item.children.sorted_by(c => rank(c.key, is_natural))
+  }
+
   "{word}{path}\n{signed_text(item, sign)}"
-    + children.map(child => lone_changes(child, path, word, sign)).join("")
+    + children.map(child => lone_changes(child, path, word, sign, is_natural)).join("")
 }
 
 // A child's key, and how many times that key has come before it.
@@ -112,12 +117,12 @@ fn identities(item: Item) -> List<(Text, Int)> {
 }
 
 // The report on two files, or on two sections that are paired.
-pub fn changes(older: Item, newer: Item, path: Str = "") -> Text {
+pub fn changes(older: Item, newer: Item, path: Str = "", is_natural: Bool = false) -> Text {
   (old_ids, new_ids) = (identities(older), identities(newer))
   var removals = Map<(Text, Int), Text>(), others = Map<(Text, Int), Text>()
   var partners = List<Int>()
   for at, child in older.children {
-    removals[old_ids[at]] = lone_changes(child, path, "removed", "-")
+    removals[old_ids[at]] = lone_changes(child, path, "removed", "-", is_natural)
   }
 
   for at, child in newer.children {
@@ -125,9 +130,9 @@ pub fn changes(older: Item, newer: Item, path: Str = "") -> Text {
     if old_ids.find(id) is some(partner) and bracket(older.children[partner]) == bracket(child) {
       partners.push(partner)
       removals[id] = ""
-      others[id] = pair_changes(older.children[partner], child, path)
+      others[id] = pair_changes(older.children[partner], child, path, is_natural)
     } else {
-      others[id] = lone_changes(child, path, "added", "+")
+      others[id] = lone_changes(child, path, "added", "+", is_natural)
     }
   }
 
@@ -136,13 +141,13 @@ pub fn changes(older: Item, newer: Item, path: Str = "") -> Text {
     return reordered + removals.values().join("") + others.values().join("")
   }
 
-  ids = Set.of(old_ids + new_ids).keys().sorted()
+  ids = Set.of(old_ids + new_ids).keys().sorted_by(id => (rank(id.0, is_natural), id.1))
   ids.map(id => "{removals.get(id) else ""}{others.get(id) else ""}").join("")
 }
 
-fn pair_changes(older: Item, newer: Item, above: Str) -> Text {
+fn pair_changes(older: Item, newer: Item, above: Str, is_natural: Bool) -> Text {
   path = "{above} {older.key}{bracket(older)}"
-  if not bracket(older).is_empty() { return changes(older, newer, path) }
+  if not bracket(older).is_empty() { return changes(older, newer, path, is_natural) }
   if signed_text(older, "") == signed_text(newer, "") { return "" }
   "changed{path}\n{signed_text(older, "-")}{signed_text(newer, "+")}"
 }

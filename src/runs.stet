@@ -279,14 +279,14 @@ fn Merger.next_batch(edit self, spill: Spill) -> Bool {
   }
 
   (first, last) = (@key(0), @key(@batch.size - 1))
-  if not collation.is_before(
-    @latest_key,
-    @latest_line,
-    @buffer[first.start..first.end],
-    first.line,
-  ) {
-    panic("each batch of a merge comes after the one before")
+  first_key = @buffer[first.start..first.end]
+  follows = if first_key == @latest_key {
+    @latest_line < first.line
+  } else {
+    collation.is_before(@latest_key, first_key)
   }
+
+  if not follows { panic("each batch of a merge comes after the one before") }
 
   @latest_key.clear()
   @latest_key.extend(@buffer[last.start..last.end])
