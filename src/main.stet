@@ -8,6 +8,7 @@ import ./budget { Budget, CompareBudget }
 import ./compare { Side }
 import ./duplicates { Duplicates, Report }
 import ./exports { Export, Exports, Misuse }
+import ./keys { Collation }
 import ./outline { Outline }
 import ./output { Sorted }
 import ./pairing { Outlines }
@@ -22,6 +23,7 @@ data Options {
   file: cli.FileOrDash?,  // the file to sort, or else standard input
   out: cli.FileOrDash?,   // where to save the result, which for a sort may be the same file
   memory: Text = "64M",   // the most memory to use, from 4M up
+  natural: Bool,          // put numbers in keys in order of their value, so item2 is before item10
   // report what changed from OLD to FILE, and exit with 3 if anything did
   compare: cli.FileOrDash?,
 }
@@ -38,25 +40,25 @@ fn read_some(edit reader: io.Reader, edit into: [u8]) -> Size {
 }
 
 // Also returns what `out` was before the reading began, if it's the input itself.
-fn sort(path: Path?, out: Path?, memory: Budget) -> (Sorted, Version?) {
+fn sort(path: Path?, out: Path?, memory: Budget, collation: Collation) -> (Sorted, Version?) {
   // This comes first, or a file that's replaced just after it's opened would seem to be another.
   existing = if out is some(named) { Version.at(named) } else { none }
   file = if path is some(named) {
     io.open(named)
   } else {
-    io.open_stdin() else return (sort_in_order(io.stdin(), memory), none)
+    io.open_stdin() else return (sort_in_order(io.stdin(), memory, collation), none)
   }
 
   original = if existing is some(version) and version.is_of(file) { existing } else { none }
-  (sort_opened(file, memory), original)
+  (sort_opened(file, memory, collation), original)
 }
 
-fn sort_opened(take file: io.File, memory: Budget) -> Sorted {
+fn sort_opened(take file: io.File, memory: Budget, collation: Collation) -> Sorted {
   opened = Version.of(file)
-  size = opened.size() else return sort_in_order(file.into_reader(), memory)
+  size = opened.size() else return sort_in_order(file.into_reader(), memory, collation)
 
   // What was read from a file that changed may be parts of two versions, or seem to have a mistake.
-  sorted = sort_file(file, size, memory) catch e {
+  sorted = sort_file(file, size, memory, collation) catch e {
     check_unchanged(file, opened)
     fail e
   }
@@ -70,18 +72,18 @@ fn check_unchanged(file: io.File, opened: Version) {
 }
 
 // A file that doesn't fit in memory is shared out among the cores. A smaller one is read in order.
-fn sort_file(file: io.File, size: Size, memory: Budget) -> Sorted {
-  if memory.suits_stripes(size) { return stripes.sort(file, size, memory, :bytewise) }
-  sort_in_order(file.reader(), memory)
+fn sort_file(file: io.File, size: Size, memory: Budget, collation: Collation) -> Sorted {
+  if memory.suits_stripes(size) { return stripes.sort(file, size, memory, collation) }
+  sort_in_order(file.reader(), memory, collation)
 }
 
-fn sort_in_order(take reader: io.Reader, memory: Budget) -> Sorted {
-  var whole = Sorter.new(memory, :bytewise)
+fn sort_in_order(take reader: io.Reader, memory: Budget, collation: Collation) -> Sorted {
+  var whole = Sorter.new(memory, collation)
   whole.read((edit into) => read_some(edit reader, edit into))
   whole.finish()
 }
 
-fn run(options: Options, memory: Budget) -> u8 {
+fn run(options: Options, memory: Budget, collation: Collation) -> u8 {
   // Exit code 0 means that all of the result was written, and all of the report.
   claim if result == 0 {
     Sorted.save_or_print returned _ and Duplicates.finish returned true
@@ -90,7 +92,7 @@ fn run(options: Options, memory: Budget) -> u8 {
   cores.at_most(max(memory.stripes.workers, 1))
   out = options.out?.path()
   {
-    (sorted, original) = sort(options.file?.path(), out, memory)
+    (sorted, original) = sort(options.file?.path(), out, memory, collation)
     sorted.save_or_print(out, original)
   } catch e {
     _ = Duplicates.finish()
@@ -106,9 +108,9 @@ fn run(options: Options, memory: Budget) -> u8 {
   if Duplicates.finish() { 0 } else { 2 }
 }
 
-fn outline_of(export: Export, side: Side, memory: CompareBudget) -> Outline {
+fn outline_of(export: Export, side: Side, memory: CompareBudget, collation: Collation) -> Outline {
   Duplicates.name_file(export.name)
-  (sorted, _) = sort(export.path, none, memory.sort) catch BadLine(bad) {
+  (sorted, _) = sort(export.path, none, memory.sort, collation) catch BadLine(bad) {
     fail Refused { name: export.name, bad }
   }
 
@@ -120,7 +122,12 @@ fn outline_of(export: Export, side: Side, memory: CompareBudget) -> Outline {
 data Refused { name: Text, bad: BadLine }
 
 // Returns whether anything differs.
-fn compare_exports(exports: Exports, out: Path?, memory: CompareBudget) -> Bool {
+fn compare_exports(
+  exports: Exports,
+  out: Path?,
+  memory: CompareBudget,
+  collation: Collation,
+) -> Bool {
   // No report is begun until both exports have been accepted, and `out` has been found to be
   // neither.
   claim before io.save_or_print(_, _) {
@@ -133,8 +140,8 @@ fn compare_exports(exports: Exports, out: Path?, memory: CompareBudget) -> Bool 
   exports.check_inputs()
   exports.check_output(out)
   outlines = Outlines {
-    older: outline_of(exports.older, :older, memory),
-    newer: outline_of(exports.newer, :newer, memory),
+    older: outline_of(exports.older, :older, memory, collation),
+    newer: outline_of(exports.newer, :newer, memory, collation),
   }
 
   // The duplicates come before the report, and a name may have moved during the sorts.
@@ -143,13 +150,13 @@ fn compare_exports(exports: Exports, out: Path?, memory: CompareBudget) -> Bool 
   var rest: Outlines? = outlines, differs = false
   io.save_or_print(out, add => {
     differs =
-      compare.report(rest.take() else panic("it's written once"), :bytewise, memory.limits, add)
+      compare.report(rest.take() else panic("it's written once"), collation, memory.limits, add)
   })
 
   differs
 }
 
-fn run_comparison(exports: Exports, out: Path?, memory: CompareBudget) -> u8 {
+fn run_comparison(exports: Exports, out: Path?, memory: CompareBudget, collation: Collation) -> u8 {
   // Exit codes 0 and 3 mean that all of the report was written, and all of the duplicates.
   claim if result == 0 {
     compare_exports returned false and Duplicates.finish returned true
@@ -160,7 +167,7 @@ fn run_comparison(exports: Exports, out: Path?, memory: CompareBudget) -> u8 {
   }
 
   cores.at_most(max(memory.sort.stripes.workers, 1))
-  differs = compare_exports(exports, out, memory) catch e {
+  differs = compare_exports(exports, out, memory, collation) catch e {
     _ = Duplicates.finish()
     return match e {
       Refused(refused) => {
@@ -185,10 +192,11 @@ fn main() -> u8 {
     return cli.report(cli.invalid("nestsort", "--memory has to be a size of at least 4M"))
   }
 
+  collation: Collation = if options.natural { :natural } else { :bytewise }
   temp_files = spill.temp_files(compare.file_count, io.temp_folder())
   with Duplicates = Report.new(), TempFiles = temp_files {
-    if options.compare is none { return run(options, Budget.of(bytes)) }
+    if options.compare is none { return run(options, Budget.of(bytes), collation) }
     both = Exports { older: Export.of(options.compare), newer: Export.of(options.file) }
-    run_comparison(both, options.out?.path(), CompareBudget.of(bytes))
+    run_comparison(both, options.out?.path(), CompareBudget.of(bytes), collation)
   }
 }

@@ -50,6 +50,13 @@ expect_text err nowhere
 expect_exit 0 "$PROGRAM" large --memory 4M -o large
 seq 200000 | LC_ALL=C sort | sed 's/$/ = text/' | cmp - large
 
+# --natural takes no value, so the file may come right after it.
+expect_exit 0 "$PROGRAM" --natural large --memory 4M
+seq 200000 | sed 's/$/ = text/' | cmp - out
+printf 'a10 =\na9 =\n' > numbered
+expect_exit 0 "$PROGRAM" --natural < numbered
+printf 'a9 =\na10 =\n' | diff - out
+
 # Duplicates that can't be reported fail the run.
 cat in in > twice
 expect_exit 0 "$PROGRAM" twice
