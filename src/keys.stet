@@ -71,7 +71,7 @@ pub fn Ranking.sort<T: Keyed>(edit self, text: [u8], items: [T]) {
   spec given = indexes
   has_duplicates = match collation {
     :bytewise => sort_from(text, items, edit indexes, 0, 0)
-    :natural => sort_by_comparing(:natural, text, items, edit indexes)
+    :natural => sort_naturally(text, items, edit indexes)
   }
 
   proof each_index_once(indexes, given)
@@ -154,7 +154,10 @@ pub inline fn is_before(collation: Collation, text: [u8], a: Place, b: Place) ->
   claim result == precedes(collation, text, a, b)
 
   (a_key, b_key) = (text[a.start..a.end], text[b.start..b.end])
-  if a_key == b_key { a.line < b.line } else { collation.is_before(a_key, b_key) }
+  match collation {
+    :bytewise => (a_key, a.line) < (b_key, b.line)
+    :natural => if a_key == b_key { a.line < b.line } else { natural.is_before(a_key, b_key) }
+  }
 }
 
 // Sorts the indexes of items whose keys agree up to `depth`, once short ones are padded with zeros.
@@ -321,6 +324,94 @@ inline fn word_at(text: [u8], place: Place, depth: Size) -> u64 {
 
   proof same_bytes_same_word(loaded & leading_bytes[size], word_of(key_of(text, place), depth))
   loaded & leading_bytes[size]
+}
+
+// Returns whether any of the keys are equal. The order rests on the insertion sort alone, but
+// that's only quick because `arrange` has left it little to do.
+fn sort_naturally<T: Keyed>(text: [u8], items: [T], edit indexes: [u64]) -> Bool {
+  proved require every index in indexes { index < items.size }
+  claim is_permutation(indexes, old indexes)
+  claim is_in_order(:natural, text, items, indexes)
+  claim result == has_repeat(text, items, indexes)
+
+  arrange(text, items, edit indexes, Progress { shared: 0, depth: 0 }, 0)
+  sort_by_insertion(:natural, text, items, edit indexes, 1)
+  has_equal_neighbors(text, items, indexes)
+}
+
+// Some keys all start with the same `shared` bytes, which are whole pieces, and the codes of what
+// follows agree up to `depth`.
+data Progress { shared: Size, depth: Size }
+
+// Puts the items in natural order, apart from groups of up to `max_compared` neighbors. It works as
+// `sort_from` does, but packs the keys' codes (see natural.stet).
+fn arrange<T: Keyed>(text: [u8], items: [T], edit indexes: [u64], known: Progress, round: Int) {
+  proved require every index in indexes { index < items.size }
+  claim is_permutation(indexes, old indexes)
+
+  if indexes.size <= max_compared { return }
+  if round == max_rounds {
+    _ = sort_by_comparing(:natural, text, items, edit indexes)
+    return
+  }
+
+  mask = index_mask(items.size)
+  from = known.past_shared_pieces(text, items, indexes)
+  if not pack_codes(text, items, edit indexes, from, mask) {
+    // The keys differ in nothing but leading zeros, so their bytes decide.
+    unpack(edit indexes, mask)
+    _ = sort_from(text, items, edit indexes, 0, round)
+    return
+  }
+
+  numbers.sort_u64s(edit indexes)
+  tied = Progress { ..from, depth: from.depth + mask.leading_zeros() / 8 }
+  var start = 0
+  while start < indexes.size {
+    end = unpack_tie(edit indexes, start, mask)
+    if end - start > 1 {
+      arrange(text, items, edit indexes[start..end], tied, round + 1)
+    }
+
+    start = end
+  }
+}
+
+// A code has to be worked out from the start of a piece, so this finds the latest one that will do.
+fn Progress.past_shared_pieces<T: Keyed>(self, text: [u8], items: [T], indexes: [u64]) -> Progress {
+  var common = key_from(text, items[Size(indexes[0])].place(), @shared)
+  for index in indexes[1..] {
+    common = common.common_prefix(key_from(text, items[Size(index)].place(), @shared))
+    if common.is_empty() { break }
+  }
+
+  more = natural.whole_pieces(common)
+  if more == 0 { self } else { Progress { shared: @shared + more, depth: 0 } }
+}
+
+// Puts bytes of each key's code above its index. Returns false if all of the codes have run out.
+fn pack_codes<T: Keyed>(
+  text: [u8],
+  items: [T],
+  edit indexes: [u64],
+  from: Progress,
+  mask: u64,
+) -> Bool {
+  proved require is_mask(mask) and every index in indexes { index <= mask }
+  claim every k in 0..indexes.size { indexes[k] & mask == (old indexes)[k] }
+
+  var all_words: u64 = 0
+  for edit packed in indexes {
+    word = natural.code_word(key_from(text, items[Size(packed)].place(), from.shared), from.depth)
+    all_words |= word
+    packed |= word & ~mask
+  }
+
+  all_words != 0
+}
+
+inline fn key_from(text: [u8], place: Place, offset: Size) -> [u8] {
+  text[place.start + offset..place.end]
 }
 
 // A Shell sort, which needs no memory. Returns whether any of the keys are equal.

@@ -20,12 +20,26 @@ fn check_sort(keys: [List<u8>], edit rng: random.Rng, collation: Collation = :by
   }
 
   text.grow_by(padding, 0xff)
-  ranks = keys.map(key => model.rank(key, is_natural: collation is :natural))
+  width = keys.map(key => key.size).max() else 0
+  ranks = keys.map(key => model.rank(key, is_natural: collation is :natural, width: width))
+  expected = List.filled_by(keys.size, at => at).sorted_by(at => (ranks[at], lines[at]))
+  items = places.map(at => Item { at })
   var ranking = Ranking.new(0, collation)
-  ranking.sort(text, places.map(at => Item { at }))
-  expect List.filled_by(keys.size, rank => ranking.index(rank))
-    == List.filled_by(keys.size, at => at).sorted_by(at => (ranks[at], lines[at]))
+  ranking.sort(text, items)
+  expect List.filled_by(keys.size, rank => ranking.index(rank)) == expected
   expect ranking.has_duplicates == (Set.of(keys).size < keys.size)
+  if collation is :natural { check_arranged(text, items, expected) }
+}
+
+// The last pass of a natural sort would hide a slip in `arrange`, and only be slow.
+fn check_arranged(text: [u8], items: [Item], expected: [Int]) {
+  var indexes = List.filled_by(items.size, at => u64(at))
+  arrange(text, items, edit indexes, Progress { shared: 0, depth: 0 }, 0)
+  for rank, index in indexes {
+    expect expected[max(rank + 1 - max_compared, 0)..min(rank + max_compared, items.size)].has(
+      Int(index)
+    )
+  }
 }
 
 test "keys are sorted by their bytes, and then by their lines" (seed: Int) {
@@ -57,6 +71,18 @@ test "keys may go on tying for any number of rounds" {
   keys = List.filled_by(300, size => concat(["k".repeat(size), "a"]))
   check_sort(keys, edit rng)
   check_sort(keys + keys[290..291].list(), edit rng)
+  check_sort(keys, edit rng, :natural)
+}
+
+test "numbers may share any number of digits, or differ only in their zeros" {
+  var rng = random.new(1)
+  start = "n" + "7".repeat(each(0, 6, 7, 100, 254, 400))
+  check_sort(List.filled_by(120, n => concat(["{start}{n}"])), edit rng, :natural)
+  spellings = List.filled_by(120, n => {
+    concat(["{"0".repeat(n % 7)}1{start}.{"0".repeat(n % 3)}{n % 4 * 5}"])
+  })
+
+  check_sort(spellings, edit rng, :natural)
 }
 
 // Returns the file where the sort of these keys panics, if it does.

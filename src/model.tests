@@ -20,17 +20,17 @@ pub fn text(item: Item) -> Text {
 
 // Keys are in natural order when these are in order. Every number is padded to one width, so that
 // its bytes compare as its value does. Keys that tie go by their own bytes.
-pub fn natural_rank(key: [u8]) -> (List<u8>, List<u8>) {
+pub fn natural_rank(key: [u8], width: Size = 32) -> (List<u8>, List<u8>) {
   runs = key.chunks_by(byte => '0' <= byte <= '9')
   padded = runs.flat_map(run => {
-    concat(["0".repeat(if '0' <= run[0] <= '9' { 32 - run.size } else { 0 }), run])
+    concat(["0".repeat(if '0' <= run[0] <= '9' { width - run.size } else { 0 }), run])
   })
 
   (padded, copy key)
 }
 
-pub fn rank(key: [u8], is_natural: Bool) -> (List<u8>, List<u8>) {
-  if is_natural { natural_rank(key) } else { (copy key, copy key) }
+pub fn rank(key: [u8], is_natural: Bool, width: Size = 32) -> (List<u8>, List<u8>) {
+  if is_natural { natural_rank(key, width) } else { (copy key, copy key) }
 }
 
 // These have numbers of many sizes, with and without leading zeros, among the bytes on either side

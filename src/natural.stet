@@ -2,7 +2,6 @@
 // whole run of digits or any other single byte.
 
 const digits = ascii_set("0123456789")
-const zeros = ascii_set("0")
 
 // What a key is compared by. A run of digits stands among the other bytes as any digit would, and
 // is followed by its value, which in a claim has no limit.
@@ -23,7 +22,8 @@ pub spec fn precedes(a: [u8], b: [u8]) -> Bool {
 pub fn is_before(a: [u8], b: [u8]) -> Bool {
   claim result == precedes(a, b)
 
-  var in_a = 0, in_b = 0
+  shared = whole_pieces(a.common_prefix(b))
+  var in_a = shared, in_b = shared
   while in_a < a.size and in_b < b.size {
     if a[in_a].is_digit() and b[in_b].is_digit() {
       (x, y) = (number_at(a, in_a), number_at(b, in_b))
@@ -39,6 +39,13 @@ pub fn is_before(a: [u8], b: [u8]) -> Bool {
   if in_a == a.size and in_b == b.size { a < b } else { in_a == a.size }
 }
 
+// Returns how much of the start of a key is whole pieces, whatever comes after it.
+pub inline fn whole_pieces(start: [u8]) -> Size {
+  var size = start.size
+  while size > 0 and start[size - 1].is_digit() { size -= 1 }
+  size
+}
+
 // Where a run's digits are, without its leading zeros. Of two numbers, the longer is then the
 // larger.
 data Number { start: Size, end: Size }
@@ -46,6 +53,48 @@ data Number { start: Size, end: Size }
 inline fn Number.size(self) -> Int { @end - @start }
 
 inline fn number_at(key: [u8], at: Size) -> Number {
-  start = key.skip(at, zeros)
-  Number { start, end: key.skip(start, digits) }
+  // Most numbers are too short for `skip` to pay.
+  var start = at
+  while start < key.size and key[start] == '0' { start += 1 }
+  var end = start
+  while end < key.size and key[end].is_digit() { end += 1 }
+  Number { start, end }
+}
+
+// A key's code is a series of bytes that sort as its pieces do. It's the key with each run's
+// leading zeros replaced by the size of its number: one digit, and for a size of 9 or more, four
+// more bytes.
+//
+// Returns the eight bytes of it that follow the first `depth`, with zeros for those past its end.
+pub inline fn code_word(key: [u8], depth: Size) -> u64 {
+  var word = Word { next: -depth }, at = 0
+  while at < key.size and not word.is_full() {
+    if not key[at].is_digit() {
+      word.add(key[at])
+      at += 1
+      continue
+    }
+
+    number = number_at(key, at)
+    word.add('0' + u8(min(number.size(), 9)))
+    if number.size() >= 9 { word.add_all(u32(number.size()).be_bytes()) }
+    word.add_all(key[number.start..number.end])
+    at = number.end
+  }
+
+  word.bits
+}
+
+// `next` is the next byte's place, counting from the top. Those before the top are left out.
+type Word { bits: u64 = 0, next: Int }
+
+inline fn Word.is_full(self) -> Bool { @next >= 8 }
+
+inline fn Word.add(edit self, byte: u8) {
+  if 0 <= @next < 8 { @bits |= u64(byte) << (56 - 8 * @next) }
+  @next += 1
+}
+
+inline fn Word.add_all(edit self, bytes: [u8]) {
+  for byte in bytes.first_items(max(8 - @next, 0)) { @add(byte) }
 }

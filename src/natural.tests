@@ -34,3 +34,11 @@ test "any two keys compare as the plain model says" (seed: Int) {
     }
   }
 }
+
+test "a code has each number's size in place of its leading zeros" {
+  expect code_word("a007.0b", 0).be_bytes() == concat(["a17.0b", [0, 0]])
+  expect code_word("a007.0b12345678", 1).be_bytes() == "17.0b812".bytes
+  expect code_word("x123456789", 0).be_bytes() == concat(["x9", [0, 0, 0, 9], "12"])
+  expect code_word("5".repeat(258), 0).be_bytes() == concat(["9", [0, 0, 1, 2], "555"])
+  expect code_word("ab", 1) == u64('b') << 56 and code_word("ab", 2) == 0
+}
