@@ -360,18 +360,33 @@ fn arrange<T: Keyed>(text: [u8], items: [T], edit indexes: [u64], known: Progres
   if not pack_codes(text, items, edit indexes, from, mask) {
     // The keys differ in nothing but leading zeros, so their bytes decide.
     unpack(edit indexes, mask)
+    prove indexes == old indexes
     _ = sort_from(text, items, edit indexes, 0, round)
     return
   }
 
+  prove unpacked(indexes, mask) == old indexes
   numbers.sort_u64s(edit indexes)
+  spec packed = indexes
+  spec order = unpacked(packed, mask)
+  prove is_permutation(order, old indexes)
+  prove every index in order { index < items.size }
   tied = Progress { ..from, depth: from.depth + mask.leading_zeros() / 8 }
   var start = 0
   while start < indexes.size {
+    invariant 0 <= start <= indexes.size and indexes[start..] == packed[start..]
+    invariant is_permutation(indexes[..start], order[..start])
+
+    spec done = indexes[..start]
     end = unpack_tie(edit indexes, start, mask)
+    prove indexes[start..end] == order[start..end]
     if end - start > 1 {
       arrange(text, items, edit indexes[start..end], tied, round + 1)
     }
+
+    prove is_permutation(indexes[start..end], order[start..end])
+    prove indexes[..end] == done + indexes[start..end]
+      and order[..end] == order[..start] + order[start..end]
 
     start = end
   }

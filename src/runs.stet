@@ -498,21 +498,39 @@ fn Cursor.take_up_to(
 
     if bound is some(limit)
         and keys.is_before(collation, buffer, limit, batch[batch.size - 1].key) {
-      count = batch[first..].partition_point(
-        record => not keys.is_before(collation, buffer, limit, record.key)
-      )
+      count = count_up_to(collation, buffer, limit, batch[first..])
       @at = batch[first + count].key.start - head_size
       spec taken = first + count - earlier.size
       proof records_resume(buffer, old @at, @end, @lines_above, taken)
-      prove if is_ascending(collation, buffer, run) {
-        (every record in run[..taken] { not precedes(collation, buffer, limit, record.key) })
-          and (every record in run[taken..] { precedes(collation, buffer, limit, record.key) })
-      }
-
+      proof limit_splits(collation, buffer, run, limit, taken)
       batch.truncate(first + count)
       return
     }
 
     (@at, step) = (at, 2 * step)
   }
+}
+
+// Returns how many of some records that are in order aren't after `limit`.
+inline fn count_up_to(collation: Collation, buffer: [u8], limit: Place, run: [Buffered]) -> Size {
+  claim result <= run.size
+  claim result == 0 or not precedes(collation, buffer, limit, run[result - 1].key)
+  claim result == run.size or precedes(collation, buffer, limit, run[result].key)
+
+  // A proof can't follow this comparison through `partition_point`.
+  var low = 0, high = run.size
+  while low < high {
+    invariant 0 <= low <= high <= run.size
+    invariant low == 0 or not precedes(collation, buffer, limit, run[low - 1].key)
+    invariant high == run.size or precedes(collation, buffer, limit, run[high].key)
+
+    middle = (low + high) / 2
+    if keys.is_before(collation, buffer, limit, run[middle].key) {
+      high = middle
+    } else {
+      low = middle + 1
+    }
+  }
+
+  low
 }

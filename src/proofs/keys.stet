@@ -316,10 +316,25 @@ proof fn equal_keys_meet<T: Keyed>(collation: Collation, text: [u8], items: [T],
   claim has_repeat(text, items, indexes) == has_equal_keys(text, items)
 
   if not has_repeat(text, items, indexes) {
+    all_in_order(collation, text, items, indexes)
     prove every rank in 0..indexes.size {
       every lower in 0..rank {
-        collation.precedes(key_at(text, items, indexes[lower]), key_at(text, items, indexes[rank]))
+        key_at(text, items, indexes[lower]) != key_at(text, items, indexes[rank])
       }
+    } by {
+      is_total(
+        collation,
+        key_at(text, items, indexes[lower]),
+        key_at(text, items, indexes[rank - 1]),
+        key_at(text, items, indexes[rank]),
+      )
     }
   }
+}
+
+// Either collation is a strict total order.
+proof fn is_total(collation: Collation, a: [u8], b: [u8], c: [u8]) {
+  claim collation.precedes(a, b) or collation.precedes(b, a) or a == b
+  claim not (collation.precedes(a, b) and collation.precedes(b, a))
+  claim if collation.precedes(a, b) and collation.precedes(b, c) { collation.precedes(a, c) }
 }

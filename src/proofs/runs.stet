@@ -40,3 +40,13 @@ proof fn one_more_run(
     all_waiting(was + [given], buffer),
   )
 }
+
+// In a run that's in order, the records that are past a limit are all at the end.
+proof fn limit_splits(collation: Collation, buffer: [u8], run: [Buffered], limit: Place, at: Int) {
+  require 0 <= at < run.size, precedes(collation, buffer, limit, run[at].key)
+  require at == 0 or not precedes(collation, buffer, limit, run[at - 1].key)
+  claim if is_ascending(collation, buffer, run) {
+    (every record in run[..at] { not precedes(collation, buffer, limit, record.key) })
+      and (every record in run[at..] { precedes(collation, buffer, limit, record.key) })
+  }
+}
