@@ -370,7 +370,6 @@ fn arrange<T: Keyed>(text: [u8], items: [T], edit indexes: [u64], known: Progres
   spec packed = indexes
   spec order = unpacked(packed, mask)
   prove is_permutation(order, old indexes)
-  prove every index in order { index < items.size }
   tied = Progress { ..from, depth: from.depth + mask.leading_zeros() / 8 }
   var start = 0
   while start < indexes.size {

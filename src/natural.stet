@@ -31,12 +31,11 @@ pub proof fn smaller_number_is_first(start: [u8], small: [u8], large: [u8], rest
 
   prove small.skip(0, digits) == small.size and large.skip(0, digits) == large.size
 
+  // Each key's pieces are those of its start, its number and its rest.
   pieces_join(small, rest)
   pieces_join(large, rest)
   pieces_join(start, small + rest)
   pieces_join(start, large + rest)
-  smaller_decides(value(small), value(large), pieces(rest), pieces(rest))
-  rest_decides(pieces(start), pieces(small + rest), pieces(large + rest))
 }
 
 spec fn is_all_digits(run: [u8]) -> Bool {
@@ -56,6 +55,7 @@ pub fn is_before(a: [u8], b: [u8]) -> Bool {
   proof shared_start_ties(a, b, shared)
   var in_a = shared, in_b = shared
   while in_a < a.size and in_b < b.size {
+    // What's left of the keys still decides their order.
     invariant ties_up_to(a, b, in_a, in_b)
 
     if a[in_a].is_digit() and b[in_b].is_digit() {

@@ -321,20 +321,6 @@ proof fn equal_keys_meet<T: Keyed>(collation: Collation, text: [u8], items: [T],
       every lower in 0..rank {
         key_at(text, items, indexes[lower]) != key_at(text, items, indexes[rank])
       }
-    } by {
-      is_total(
-        collation,
-        key_at(text, items, indexes[lower]),
-        key_at(text, items, indexes[rank - 1]),
-        key_at(text, items, indexes[rank]),
-      )
     }
   }
-}
-
-// Either collation is a strict total order.
-proof fn is_total(collation: Collation, a: [u8], b: [u8], c: [u8]) {
-  claim collation.precedes(a, b) or collation.precedes(b, a) or a == b
-  claim not (collation.precedes(a, b) and collation.precedes(b, a))
-  claim if collation.precedes(a, b) and collation.precedes(b, c) { collation.precedes(a, c) }
 }

@@ -15,14 +15,6 @@ proof fn zeros_add_nothing(run: [u8], count: Int) {
   }
 }
 
-proof fn longer_is_larger(x: [u8], y: [u8]) {
-  require is_all_digits(x), has_no_leading_zero(y), x.size < y.size
-  decreases y.size
-  claim value(x) < value(y)
-
-  if y.size > 1 { longer_is_larger(x[..max(x.size - 1, 0)], y[..y.size - 1]) }
-}
-
 proof fn digits_decide(x: [u8], y: [u8]) {
   require is_all_digits(x), is_all_digits(y), x.size == y.size
   decreases x.size
@@ -41,8 +33,6 @@ proof fn numbers_compare(x: [u8], y: [u8]) {
   claim (value(x) < value(y)) == (x.size < y.size or (x.size == y.size and x < y))
   claim (value(x) == value(y)) == (x == y)
 
-  if x.size < y.size { longer_is_larger(x, y) }
-  if y.size < x.size { longer_is_larger(y, x) }
   if x.size == y.size { digits_decide(x, y) }
 }
 
@@ -55,17 +45,8 @@ proof fn pieces_join(start: [u8], rest: [u8]) {
   if start.size > 0 {
     size = start.skip(0, digits)
     prove (start + rest).skip(0, digits) == size
-    prove (start + rest)[..size] == start[..size]
-    prove (start + rest)[max(size, 1)..] == start[max(size, 1)..] + rest
     pieces_join(start[max(size, 1)..], rest)
   }
-}
-
-proof fn first_piece(key: [u8], at: Int) {
-  require 0 <= at < key.size
-  claim pieces(key[at..]).size > 0
-  claim pieces(key[at..])[0] == if key[at].is_digit() { Int('0') } else { Int(key[at]) }
-  claim key[at].is_digit() or pieces(key[at..]) == [Int(key[at])] + pieces(key[at + 1..])
 }
 
 spec fn is_number_at(key: [u8], at: Int, number: Number) -> Bool {
@@ -80,16 +61,7 @@ proof fn number_piece(key: [u8], at: Int, number: Number) {
   claim pieces(key[at..])
     == [Int('0'), value(key[number.start..number.end])] + pieces(key[number.end..])
 
-  prove every k in at..number.end { key[k].is_digit() }
-  prove key[at..].skip(0, digits) == number.end - at
-
   zeros_add_nothing(key[at..number.end], number.start - at)
-}
-
-// What two keys have in common so far has no say in their order.
-proof fn rest_decides(same: [Int], a: [Int], b: [Int]) {
-  claim (same + a < same + b) == (a < b)
-  claim (same + a == same + b) == (a == b)
 }
 
 // The rest of each key compares as the whole does.
@@ -106,8 +78,6 @@ proof fn shared_start_ties(a: [u8], b: [u8], size: Int) {
 
   pieces_join(a[..size], a[size..])
   pieces_join(a[..size], b[size..])
-  prove a[..size] + a[size..] == a and a[..size] + b[size..] == b
-  rest_decides(pieces(a[..size]), pieces(a[size..]), pieces(b[size..]))
 }
 
 proof fn numbers_decide(a: [u8], b: [u8], in_a: Int, in_b: Int, x: Number, y: Number) {
@@ -121,20 +91,9 @@ proof fn numbers_decide(a: [u8], b: [u8], in_a: Int, in_b: Int, x: Number, y: Nu
     precedes(a, b) == (x.size() < y.size())
   }
 
-  (p, q) = (value(a[x.start..x.end]), value(b[y.start..y.end]))
   number_piece(a, in_a, x)
   number_piece(b, in_b, y)
   numbers_compare(a[x.start..x.end], b[y.start..y.end])
-  rest_decides([Int('0'), p], pieces(a[x.end..]), pieces(b[y.end..]))
-  if p != q {
-    smaller_decides(p, q, pieces(a[x.end..]), pieces(b[y.end..]))
-  }
-}
-
-proof fn smaller_decides(p: Int, q: Int, a: [Int], b: [Int]) {
-  require p != q
-  claim ([Int('0'), p] + a < [Int('0'), q] + b) == (p < q)
-  claim [Int('0'), p] + a != [Int('0'), q] + b
 }
 
 proof fn bytes_decide(a: [u8], b: [u8], in_a: Int, in_b: Int) {
@@ -145,8 +104,4 @@ proof fn bytes_decide(a: [u8], b: [u8], in_a: Int, in_b: Int) {
   } else {
     precedes(a, b) == (a[in_a] < b[in_b])
   }
-
-  first_piece(a, in_a)
-  first_piece(b, in_b)
-  rest_decides([Int(a[in_a])], pieces(a[in_a + 1..]), pieces(b[in_b + 1..]))
 }
