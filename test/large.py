@@ -72,6 +72,23 @@ def long_lines_after_the_rest():
     return in_sections([dialogue(), deep(30_000), flat(), long_lines()])
 
 
+# These three are for --natural.
+def steps():
+    """Each number has two spellings, which aren't duplicates."""
+    entries = [f"step{zeros}{n} = text\n" for n in range(1, 500_000) for zeros in ["00", ""]]
+    return shuffled(entries + entries[:1]), "".join(entries[:1] + entries), 1
+
+
+def long_numbers():
+    entries = [f"n{'7' * 50_000}{n}=\n" for n in range(300)]
+    return shuffled(entries), "".join(entries), 0
+
+
+def numbered(levels=30_000):
+    deep = "m10=\nm9 {\n" * levels + "}\nm8=\n" * levels, "m8=\nm9 {\n" * levels + "}\nm10=\n" * levels, 0
+    return in_sections([steps(), long_numbers(), deep, nested(), dialogue()])
+
+
 def run_within(name, budget_mib, given, is_piped, options=()):
     """Runs the program, and checks its memory, and that it leaves its input and no temporary file."""
     os.makedirs(f"{name}/temp")
@@ -94,8 +111,8 @@ def run_within(name, budget_mib, given, is_piped, options=()):
     return run
 
 
-def check(name, budget_mib, given, is_piped, expected, duplicates):
-    run = run_within(name, budget_mib, given, is_piped)
+def check(name, budget_mib, given, is_piped, expected, duplicates, options):
+    run = run_within(name, budget_mib, given, is_piped, options)
     assert run.returncode == 0, (name, run.stderr[-500:])
     assert run.stdout == expected, f"{name}: wrong output"
     assert run.stderr.count(b"\n") == duplicates, f"{name}: wrong report"
@@ -110,11 +127,13 @@ def check_refused(name, given, message):
 
 
 # 12M is the least budget that gets the larger buffers.
-for shape, budget_mib in [
+for shape, budget_mib, *options in [
     (dialogue, 16),
     (long_lines, 16),
     (every_share_at_once, 16),
     (long_lines_after_the_rest, 12),
+    (steps, 4, "--natural"),
+    (numbered, 16, "--natural"),
 ]:
     text, expected, duplicates = shape()
     text, expected = text.encode(), expected.encode()
@@ -122,7 +141,7 @@ for shape, budget_mib in [
     ways = [(text, True), (text, False), (expected, False), (expected, True)]
     with ThreadPoolExecutor() as pool:
         checks = [
-            pool.submit(check, f"{shape.__name__}-{n}", budget_mib, *way, expected, duplicates)
+            pool.submit(check, f"{shape.__name__}-{n}", budget_mib, *way, expected, duplicates, options)
             for n, way in enumerate(ways)
         ]
     for done in checks:

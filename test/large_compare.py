@@ -66,11 +66,18 @@ def repeats(count=100_000):
     return older, newer, "reordered repeats [\nadded repeats [ a\n+\n", 2 * count - 1
 
 
-def check(budget_mib, piped):
+def steps(is_natural, count=100_000):
+    text = lambda numbers: "steps {\n" + "".join(shuffled([f"step{n}=\n" for n in numbers])) + "}\n"
+    added = sorted(range(0, count, 3), key=int if is_natural else str)
+    report = "".join(f"added steps {{ step{n}\n+\n" for n in added)
+    return text(n for n in range(count) if n % 3), text(range(count)), report, 0
+
+
+def check(budget_mib, piped, *options):
     """`piped` is the export that comes through a pipe, if either does."""
-    name = f"{budget_mib}-{piped}"
+    name = f"{budget_mib}-{piped}{''.join(options)}"
     longest_key = (budget_mib - 2) * 4096 - 2
-    parts = shapes + [long_keys(longest_key), long_path(longest_key)]
+    parts = shapes + [long_keys(longest_key), long_path(longest_key), steps("--natural" in options)]
     parts.sort(key=lambda part: part[0][:20])
     exports = {"old": "".join(part[0] for part in parts), "new": "".join(part[1] for part in parts[::-1])}
     os.makedirs(f"{name}/temp")
@@ -80,7 +87,7 @@ def check(budget_mib, piped):
                 file.write(text.encode())
     run = subprocess.run(
         ["/usr/bin/time", "-qf", "%M", "-o", f"{name}/peak", os.environ["PROGRAM"], "-m", f"{budget_mib}M"]
-        + ["--compare", *("-" if side == piped else f"{name}/{side}" for side in exports)],
+        + [*options, "--compare", *("-" if side == piped else f"{name}/{side}" for side in exports)],
         input=exports.get(piped, "").encode(),
         capture_output=True,
         env={**os.environ, "TMPDIR": os.path.abspath(f"{name}/temp")},
@@ -101,6 +108,7 @@ shapes = [deep(), dialogue(), flat(), long_texts(), repeats()]
 # 12M is the least budget that gets the larger buffers, and 22M is the least that gets workers.
 # A pipe is read by one sorter, so it and a file fill different lists.
 ways = [(4, None), (4, "old"), (12, "new"), (22, None), (22, "old"), (22, "new"), (64, "old")]
+ways += [(4, "new", "--natural"), (22, None, "--natural")]
 with ThreadPoolExecutor(4) as pool:
     for done in [pool.submit(check, *way) for way in ways]:
         done.result()
