@@ -1,8 +1,7 @@
 # Notes
 
 ## Open questions
-- With `--natural`, which of `take007` and `take7` should come first? The ticket gives them the same
-  place, but rule 2 needs an order. For now their bytes decide, so `take007` is first.
+None.
 
 ## Rules that must always hold
 1. No entry is lost, repeated or changed, and each keeps its parent and its comments.
