@@ -44,6 +44,19 @@ def check_noticed(change, command):
     assert len(messages) == 1 and messages[0].endswith("it has changed since it was read"), case
 
 
+def check_unaffected(change, command, output, saved=None):
+    """The run gives its answer for the file as it was opened."""
+    write("f", EXPORT)
+    answer = run_with(change, command)
+    case = (change.__name__, command, answer[0], answer[2])
+    assert answer == (3 if "--compare" in command else 0, output, []), case
+    assert saved is None or read("f") == saved, case
+
+
+def nothing():
+    pass
+
+
 def replace():
     write("g", b"fresh = new\n")
     os.rename("g", "f")
@@ -53,8 +66,46 @@ def cut():
     os.truncate("f", len(EXPORT) - 10_000 * len(ENTRIES[0]))
 
 
-write("old", b"a = 1\n")
-check_noticed(replace, "nestsort -m 4M -o f <> f")
-check_noticed(replace, "{ read x; nestsort -m 4M -o f; } < f")
-check_noticed(cut, "nestsort -m 4M <> f")
-check_noticed(cut, "nestsort -m 4M --compare old <> f")
+def lengthen():
+    with open("f", "ab") as file:
+        file.write(b"added = new\n")
+
+
+def rewrite():
+    with open("f", "r+b") as file:
+        file.write(EXPORT.replace(b"old", b"new"))
+
+
+def backdate():
+    was = os.stat("f")
+    rewrite()
+    os.utime("f", ns=(was.st_atime_ns, was.st_mtime_ns))
+
+
+# Each way to give f to the program, and what's then read of its first line.
+WAYS = [
+    ("nestsort %s f", FIRST),
+    ("nestsort %s < f", FIRST),
+    ("nestsort %s <> f", FIRST),
+    ("nestsort %s /dev/stdin <> f", FIRST),
+    ("{ read x; nestsort %s; } < f", b""),
+    ("{ read x; nestsort %s -; } <> f", b""),
+]
+EDITS = [cut, lengthen, rewrite, backdate]
+
+write("old", REPEATS[:10] + b"}\n" + b"".join(ENTRIES))
+for way, first in WAYS:
+    in_order = b"".join(ENTRIES) + REPEATS + first
+    report = b"added repeats { r\n+ 1\n" * 5000 + (b"added z\n+ old\n" if first else b"")
+
+    # With 24M there are workers.
+    for memory in ["4M", "24M"]:
+        printed, compared, in_place = (way % f"-m {memory} {rest}" for rest in ["", "--compare old", "-o f"])
+        check_unaffected(nothing, in_place, b"", saved=in_order)
+        check_noticed(replace, in_place)
+        for change in [nothing, replace]:
+            check_unaffected(change, printed, in_order)
+            check_unaffected(change, compared, report)
+        for change in EDITS:
+            for command in [printed, compared, in_place]:
+                check_noticed(change, command)
