@@ -53,6 +53,9 @@ None.
   counts. One that's replaced by a rename is sorted as it was when it was opened.
 - A sort in place fails with 2, and saves nothing, if the file has been changed, replaced or removed
   by the time the result is ready. `cat f | nestsort -o f` doesn't count as one.
+- A file on standard input counts as that file, however it was opened and however much was already
+  read. It's sorted from where the reading stands, so a sort in place drops what came before. Given
+  as `/dev/stdin`, it's opened anew, which on Linux is from its start.
 - A `--memory` above 8G acts as 8G.
 - A comparison reads all of OLD before it opens FILE, and doesn't read FILE if OLD is refused.
 - In a comparison, a CR that's the file's very last byte is a line ending, as it is once sorted.

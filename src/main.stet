@@ -8,6 +8,7 @@ import ./budget { Budget, CompareBudget }
 import ./compare { Side }
 import ./duplicates { Duplicates, Report }
 import ./exports { Export, Exports, Misuse }
+import ./inputs { Input }
 import ./keys { Collation }
 import ./outline { Outline }
 import ./output { Sorted }
@@ -43,38 +44,27 @@ fn read_some(edit reader: io.Reader, edit into: [u8]) -> Size {
 fn sort(path: Path?, out: Path?, memory: Budget, collation: Collation) -> (Sorted, Version?) {
   // This comes first, or a file that's replaced just after it's opened would seem to be another.
   existing = if out is some(named) { Version.at(named) } else { none }
-  file = if path is some(named) {
-    io.open(named)
-  } else {
-    io.open_stdin() else return (sort_in_order(io.stdin(), memory, collation), none)
-  }
-
-  original = if existing is some(version) and version.is_of(file) { existing } else { none }
-  (sort_opened(file, memory, collation), original)
-}
-
-fn sort_opened(take file: io.File, memory: Budget, collation: Collation) -> Sorted {
-  opened = Version.of(file)
-  size = opened.size() else return sort_in_order(file.into_reader(), memory, collation)
+  input = Input.open(path)
+  opened = input.version() else return (sort_in_order(input.reader(), memory, collation), none)
 
   // What was read from a file that changed may be parts of two versions, or seem to have a mistake.
-  sorted = sort_file(file, size, memory, collation) catch e {
-    check_unchanged(file, opened)
+  sorted = sort_file(input, opened.size(), memory, collation) catch e {
+    input.check_unchanged(opened)
     fail e
   }
 
-  check_unchanged(file, opened)
-  sorted
-}
-
-fn check_unchanged(file: io.File, opened: Version) {
-  if not opened.is_same_as(Version.of(file)) { fail file.error(:changed) }
+  input.check_unchanged(opened)
+  is_in_place = existing is some(version) and version.is_of_same_file(opened)
+  (sorted, if is_in_place { existing } else { none })
 }
 
 // A file that doesn't fit in memory is shared out among the cores. A smaller one is read in order.
-fn sort_file(file: io.File, size: Size, memory: Budget, collation: Collation) -> Sorted {
-  if memory.suits_stripes(size) { return stripes.sort(file, size, memory, collation) }
-  sort_in_order(file.reader(), memory, collation)
+fn sort_file(input: Input, size: Size, memory: Budget, collation: Collation) -> Sorted {
+  if input is :opened(file) and memory.suits_stripes(size) {
+    return stripes.sort(file, size, memory, collation)
+  }
+
+  sort_in_order(input.reader(), memory, collation)
 }
 
 fn sort_in_order(take reader: io.Reader, memory: Budget, collation: Collation) -> Sorted {

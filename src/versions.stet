@@ -3,24 +3,23 @@ import file_details
 import io
 import unix { Metadata }
 
-// What was seen of a file at one moment.
+// What was seen of a file at one moment. A pipe or a device has no version.
 pub type Version { seen: Metadata }
 
-pub fn Version.of(file: io.File) -> Version { Version { seen: file_details.metadata_of(file) } }
+fn Version.of_metadata(seen: Metadata) -> Version? {
+  if seen.kind is :file { Version { seen } } else { none }
+}
 
-// Returns none if there's no such file.
+pub fn Version.of(file: io.File) -> Version? { Version.of_metadata(file_details.metadata_of(file)) }
+
+// Also returns none if there's no such file.
 pub fn Version.at(path: Path) -> Version? {
-  Version { seen: try file_details.metadata(path, follow: true) }
+  Version.of_metadata(try file_details.metadata(path, follow: true))
 }
 
-// Returns none for a pipe or a device.
-pub fn Version.size(self) -> Size? {
-  if @seen.kind is :file { @seen.size } else { none }
-}
+pub fn Version.size(self) -> Size { @seen.size }
 
-pub fn Version.is_of(self, file: io.File) -> Bool {
-  @seen.kind is :file and @seen.is_same_file(Version.of(file).seen)
-}
+pub fn Version.is_of_same_file(self, other: Version) -> Bool { @seen.is_same_file(other.seen) }
 
 // A writer can put the time `modified` back, but not the time `changed`. That one also moves when a
 // file gains or loses a name, as when an open one is replaced, though its text is the same.
