@@ -290,6 +290,27 @@ test "a rewrite that keeps the size and the time doesn't give a mix of two versi
   })
 }
 
+fn link_file(name: Str) {
+  main_host().run_function(() => {
+    file_details.make_hard_link("large", "./{name}") catch e { panic("{e}") }
+  })
+}
+
+test "a backup's link doesn't hide a rewrite" with scenarios {
+  with_tool(() => {
+    write_file("large", large_file("cba"))
+    changed = large_file("cba").replace("x", "y")
+    result = run_with_pause("large -m 4M -o large", 20, () => {
+      wait(1s)
+      link_file("backup")
+      rewrite_and_backdate(changed)
+    })
+
+    expect result == CommandResult { exit_code: 2, stderr: changed_message }
+    expect run_command("large").stdout == large_file("abc").replace("x", "y")
+  })
+}
+
 test "whenever a small file changes, the result is all of one version or nothing" with scenarios {
   with_tool(() => {
     (first, second) = (large_file("c")[..9100] + "\n]\n", "b=\na=\n" + "#\n".repeat(each(0, 9000)))
