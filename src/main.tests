@@ -311,6 +311,52 @@ test "a backup's link doesn't hide a rewrite" with scenarios {
   })
 }
 
+// What can happen to a file's names, while its text stays the same. It starts with two of them.
+type Naming = linked | unlinked | replaced | removed
+
+fn Naming.apply(self) {
+  match self {
+    :linked => link_file("backup")
+    :unlinked => remove_name("twin")
+    :replaced => replace_file("A = new\n")
+    :removed => remove_name("large")
+  }
+}
+
+fn remove_name(name: Str) {
+  main_host().run_function(() => io.remove("./{name}") catch e { panic("{e}") })
+}
+
+test "whatever happens to a file's names, a rewrite fails the run" with scenarios {
+  set_time_limit(120s)
+  command = each("large -m 4M", "large -m 8M", "-m 4M --compare in large", "large -m 8M -o large")
+  with_tool(() => {
+    write_file("large", large_file("cba"))
+    link_file("twin")
+    changed = each(Change.rewritten, Change.garbled).applied_to(large_file("cba"))
+    (first, is_then_replaced) = (each(Naming.all), each(false, true))
+    result = run_with_pause(command, 20, () => {
+      wait(1s)
+      rewrite_and_backdate(changed)
+      first.apply()
+      if is_then_replaced { Naming.replaced.apply() }
+    })
+
+    expect result == CommandResult { exit_code: 2, stderr: changed_message }
+  })
+}
+
+test "a file that's only replaced gets its own answer, even if it has a backup" with scenarios {
+  memory = memories[each(0..2)]
+  with_tool(() => {
+    write_file("large", large_file("cba") + each("", "}\n"))
+    if each(false, true) { link_file("twin") }
+    undisturbed = run_command("large -m {memory}")
+    expect run_with_pause("large -m {memory}", 20, () => Change.replaced.write("A = new\n"))
+      == undisturbed
+  })
+}
+
 test "whenever a small file changes, the result is all of one version or nothing" with scenarios {
   with_tool(() => {
     (first, second) = (large_file("c")[..9100] + "\n]\n", "b=\na=\n" + "#\n".repeat(each(0, 9000)))

@@ -9,6 +9,8 @@ FIRST = b"z = old\n"
 REPEATS = b"repeats {\n" + b"r = 1\n" * 5000 + b"}\n"
 ENTRIES = [b"k%05d = %s old\n" % (n, b"x" * 400) for n in range(20_000)]
 EXPORT = FIRST + REPEATS + b"".join(ENTRIES)
+REWRITTEN = EXPORT.replace(b"old", b"new")
+GARBLED = REWRITTEN.replace(b"k10000 =", b"k10000 -")
 
 
 def write(name, text):
@@ -71,15 +73,30 @@ def lengthen():
         file.write(b"added = new\n")
 
 
-def rewrite():
+def rewrite(text=REWRITTEN):
     with open("f", "r+b") as file:
-        file.write(EXPORT.replace(b"old", b"new"))
+        file.write(text)
 
 
-def backdate():
+def backdate(text=REWRITTEN):
     was = os.stat("f")
-    rewrite()
+    rewrite(text)
     os.utime("f", ns=(was.st_atime_ns, was.st_mtime_ns))
+
+
+def backdate_and_link():
+    backdate()
+    os.link("f", f"backup{len(os.listdir())}")
+
+
+def backdate_and_replace():
+    backdate()
+    replace()
+
+
+def garble_and_replace():
+    backdate(GARBLED)
+    replace()
 
 
 # Each way to give f to the program, and what's then read of its first line.
@@ -91,7 +108,7 @@ WAYS = [
     ("{ read x; nestsort %s; } < f", b""),
     ("{ read x; nestsort %s -; } <> f", b""),
 ]
-EDITS = [cut, lengthen, rewrite, backdate]
+EDITS = [cut, lengthen, rewrite, backdate, backdate_and_link, backdate_and_replace]
 
 write("old", REPEATS[:10] + b"}\n" + b"".join(ENTRIES))
 for way, first in WAYS:
@@ -109,3 +126,9 @@ for way, first in WAYS:
         for change in EDITS:
             for command in [printed, compared, in_place]:
                 check_noticed(change, command)
+
+    # A refused line only counts if it was read from one version.
+    for text, change, expected in [(GARBLED, replace, 1), (EXPORT, garble_and_replace, 2)]:
+        write("f", text)
+        code, output, messages = run_with(change, way % "-m 4M")
+        assert (code, output) == (expected, b""), (change.__name__, way, code, messages)
