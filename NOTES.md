@@ -49,10 +49,12 @@ None.
 - The limit on a key also applies to a section's whole opening or closing line, and to a blank line.
 - A run that's killed while it saves may leave a hidden file beside the output, which the next save
   removes.
-- A file that changes while it's read fails the run with 2, and moving it or changing its permissions
-  counts. One that's replaced by a rename is sorted as it was when it was opened.
+- A file that changes while it's read fails the run with 2, and moving it, changing its permissions or
+  giving it another link counts. One that's only replaced by a rename, or loses a link, is sorted as it
+  was when it was opened.
 - A sort in place fails with 2, and saves nothing, if the file has been changed, replaced or removed
-  by the time the result is ready. `cat f | nestsort -o f` doesn't count as one.
+  by the time the result is ready, or has gained or lost a link. `cat f | nestsort -o f` doesn't count
+  as one.
 - A file on standard input counts as that file, however it was opened and however much was already
   read. It's sorted from where the reading stands, so a sort in place drops what came before. Given
   as `/dev/stdin`, it's opened anew, which on Linux is from its start.

@@ -6,6 +6,7 @@ import settings
 import system
 import ./budget { Budget, CompareBudget }
 import ./compare { Side }
+import ./digests { Digest, Reading }
 import ./duplicates { Duplicates, Report }
 import ./exports { Export, Exports, Misuse }
 import ./inputs { Input }
@@ -33,43 +34,36 @@ Options is cli.Cli {
   file as "FILE", out as "-o --out FILE", memory as "-m --memory SIZE", compare as "--compare OLD"
 }
 
-fn read_some(edit reader: io.Reader, edit into: [u8]) -> Size {
-  size = min(reader.fill(1), into.size)
-  into[..size].copy_from(reader.buffered()[..size])
-  reader.skip(size)
-  size
-}
-
 // Also returns what `out` was before the reading began, if it's the input itself.
 fn sort(path: Path?, out: Path?, memory: Budget, collation: Collation) -> (Sorted, Version?) {
   // This comes first, or a file that's replaced just after it's opened would seem to be another.
   existing = if out is some(named) { Version.at(named) } else { none }
-  input = Input.open(path)
-  opened = input.version() else return (sort_in_order(input.reader(), memory, collation), none)
+  var input = Input.open(path)
+  with Reading = Digest {} {
+    // What was read from a file that changed may be parts of two versions, or seem to have a
+    // mistake.
+    sorted = sort_input(edit input, memory, collation) catch e {
+      input.check_unchanged()
+      fail e
+    }
 
-  // What was read from a file that changed may be parts of two versions, or seem to have a mistake.
-  sorted = sort_file(input, opened.size(), memory, collation) catch e {
-    input.check_unchanged(opened)
-    fail e
+    input.check_unchanged()
+    is_in_place =
+      existing is some(version) and input.opened is some(opened) and version.is_of_same_file(opened)
+    (sorted, if is_in_place { existing } else { none })
   }
-
-  input.check_unchanged(opened)
-  is_in_place = existing is some(version) and version.is_of_same_file(opened)
-  (sorted, if is_in_place { existing } else { none })
 }
 
 // A file that doesn't fit in memory is shared out among the cores. A smaller one is read in order.
-fn sort_file(input: Input, size: Size, memory: Budget, collation: Collation) -> Sorted {
-  if input is :opened(file) and memory.suits_stripes(size) {
+fn sort_input(edit input: Input, memory: Budget, collation: Collation) -> Sorted {
+  if input.file is some(file)
+      and input.opened?.size() is some(size)
+      and memory.suits_stripes(size) {
     return stripes.sort(file, size, memory, collation)
   }
 
-  sort_in_order(input.reader(), memory, collation)
-}
-
-fn sort_in_order(take reader: io.Reader, memory: Budget, collation: Collation) -> Sorted {
   var whole = Sorter.new(memory, collation)
-  whole.read((edit into) => read_some(edit reader, edit into))
+  whole.read((edit into) => input.read(edit into))
   whole.finish()
 }
 

@@ -1,6 +1,7 @@
 import io
 import random
 import system { FakeDisk }
+import ./digests
 import ./duplicates { Duplicates }
 import ./model
 import ./spill { TempFiles }
@@ -9,6 +10,7 @@ import ./tiny { any_budget, tiny_budget }
 
 with Fs, Disk, FileInfo, FileControl = FakeDisk.new()
 with TempFiles = spill.temp_files(file_count, ".")
+with digests.Reading = digests.Digest {}
 
 fn Sorter.feed(edit self, input: [u8], chunk_size: Size = 1000) {
   var at = 0

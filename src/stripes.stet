@@ -4,6 +4,7 @@
 import cores
 import io
 import ./budget { Budget, StripeLimits }
+import ./digests { Digest, Reading }
 import ./events
 import ./keys { Collation }
 import ./output { Sorted }
@@ -16,7 +17,7 @@ import ./syntax { BadLine }
 data Stripe { start: Size, end: Size }
 
 // The events count lines from the stripe's start, and stop at its mistake.
-data Report { log: Extent, line_count: Int, mistake: BadLine? }
+data Report { log: Extent, line_count: Int, mistake: BadLine?, digest: Digest }
 
 locked port Workers = IdleWorkers { borrow, give_back }
 
@@ -56,12 +57,13 @@ pub fn sort(file: io.File, size: Size, memory: Budget, collation: Collation) -> 
 }
 
 fn spill_stripe(file: io.File, stripe: Stripe, is_last: Bool) -> Report {
-  var worker = Workers.borrow(), at = stripe.start, mistake: BadLine? = none
+  var worker = Workers.borrow(), at = stripe.start, mistake: BadLine? = none, digest = Digest {}
   worker.start_stripe(is_first: stripe.start == 0)
   {
     worker.read((edit into) => {
       size = min(into.size, stripe.end - at)
       read_exactly(file, at, edit into[..size])
+      digest.add(into[..size])
       at += size
 
       // The stripe was cut after a line feed. Without that, its last line would be split in two.
@@ -77,7 +79,7 @@ fn spill_stripe(file: io.File, stripe: Stripe, is_last: Bool) -> Report {
     mistake = bad
   }
 
-  report = Report { log: worker.flush(), line_count: worker.line, mistake }
+  report = Report { log: worker.flush(), line_count: worker.line, mistake, digest }
   Workers.give_back(worker)
   report
 }
@@ -88,6 +90,7 @@ fn read_exactly(file: io.File, at: Size, edit into: [u8]) {
 }
 
 fn Replay.add(edit self, report: Report) {
+  Reading.append(report.digest)
   events.replay(report.log, @lines_above, edit @index, (edit index, event) => {
     @oversized.handle(edit index, event)
   })

@@ -21,12 +21,17 @@ pub fn Version.size(self) -> Size { @seen.size }
 
 pub fn Version.is_of_same_file(self, other: Version) -> Bool { @seen.is_same_file(other.seen) }
 
-// A writer can put the time `modified` back, but not the time `changed`. That one also moves when a
-// file gains or loses a name, as when an open one is replaced, though its text is the same.
+// A writer can put the time `modified` back, but not the time `changed`.
 pub fn Version.is_same_as(self, later: Version) -> Bool {
-  now = later.seen
-  @seen.is_same_file(now)
-    and @seen.size == now.size
-    and @seen.modified == now.modified
-    and (@seen.changed == now.changed or @seen.links != now.links)
+  @looks_like(later) and @seen.changed == later.seen.changed and @seen.links == later.seen.links
+}
+
+// Losing a name, as an open file does when it's replaced, moves the time `changed` too. That may
+// hide a rewrite, which only the file's bytes can show.
+pub fn Version.may_only_have_lost_names(self, later: Version) -> Bool {
+  @looks_like(later) and later.seen.links < @seen.links
+}
+
+fn Version.looks_like(self, later: Version) -> Bool {
+  @is_of_same_file(later) and @size() == later.size() and @seen.modified == later.seen.modified
 }
