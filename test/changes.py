@@ -1,12 +1,13 @@
 #!/usr/bin/env python3
 """Changes a file while the built program reads it, in ways that a simulated machine doesn't have."""
+import mmap
 import os
 import subprocess
 import time
 
 # The duplicates' report is more than a pipe holds, so a run waits there until it has been read.
 FIRST = b"z = old\n"
-REPEATS = b"repeats {\n" + b"r = 1\n" * 5000 + b"}\n"
+REPEATS = b"repeats {\n" + b"r = old\n" * 5000 + b"}\n"
 ENTRIES = [b"k%05d = %s old\n" % (n, b"x" * 400) for n in range(20_000)]
 EXPORT = FIRST + REPEATS + b"".join(ENTRIES)
 REWRITTEN = EXPORT.replace(b"old", b"new")
@@ -99,6 +100,21 @@ def garble_and_replace():
     replace()
 
 
+def check_mapped_edit(command):
+    """A write through a map only moves the file's times if it's the page's first for a while."""
+    write("f", EXPORT)
+    with open("f", "r+b") as file, mmap.mmap(file.fileno(), 0) as mapped:
+        early = EXPORT.index(b"old", len(FIRST))
+
+        def set_texts(text):
+            mapped[early : early + 3] = mapped[-4:-1] = text
+
+        set_texts(b"one")
+        time.sleep(0.02)
+        code, _, messages = run_with(lambda: set_texts(b"two"), command)
+    assert code == 2 and read("f").count(b"two\n") == 2, (command, code, messages)
+
+
 # Each way to give f to the program, and what's then read of its first line.
 WAYS = [
     ("nestsort %s f", FIRST),
@@ -113,13 +129,14 @@ EDITS = [cut, lengthen, rewrite, backdate, backdate_and_link, backdate_and_repla
 write("old", REPEATS[:10] + b"}\n" + b"".join(ENTRIES))
 for way, first in WAYS:
     in_order = b"".join(ENTRIES) + REPEATS + first
-    report = b"added repeats { r\n+ 1\n" * 5000 + (b"added z\n+ old\n" if first else b"")
+    report = b"added repeats { r\n+ old\n" * 5000 + (b"added z\n+ old\n" if first else b"")
 
     # With 24M there are workers.
     for memory in ["4M", "24M"]:
         printed, compared, in_place = (way % f"-m {memory} {rest}" for rest in ["", "--compare old", "-o f"])
         check_unaffected(nothing, in_place, b"", saved=in_order)
         check_noticed(replace, in_place)
+        check_mapped_edit(in_place)
         for change in [nothing, replace]:
             check_unaffected(change, printed, in_order)
             check_unaffected(change, compared, report)
