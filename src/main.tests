@@ -398,6 +398,11 @@ test "a new export that arrives during a sort in place isn't saved over" with sc
   })
 }
 
+fn is_saved_beside(result: Str) -> Bool {
+  main_host()
+    .edit_disk(disk => disk.files.any((name, bytes) => name != "large" and bytes == result.bytes))
+}
+
 // Makes the change just before this file operation, and returns false if the run had fewer. No
 // program can look at a file and replace it in one step, so nothing is promised for the last few,
 // when all of the result is waiting under another name.
@@ -409,11 +414,7 @@ fn check_change_is_kept(command: Str, text: Str, change: Change, operation: Int)
     1m,
     () => run_command(command),
     _ => {
-      var is_too_late = false
-      main_host().edit_disk(disk => {
-        is_too_late = disk.files.any((name, bytes) => name != "large" and bytes == stale.bytes)
-      })
-
+      is_too_late = is_saved_beside(stale)
       change.write(changed)
       is_too_late
     },
@@ -450,6 +451,55 @@ test "a sort in place that spills keeps a change too" with scenarios {
     (command, text) = ("large -m {memory} -o large", large_file("cba"))
     var operation = 1
     while check_change_is_kept(command, text, :lengthened, operation) { operation += 40 }
+  })
+}
+
+// As a write through a memory map may, this leaves all of the file's times as they were.
+fn set_byte_unseen(at: Size, byte: u8) {
+  main_host().edit_disk(disk => { disk.files["large"][at] = byte })
+}
+
+// Returns false if the run had fewer file operations. No read can see what's written behind it, so
+// nothing is promised once all of the result is waiting under another name.
+fn check_unseen_edit_is_kept(command: Str, text: Str, at: Size, operation: Int) -> Bool {
+  (changed, stale) = ("{text[..at]}y{text[at + 1..]}", run_command("", input: text).stdout)
+  write_file("large", text)
+  (result, paused) = sim.pause_at_file_operation(
+    operation,
+    1m,
+    () => run_command(command),
+    _ => {
+      is_too_late = is_saved_beside(stale) or read_file("large") != text
+      if not is_too_late { set_byte_unseen(at, 'y') }
+      is_too_late
+    },
+  )
+
+  if paused != false { return false }
+  if read_file("large") == changed {
+    expect result == CommandResult { exit_code: 2, stderr: changed_message }
+  } else {
+    expect result == CommandResult {}
+    expect read_file("large") == run_command("", input: changed).stdout
+  }
+
+  true
+}
+
+test "a sort in place keeps an edit of any text that leaves the file's times alone" with scenarios {
+  set_time_limit(120s)
+  (text, memory, step) = each(
+    ("c = x\nb [\n]\na = x\n", "64M", 1),
+    (large_file("cba"), "4M", 60),
+    (large_file("cba"), "8M", 20),
+  )
+  with_tool(() => {
+    start = each(0, text.size / 2, text.size - 8)
+    at = start + text[start..].find_or_end('x')
+    var operation = 1
+    while check_unseen_edit_is_kept("large -m {memory} -o large", text, at, operation) {
+      operation += step
+    }
   })
 }
 
