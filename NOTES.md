@@ -22,6 +22,7 @@ None.
 13. With `--natural`, at the top and in each `{` section, a smaller number comes before a larger one
     where the keys are otherwise alike.
 14. Without `--natural`, keys are in order of their bytes, and the option costs no time.
+15. A sort in place never saves over a change that was made during the run, except as README.md says.
 
 ## Other rules
 - A repeated key is reported in an ordered section too.

@@ -27,7 +27,11 @@ pub fn Digest.so_far(self) -> Digest { self }
 pub fn Digest.is_in(self, file: io.File, start: Int) -> Bool {
   if start < 0 { return false }
   var found = Digest {}
-  file.read_with(at: start, max_bytes: @size, bytes => found.add(bytes))
+  file.read_with(at: start, max_bytes: @size, bytes => found.add(bytes)) catch e {
+    // That's how a read says that the file has become shorter.
+    if e.reason is not :busy { fail e }
+  }
+
   found == self
 }
 

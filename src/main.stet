@@ -12,7 +12,7 @@ import ./exports { Export, Exports, Misuse }
 import ./inputs { Input }
 import ./keys { Collation }
 import ./outline { Outline }
-import ./output { Sorted }
+import ./output { Original, Sorted }
 import ./pairing { Outlines }
 import ./sorter { Sorter }
 import ./spill { TempFiles }
@@ -35,22 +35,25 @@ Options is cli.Cli {
 }
 
 // Also returns what `out` was before the reading began, if it's the input itself.
-fn sort(path: Path?, out: Path?, memory: Budget, collation: Collation) -> (Sorted, Version?) {
+fn sort(path: Path?, out: Path?, memory: Budget, collation: Collation) -> (Sorted, Original?) {
   // This comes first, or a file that's replaced just after it's opened would seem to be another.
   existing = if out is some(named) { Version.at(named) } else { none }
   var input = Input.open(path)
   with Reading = Digest {} {
-    // What was read from a file that changed may be parts of two versions, or seem to have a
-    // mistake.
+    // What's read from a file that changes may be parts of two versions, or seem to have a mistake.
     sorted = sort_input(edit input, memory, collation) catch e {
       input.check_unchanged()
       fail e
     }
 
     input.check_unchanged()
-    is_in_place =
-      existing is some(version) and input.opened is some(opened) and version.is_of_same_file(opened)
-    (sorted, if is_in_place { existing } else { none })
+    if existing is some(version)
+        and input.opened is some(opened)
+        and version.is_of_same_file(opened) {
+      return (sorted, Original { version, digest: Reading.so_far() })
+    }
+
+    (sorted, none)
   }
 }
 
