@@ -61,3 +61,47 @@ test "merging any number of runs sorts their records by key and line" (seed: Int
 
   expect count == all.size
 }
+
+// Where each run's keys come from, in the sorted order.
+type Layout = shuffled | sorted | reversed
+
+fn Layout.numbers(self, count: Size) -> List<Int> {
+  var numbers = List.filled_by(count, n => n), rng = random.new(1)
+  match self {
+    :shuffled => rng.shuffle(edit numbers)
+    :sorted => {}
+    :reversed => numbers.reverse()
+  }
+
+  numbers
+}
+
+// Picking a batch compares keys from every run, and those may be alike to their last bytes.
+test "a merge's work for each record stays small, whatever the keys' length and order" {
+  set_time_limit(120s)
+  start = "k".repeat(each(500, 1500, 4000, 9000))
+  numbers = each(Layout.all).numbers(3000)
+  var spill = Spill.new(0, 1 << 16), runs = Runs.new()
+  for run in numbers.chunks(each(10, 30)) {
+    run_start = spill.end()
+    sizes = run.sorted().map(line => {
+      key = "{start}{line.zero_pad(4)}"
+      add_lone_record(edit spill, Record { key: key.bytes, line, piece: piece_for(line) })
+    })
+
+    runs.add(edit spill, Run { records: spill.since(run_start) }, sizes.max() else 0)
+  }
+
+  size = spill.size()
+  var merger = Merger.new(
+    MergeLimits { memory: 1 << 20, min_buffer: 4 << 10, max_buffer: 16 << 10 },
+    :bytewise,
+  )
+  merger.start(edit spill, runs)
+  var runs_looked_at = 0
+  while merger.next_batch(spill) { runs_looked_at += merger.cursors.size }
+  expect runs_looked_at <= 40 * numbers.size
+
+  // Nor is that bought with many passes over the disk.
+  expect spill.size() <= 3 * size
+}
