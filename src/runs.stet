@@ -145,7 +145,7 @@ pub fn Merger.new(limits: MergeLimits, collation: Collation) -> Merger {
 // Starts on a section's runs, which have to be in its own collation. It merges them into longer
 // ones, until they're few enough to be read side by side.
 pub fn Merger.start(edit self, edit spill: Spill, runs: Runs) {
-  smallest_buffer = max(runs.longest, @limits.min_buffer)
+  smallest_buffer = max(room_for_records(@limits.memory, runs.longest), @limits.min_buffer)
   width = @limits.memory / (smallest_buffer + cursor_overhead)
   if width < 2 {
     panic("the budget leaves room for two of the longest records")
@@ -167,6 +167,18 @@ pub fn Merger.start(edit self, edit spill: Spill, runs: Runs) {
   var last = pop_runs(edit waiting, spill, waiting.size)
   last.append(pop_runs(edit merged, spill, merged.size))
   @open(last, smallest_buffer)
+}
+
+// How much of a run to buffer, at the least. Picking a batch compares keys from every run, and may
+// take just one buffer's records. So a merge of hundreds of runs that each held a record or two
+// would be far slower than a further pass. This keeps it to about 16 runs for each buffered record.
+fn room_for_records(memory: Size, longest: Size) -> Int {
+  // Wherever the longest records could be merged one at a time, they still can be.
+  claim result >= longest
+  claim if 2 * (longest + cursor_overhead) <= memory { 2 * (result + cursor_overhead) <= memory }
+
+  fitting = memory / (longest + cursor_overhead)
+  max(fitting.isqrt().ceil_div(4), 1) * longest
 }
 
 fn pop_runs(edit pile: Pile<Run>, spill: Spill, count: Int) -> List<Run> {
