@@ -1,5 +1,5 @@
 #!/usr/bin/env python3
-"""Checks that long keys that start alike don't take much longer from a named file than from a pipe."""
+"""Checks that long keys don't take much longer from a named file than from a pipe."""
 import random
 import resource
 import subprocess
@@ -14,12 +14,22 @@ def time_sort(command, expected):
     return after.ru_utime - before.ru_utime
 
 
-for start, count, options in [
-    (b"7" * 5000, 40_000, ""),
-    (b"x" * 2500, 100_000, ""),
-    (b"7" * 5000, 12_000, "--natural"),
+def alike(start, count):
+    return [b"%s%06d = x\n" % (start, n) for n in range(count)]
+
+
+def long_numbers(count):
+    rng, to_digit = random.Random(1), bytes(b"123456789"[byte % 9] for byte in range(256))
+    return sorted(rng.randbytes(8000).translate(to_digit) + b" = x\n" for _ in range(count))
+
+
+for entries, options in [
+    (alike(b"7" * 5000, 40_000), ""),
+    (alike(b"x" * 2500, 100_000), ""),
+    (alike(b"7" * 5000, 12_000), "--natural"),
+    (long_numbers(25_000), "--natural"),
 ]:
-    entries = [b"%s%06d = x\n" % (start, n) for n in range(count)]
+    count = len(entries)
     with open("f", "wb") as file:
         file.writelines(random.Random(1).sample(entries, count))
     expected = b"".join(entries)
