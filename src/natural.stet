@@ -97,7 +97,9 @@ inline fn number_at(key: [u8], at: Size) -> Number {
   var start = at
   while start < key.size and key[start] == '0' { start += 1 }
   var end = start
-  while end < key.size and key[end].is_digit() { end += 1 }
+  short_end = min(start + 32, key.size)
+  while end < short_end and key[end].is_digit() { end += 1 }
+  if end == start + 32 { end = key.skip(end, digits) }
   Number { start, end }
 }
 

@@ -17,6 +17,13 @@ test "numbers compare by value, however long they are" {
   )
 }
 
+test "a number may end anywhere around the length at which it's searched another way" {
+  (nines, zeros) = ("9".repeat(each(29..36)), "0".repeat(each(0, 1, 32)))
+  check_ascending(
+    "n{zeros}{nines} n{nines}a n{zeros}{nines}b n{zeros}{nines}0 n{nines}0a n{nines}1"
+  )
+}
+
 test "signs, points, commas and other scripts' digits are ordinary bytes" {
   check_ascending("V20 v v,9 v,10 v-5 v-10 v/ v1 v1.9 v1.10 v1a v2 v10 v: v_1 v١٠ v٢")
 }
