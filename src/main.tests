@@ -765,3 +765,48 @@ test "--natural puts a comparison's changes in turn" with scenarios {
       == CommandResult { exit_code: 3, stdout }
   })
 }
+
+test "long keys that start alike are sorted by how they end" with scenarios {
+  with_tool(() => {
+    start = "7".repeat(300)
+    write_file("f", entries("{start}9 {start}10 {start} {start}100 {start}2"))
+    expect run_command("f")
+      == CommandResult { stdout: entries("{start} {start}10 {start}100 {start}2 {start}9") }
+    expect run_command("--natural f")
+      == CommandResult { stdout: entries("{start} {start}2 {start}9 {start}10 {start}100") }
+
+    key = "x".repeat(300)
+    write_file("f", "{key}b = 1\n{key}a = 2\n{key}b = 3\n")
+    expect run_command("-m 4M f") == CommandResult {
+      stdout: "{key}a = 2\n{key}b = 1\n{key}b = 3\n",
+      stderr: "nestsort: line 3: duplicate key \"{key[..200]}...\", first on line 1\n",
+    }
+  })
+}
+
+test "keys that differ only in their zeros go by their bytes" with scenarios {
+  with_tool(() => {
+    expect run_command("--natural", input: entries("take7 take10 take007 take07 take6"))
+      == CommandResult { stdout: entries("take6 take007 take07 take7 take10") }
+  })
+}
+
+test "the limit on a key counts its sign, and the spaces before that" with scenarios {
+  with_tool(() => {
+    key = "k".repeat(8190)
+    expect run_command("-m 4M", input: "{key} = x\na = y\n")
+      == CommandResult { stdout: "a = y\n{key} = x\n" }
+    expect run_command("-m 4M", input: "{key}k=x\n") == CommandResult { stdout: "{key}k=x\n" }
+    expect run_command("-m 4M", input: "a = y\n{key}k = x\n")
+      == refusal(2, "the key or its indentation is too long for this --memory")
+  })
+}
+
+test "a file that nobody changes is sorted in place, and then stays as it is" with scenarios {
+  with_tool(() => {
+    write_file("f", "k2 = old\nk10 = old\n# First.\nk1 = old\n")
+    expect run_command("f -o f") == CommandResult {}
+    expect run_command("f") == CommandResult { stdout: "# First.\nk1 = old\nk10 = old\nk2 = old\n" }
+    expect read_file("f") == "# First.\nk1 = old\nk10 = old\nk2 = old\n"
+  })
+}
