@@ -56,15 +56,14 @@ None.
 - A sort in place fails with 2, and saves nothing, if the file has been changed, replaced or removed
   by the time the result is ready, or has gained or lost a link. `cat f | nestsort -o f` doesn't count
   as one.
-- A file on standard input counts as that file, however it was opened and however much was already
-  read. It's sorted from where the reading stands, so a sort in place drops what came before. Given
-  as `/dev/stdin`, it's opened anew, which on Linux is from its start.
+- Standard input is sorted from where the reading stands, so a sort in place drops what came before.
+  A file that's given as `/dev/stdin` is opened anew, which on Linux is from its start.
 - A `--memory` above 8G acts as 8G.
 - A comparison reads all of OLD before it opens FILE, and doesn't read FILE if OLD is refused.
 - In a comparison, a CR that's the file's very last byte is a line ending, as it is once sorted.
 - Repeats of a key are paired by their places, whatever their kinds. So if OLD has an entry and then
   a section with one key, and FILE has just the section, both are removed and the section is added.
 - A report has keys and texts byte for byte, with nothing escaped.
-- `/dev/stdin` counts as standard input, and one pipe can't be both exports.
+- In a comparison, `/dev/stdin` counts as standard input, and one pipe can't be both exports.
 - `-o` can't name the file that standard input is redirected from, if that's an export.
   `cat f | nestsort --compare old -o f` can't be noticed, and saves the report over f.
