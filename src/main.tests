@@ -3,7 +3,7 @@ import file_details
 import sim
 import server/scenarios {
   CommandResult, check_all_or_nothing, main_host, read_file, read_file_bytes, run_command,
-  set_disk_fault, start_command, wait, write_file,
+  set_disk_fault, start_command, wait, wait_for, write_file,
 }
 
 const unsorted = "! v1\n# z\nz [\n  b = 1\n  | more\n  a = 2\n]\nm \{\n  d = 3\n  c = 4\n}\n"
@@ -441,6 +441,30 @@ test "whenever and however a file changes, a sort in place keeps the change" wit
     while check_change_is_kept(command, "c = x\nb [\n]\na = x\n", change, operation) {
       operation += 1
     }
+  })
+}
+
+test "a file that's replaced as a sort in place starts is still watched" with scenarios {
+  with_tool(() => {
+    write_file("large", "c = x\n")
+    (result, _) = sim.pause_at_file_operation(
+      each(1..=3),
+      1m,
+      () => {
+        process = start_command("large -o large")
+
+        // It changes again while the run waits for its result to reach the disk.
+        wait_for(1m, () => process.exit_code() is not none or is_saved_beside("a = y\nb = y\n"))
+        main_host().edit_disk(disk => disk.write_file("large", "A = new\n"))
+        process.wait_for_exit(1m)
+      },
+      _ => {
+        replace_file("b = y\na = y\n")
+        set_disk_fault(:slow(1s), optional: true)
+      },
+    )
+
+    expect result == 2 and read_file("large") == "A = new\n"
   })
 }
 
