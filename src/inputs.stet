@@ -22,6 +22,10 @@ fn version_of(file: io.File?) -> Version? {
   if file is some(own) { Version.of(own) } else { Version.at("/dev/stdin") }
 }
 
+pub fn Input.is_file(self, other: Version?) -> Bool {
+  @opened is some(own) and other is some(version) and own.is_of_same_file(version)
+}
+
 // Fills the start of a buffer and says how much, which is 0 only at the end.
 pub fn Input.read(edit self, edit into: [u8]) -> Size {
   size = min(@reader.fill(1), into.size)

@@ -36,9 +36,11 @@ Options is cli.Cli {
 
 // Also returns what `out` was before the reading began, if it's the input itself.
 fn sort(path: Path?, out: Path?, memory: Budget, collation: Collation) -> (Sorted, Original?) {
-  // This comes first, or a file that's replaced just after it's opened would seem to be another.
-  existing = if out is some(named) { Version.at(named) } else { none }
+  // `out` is looked at on both sides of the opening, or a file that's replaced just before or just
+  // after that would seem to be another.
+  earlier = version_at(out)
   var input = Input.open(path)
+  is_in_place = input.is_file(earlier) or input.is_file(version_at(out))
   with Reading = Digest {} {
     // What's read from a file that changes may be parts of two versions, or seem to have a mistake.
     sorted = sort_input(edit input, memory, collation) catch e {
@@ -47,15 +49,12 @@ fn sort(path: Path?, out: Path?, memory: Budget, collation: Collation) -> (Sorte
     }
 
     input.check_unchanged()
-    if existing is some(version)
-        and input.opened is some(opened)
-        and version.is_of_same_file(opened) {
-      return (sorted, Original { version, digest: Reading.so_far() })
-    }
-
-    (sorted, none)
+    if not is_in_place or input.opened is not some(version) { return (sorted, none) }
+    (sorted, Original { version, digest: Reading.so_far() })
   }
 }
+
+fn version_at(out: Path?) -> Version? { Version.at(try out) }
 
 // A file that doesn't fit in memory is shared out among the cores. A smaller one is read in order.
 fn sort_input(edit input: Input, memory: Budget, collation: Collation) -> Sorted {
