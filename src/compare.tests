@@ -1,5 +1,6 @@
 import system { FakeDisk }
 import ./budget { Budget }
+import ./digests { Digest }
 import ./runs { MergeLimits }
 import ./sorter { Sorter }
 import ./spill { TempFiles }
@@ -25,7 +26,11 @@ const tiny_limits = CompareLimits {
 fn sort(export: [u8], memory: Budget, collation: Collation) -> output.Sorted {
   io.save("in", export, durable: false)
   file = io.open("in")
-  if memory.suits_stripes(export.size) { return stripes.sort(file, export.size, memory, collation) }
+  var digest = Digest {}
+  if memory.suits_stripes(export.size) {
+    return stripes.sort(file, export.size, edit digest, memory, collation)
+  }
+
   var sorter = Sorter.new(memory, collation), at = 0
   sorter.read((edit into) => {
     size = file.read_at(at, edit into)

@@ -2,6 +2,7 @@
 import cli
 import io
 import system { Stat }
+import ./watch
 
 // `name` is as the user gave it. With no path, it's standard input.
 pub data Export { name: Text, path: Path? }
@@ -21,17 +22,12 @@ fn Export.is_standard_input(self) -> Bool {
   @path is none or @name is "/dev/stdin" | "/dev/fd/0" | "/proc/self/fd/0"
 }
 
-// Returns none if there's no such file. `Stdin` describes only a file that's unread and open just
-// for reading, and not every system has /dev/stdin, so it takes both.
-fn Export.stat(self) -> Stat? {
-  if @path is none and Stdin.stat_file() is :ok(redirected) { return redirected }
-  io.stat(@path else "/dev/stdin")
-}
-
 // The first export would use up the input, and leave the second empty.
 pub fn Exports.check_inputs(self) {
   if @older.is_standard_input() and @newer.is_standard_input() { fail Misuse.one_input }
-  if @older.stat() is some(older) and older.kind is :pipe and @newer.is_file(older) {
+  if watch.stat_unopened(@older.path) is some(older)
+      and older.kind is :pipe
+      and @newer.is_file(older) {
     fail Misuse.one_input
   }
 }
@@ -42,4 +38,6 @@ pub fn Exports.check_output(self, out: Path?) {
   if @older.is_file(existing) or @newer.is_file(existing) { fail Misuse.out_is_export }
 }
 
-fn Export.is_file(self, file: Stat) -> Bool { @stat() is some(own) and own.is_same_file(file) }
+fn Export.is_file(self, file: Stat) -> Bool {
+  watch.stat_unopened(@path) is some(own) and own.is_same_file(file)
+}

@@ -6,19 +6,17 @@ import settings
 import system
 import ./budget { Budget, CompareBudget }
 import ./compare { Side }
-import ./digests { Digest, Reading }
 import ./duplicates { Duplicates, Report }
 import ./exports { Export, Exports, Misuse }
-import ./inputs { Input }
 import ./keys { Collation }
 import ./outline { Outline }
-import ./output { Original, Sorted }
+import ./output { Sorted }
 import ./pairing { Outlines }
 import ./sorter { Sorter }
 import ./spill { TempFiles }
 import ./stripes
 import ./syntax { BadLine }
-import ./versions { Version }
+import ./watch { Input }
 
 // Sorts every level of a nested translation file, or compares two.
 data Options {
@@ -34,39 +32,19 @@ Options is cli.Cli {
   file as "FILE", out as "-o --out FILE", memory as "-m --memory SIZE", compare as "--compare OLD"
 }
 
-// Also returns what `out` was before the reading began, if it's the input itself.
-fn sort(path: Path?, out: Path?, memory: Budget, collation: Collation) -> (Sorted, Original?) {
-  // `out` is looked at on both sides of the opening, or a file that's replaced just before or just
-  // after that would seem to be another.
-  earlier = version_at(out)
-  var input = Input.open(path)
-  is_in_place = input.is_file(earlier) or input.is_file(version_at(out))
-  with Reading = Digest {} {
-    // What's read from a file that changes may be parts of two versions, or seem to have a mistake.
-    sorted = sort_input(edit input, memory, collation) catch e {
-      input.check_unchanged()
-      fail e
+// A file that doesn't fit in memory is shared out among the cores. A smaller one is read in order.
+fn sort(edit input: Input, memory: Budget, collation: Collation) -> Sorted {
+  input.while_unchanged((edit source) => {
+    if source.file is some(file)
+        and edit source.watch is some(watch)
+        and memory.suits_stripes(watch.size()) {
+      return stripes.sort(file, watch.size(), edit watch.digest, memory, collation)
     }
 
-    input.check_unchanged()
-    if not is_in_place or input.opened is not some(version) { return (sorted, none) }
-    (sorted, Original { version, digest: Reading.so_far() })
-  }
-}
-
-fn version_at(out: Path?) -> Version? { Version.at(try out) }
-
-// A file that doesn't fit in memory is shared out among the cores. A smaller one is read in order.
-fn sort_input(edit input: Input, memory: Budget, collation: Collation) -> Sorted {
-  if input.file is some(file)
-      and input.opened?.size() is some(size)
-      and memory.suits_stripes(size) {
-    return stripes.sort(file, size, memory, collation)
-  }
-
-  var whole = Sorter.new(memory, collation)
-  whole.read((edit into) => input.read(edit into))
-  whole.finish()
+    var whole = Sorter.new(memory, collation)
+    whole.read((edit into) => source.read(edit into))
+    whole.finish()
+  })
 }
 
 fn run(options: Options, memory: Budget, collation: Collation) -> u8 {
@@ -78,8 +56,9 @@ fn run(options: Options, memory: Budget, collation: Collation) -> u8 {
   cores.at_most(max(memory.stripes.workers, 1))
   out = options.out?.path()
   {
-    (sorted, original) = sort(options.file?.path(), out, memory, collation)
-    sorted.save_or_print(out, original)
+    var input = Input.open(options.file?.path(), out)
+    sorted = sort(edit input, memory, collation)
+    sorted.save_or_print(out, input.close())
   } catch e {
     _ = Duplicates.finish()
     return match e {
@@ -96,7 +75,10 @@ fn run(options: Options, memory: Budget, collation: Collation) -> u8 {
 
 fn outline_of(export: Export, side: Side, memory: CompareBudget, collation: Collation) -> Outline {
   Duplicates.name_file(export.name)
-  (sorted, _) = sort(export.path, none, memory.sort, collation) catch BadLine(bad) {
+  sorted = {
+    var input = Input.open(export.path)
+    sort(edit input, memory.sort, collation)
+  } catch BadLine(bad) {
     fail Refused { name: export.name, bad }
   }
 

@@ -3,27 +3,23 @@ import cores
 import file_changes { Writer }
 import io
 import ./blocks { Stitcher }
-import ./digests { Digest }
 import ./gather { Buffers }
 import ./outline { Outliner }
 import ./sorter
 import ./spill
 import ./tree { Tree }
-import ./versions { Version }
+import ./watch { Watch }
 
 // A file that was well formed, and has been sorted. In a tree, it's the only child.
 pub type Sorted = in_memory(Tree) | spilled(Stitcher)
 
-// The file that's being sorted in place, as it was. What was read of it goes up to its end.
-pub data Original { version: Version, digest: Digest }
-
 // Does what `io.save_or_print` would. That can only be written from one core, so in the usual cases
 // this does without it, and one core writes while the others gather. If `out` is the input itself,
-// nothing but the `original` is saved over.
-pub fn Sorted.save_or_print(take self, out: Path?, original: Original?) {
+// `in_place` is the watch on it, which has the last word on whether it's replaced.
+pub fn Sorted.save_or_print(take self, out: Path?, in_place: Watch?) {
   if out is some(path) {
-    if original is not none or (self is :spilled(_) and is_plain_file_or_missing(path)) {
-      return @save(path, original)
+    if in_place is not none or (self is :spilled(_) and is_plain_file_or_missing(path)) {
+      return @save(path, in_place)
     }
   }
 
@@ -36,11 +32,11 @@ pub fn Sorted.save_or_print(take self, out: Path?, original: Original?) {
   }
 }
 
-fn Sorted.save(take self, path: Path, original: Original?) {
+fn Sorted.save(take self, path: Path, in_place: Watch?) {
   var rest: Sorted? = self
   file_changes.save_by_writer(path, (edit writer) => {
     (rest.take() else panic("it's saved once")).write(edit writer)
-    if original is some(was) { check_before_replacing(edit writer, path, was) }
+    if in_place is some(watch) { watch.check_before_replacing(edit writer, path) }
   })
 }
 
@@ -51,35 +47,6 @@ fn Sorted.write(take self, edit writer: Writer) {
       :file(written) = stitch(stitcher, :file(writer.take())) else panic("it was a file")
       writer = written
     }
-  }
-}
-
-// A write through a memory map only moves the file's times if its page has no unsaved writes yet.
-// Reading the file again finds the earlier ones, and syncing it first makes the later ones show.
-fn check_before_replacing(edit writer: Writer, path: Path, original: Original) {
-  // Waiting for the disk can take seconds, so the file is looked at only after that.
-  claim before Version.at(_) { Writer.sync returned _ }
-
-  // It only passes if the file's bytes matched once it was synced, and after that so did its times.
-  claim before Digest.is_in(_, _, _) { io.sync(path) returned _ }
-  claim if succeeds { Digest.is_in returned true }
-  claim if succeeds {
-    after Digest.is_in(_, _, _) returned _ { check_version(path, _) returned _ }
-  }
-
-  (version, digest) = (original.version, original.digest)
-  writer.sync()
-
-  // Whatever has taken the file's place isn't opened, since it could be a pipe.
-  check_version(path, version)
-  io.sync(path)
-  if not digest.is_in(io.open(path), version.size() - digest.size) { fail io.error(path, :changed) }
-  check_version(path, version)
-}
-
-fn check_version(path: Path, version: Version) {
-  if Version.at(path) is not some(now) or not version.is_same_as(now) {
-    fail io.error(path, :changed)
   }
 }
 

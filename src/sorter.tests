@@ -10,7 +10,6 @@ import ./tiny { any_budget, tiny_budget }
 
 with Fs, Disk, FileInfo, FileControl = FakeDisk.new()
 with TempFiles = spill.temp_files(file_count, ".")
-with digests.Reading = digests.Digest {}
 
 fn Sorter.feed(edit self, input: [u8], chunk_size: Size = 1000) {
   var at = 0
@@ -37,7 +36,9 @@ fn sort_bytes(
 
 fn sort_stripes(input: [u8], memory: Budget, collation: Collation = :bytewise) -> List<u8> {
   io.save("in", input, durable: false)
-  var sorted = stripes.sort(io.open("in"), input.size, memory, collation), output = List<u8>()
+  var digest = digests.Digest {}
+  var sorted = stripes.sort(io.open("in"), input.size, edit digest, memory, collation)
+  var output = List<u8>()
   sorted.each_text(bytes => output.extend(bytes))
   output
 }

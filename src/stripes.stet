@@ -4,7 +4,7 @@
 import cores
 import io
 import ./budget { Budget, StripeLimits }
-import ./digests { Digest, Reading }
+import ./digests { Digest }
 import ./events
 import ./keys { Collation }
 import ./output { Sorted }
@@ -27,12 +27,35 @@ fn IdleWorkers.borrow(edit self) -> Sorter { @sorters.pop() else panic("each cor
 
 fn IdleWorkers.give_back(edit self, take worker: Sorter) { @sorters.push(worker) }
 
+// The stripes that have been replayed. It isn't in `Replay`, since a fold that fails drops its
+// state.
+locked port Replayed = Digest { append, so_far }
+
 type Replay { oversized: Oversized, index: Spill, lines_above: Int = 0 }
 
-// Sorts the first `size` bytes of the file.
-pub fn sort(file: io.File, size: Size, memory: Budget, collation: Collation) -> Sorted {
+// Sorts the first `size` bytes of the file, and sets `digest` to theirs. If it fails, that covers
+// as many of them as it got through.
+pub fn sort(
+  file: io.File,
+  size: Size,
+  edit digest: Digest,
+  memory: Budget,
+  collation: Collation,
+) -> Sorted {
   require size > 0
 
+  with Replayed = Digest {} {
+    sorted = spill_and_replay(file, size, memory, collation) catch e {
+      digest = Replayed.so_far()
+      fail e
+    }
+
+    digest = Replayed.so_far()
+    sorted
+  }
+}
+
+fn spill_and_replay(file: io.File, size: Size, memory: Budget, collation: Collation) -> Sorted {
   sorters = List.filled_by(cores.count(), number => Sorter.new_worker(memory, collation, number))
   with Workers = IdleWorkers { sorters } {
     (replay, _) = cores.fold_stream(
@@ -90,7 +113,7 @@ fn read_exactly(file: io.File, at: Size, edit into: [u8]) {
 }
 
 fn Replay.add(edit self, report: Report) {
-  Reading.append(report.digest)
+  Replayed.append(report.digest)
   events.replay(report.log, @lines_above, edit @index, (edit index, event) => {
     @oversized.handle(edit index, event)
   })
