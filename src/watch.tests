@@ -1,0 +1,347 @@
+// Runs the real main while another program changes its input. test/changes.py has the cases that a
+// simulated machine can't show.
+import sim
+import server/scenarios {
+  CommandResult, main_host, read_file, run_command, set_disk_fault, start_command, wait, wait_for,
+  write_file,
+}
+import ./main { compare_memories, large_file, memories, with_tool }
+
+// What another program does to the input. Only the last leaves it with a mistake.
+type Change = shortened | lengthened | rewritten | backdated | replaced | garbled
+
+fn Change.applied_to(self, text: Str) -> Text {
+  match self {
+    :shortened => text[text.find_bytes("b [") else panic("it has that section")..]
+    :lengthened => "{text}A = new\n"
+    :rewritten | :backdated | :replaced => text.replace("x", "y")
+    :garbled => text.replace("=", "-")
+  }
+}
+
+pub fn replace_file(text: Str) {
+  write_file("next", text)
+  main_host().run_function(() => io.rename("next", "large") catch e { panic("{e}") })
+}
+
+// This is what `cp -p` does with exports that are all stamped with one time.
+fn rewrite_and_backdate(text: Str) {
+  main_host().run_function(() => {
+    {
+      file = io.open_to_write("large")
+      time = file.stat().modified
+      file.write_at(0, text)
+      file_details.set_metadata(file, modified: time)
+    } catch e {
+      panic("{e}")
+    }
+  })
+}
+
+fn Change.write(self, changed: Str) {
+  wait(1s)
+  match self {
+    :backdated => rewrite_and_backdate(changed)
+    :replaced => replace_file(changed)
+    else => write_file("large", changed)
+  }
+}
+
+// Runs the command, and calls `meanwhile` just before one of its file operations.
+pub fn run_with_pause(command: Str, operation: Int, meanwhile: concurrent fn()) -> CommandResult {
+  (result, paused) =
+    sim.pause_at_file_operation(operation, 1m, () => run_command(command), _ => meanwhile())
+  expect paused is not none
+  result
+}
+
+const changed_message = "nestsort: \"large\": it has changed since it was read\n"
+
+test "a file that changes while it's read fails the run, and isn't saved over" with scenarios {
+  memory = memories[each(0..2)]
+  with_tool(() => {
+    write_file("large", large_file("cba"))
+    change = each(Change.all)
+    changed = change.applied_to(large_file("cba"))
+    result = run_with_pause("large -m {memory} -o large", each(6, 20), () => change.write(changed))
+    expect result == CommandResult { exit_code: 2, stderr: changed_message }
+    expect read_file("large") == changed
+  })
+}
+
+test "a file that changes while it's read is printed as it was, or not at all" with scenarios {
+  memory = memories[each(0..2)]
+  with_tool(() => {
+    write_file("large", large_file("cba"))
+    change = each(Change.all)
+    changed = change.applied_to(large_file("cba"))
+    result = run_with_pause("large -m {memory}", each(6, 20), () => change.write(changed))
+    if change is :replaced {
+      expect result == CommandResult { stdout: large_file("abc") }
+    } else {
+      expect result == CommandResult { exit_code: 2, stderr: changed_message }
+    }
+  })
+}
+
+test "a rewrite that keeps the size and the time doesn't give a mix of two versions"
+    with scenarios {
+  with_tool(() => {
+    write_file("large", large_file("cba"))
+    result = run_with_pause("large -m 4M", 20, () => {
+      wait(1s)
+      rewrite_and_backdate(large_file("cba").replace("x", "y"))
+    })
+
+    expect result == CommandResult { exit_code: 2, stderr: changed_message }
+  })
+}
+
+fn link_file(name: Str) {
+  main_host().run_function(() => {
+    file_details.make_hard_link("large", "./{name}") catch e { panic("{e}") }
+  })
+}
+
+test "a backup's link doesn't hide a rewrite" with scenarios {
+  with_tool(() => {
+    write_file("large", large_file("cba"))
+    changed = large_file("cba").replace("x", "y")
+    result = run_with_pause("large -m 4M -o large", 20, () => {
+      wait(1s)
+      link_file("backup")
+      rewrite_and_backdate(changed)
+    })
+
+    expect result == CommandResult { exit_code: 2, stderr: changed_message }
+    expect run_command("large").stdout == large_file("abc").replace("x", "y")
+  })
+}
+
+// What can happen to a file's names, while its text stays the same. It starts with two of them.
+type Naming = linked | unlinked | replaced | removed
+
+fn Naming.apply(self) {
+  match self {
+    :linked => link_file("backup")
+    :unlinked => remove_name("twin")
+    :replaced => replace_file("A = new\n")
+    :removed => remove_name("large")
+  }
+}
+
+fn remove_name(name: Str) {
+  main_host().run_function(() => io.remove("./{name}") catch e { panic("{e}") })
+}
+
+test "whatever happens to a file's names, a rewrite fails the run" with scenarios {
+  set_time_limit(120s)
+  command = each("large -m 4M", "large -m 8M", "-m 4M --compare in large", "large -m 8M -o large")
+  with_tool(() => {
+    write_file("large", large_file("cba"))
+    link_file("twin")
+    changed = each(Change.rewritten, Change.garbled).applied_to(large_file("cba"))
+    (first, is_then_replaced) = (each(Naming.all), each(false, true))
+    result = run_with_pause(command, 20, () => {
+      wait(1s)
+      rewrite_and_backdate(changed)
+      first.apply()
+      if is_then_replaced { Naming.replaced.apply() }
+    })
+
+    expect result == CommandResult { exit_code: 2, stderr: changed_message }
+  })
+}
+
+test "a file that's only replaced gets its own answer, even if it has a backup" with scenarios {
+  memory = memories[each(0..2)]
+  with_tool(() => {
+    write_file("large", large_file("cba") + each("", "}\n"))
+    if each(false, true) { link_file("twin") }
+    undisturbed = run_command("large -m {memory}")
+    expect run_with_pause("large -m {memory}", 20, () => Change.replaced.write("A = new\n"))
+      == undisturbed
+  })
+}
+
+test "whenever a small file changes, the result is all of one version or nothing" with scenarios {
+  with_tool(() => {
+    (first, second) = (large_file("c")[..9100] + "\n]\n", "b=\na=\n" + "#\n".repeat(each(0, 9000)))
+    write_file("large", first)
+    operation = each(1..=12)
+    (result, paused) = sim.pause_at_file_operation(
+      operation,
+      1m,
+      () => run_command("large"),
+      _ => {
+        wait(1s)
+        write_file("large", second)
+      },
+    )
+
+    if operation == 12 { expect paused is none }
+    expect result == CommandResult { stdout: first }
+      or result == CommandResult { stdout: second.replace("b=\na=", "a=\nb=") }
+      or result == CommandResult { exit_code: 2, stderr: changed_message }
+  })
+}
+
+test "a file that's replaced as the run starts is sorted whole, old or new" with scenarios {
+  with_tool(() => {
+    (first, second) = (large_file("cba"), "A = new\n" + large_file("cba"))
+    write_file("large", first)
+    result = run_with_pause("large -m 8M", each(1..=8), () => replace_file(second))
+    expect result == CommandResult { stdout: large_file("abc") }
+      or result == CommandResult { stdout: "A = new\n" + large_file("abc") }
+  })
+}
+
+test "a new export that arrives during a sort in place isn't saved over" with scenarios {
+  with_tool(() => {
+    write_file("large", large_file("cba"))
+    result = run_with_pause("large -m 8M -o large", 20, () => replace_file("A = new\n"))
+    expect result == CommandResult { exit_code: 2, stderr: changed_message }
+    expect read_file("large") == "A = new\n"
+  })
+}
+
+fn is_saved_beside(result: Str) -> Bool {
+  main_host()
+    .edit_disk(disk => disk.files.any((name, bytes) => name != "large" and bytes == result.bytes))
+}
+
+// Makes the change just before this file operation, and returns false if the run had fewer. No
+// program can look at a file and replace it in one step, so nothing is promised for the last few,
+// when all of the result is waiting under another name.
+fn check_change_is_kept(command: Str, text: Str, change: Change, operation: Int) -> Bool {
+  (changed, stale) = (change.applied_to(text), run_command("", input: text).stdout)
+  write_file("large", text)
+  (result, paused) = sim.pause_at_file_operation(
+    operation,
+    1m,
+    () => run_command(command),
+    _ => {
+      is_too_late = is_saved_beside(stale)
+      change.write(changed)
+      is_too_late
+    },
+  )
+
+  is_too_late = paused else return false
+  if read_file("large") != changed and not is_too_late {
+    expect result == CommandResult {}
+    expect read_file("large") == run_command("", input: changed).stdout
+  }
+
+  true
+}
+
+test "whenever and however a file changes, a sort in place keeps the change" with scenarios {
+  with_tool(() => {
+    main_host().run_function(() => {
+      file_details.make_symlink("large", "link") catch e { panic("{e}") }
+    })
+
+    command = each("large -o large", "link -o large", "large -o link")
+    change = each(Change.all)
+    var operation = 1
+    while check_change_is_kept(command, "c = x\nb [\n]\na = x\n", change, operation) {
+      operation += 1
+    }
+  })
+}
+
+test "a file that's replaced as a sort in place starts is still watched" with scenarios {
+  with_tool(() => {
+    write_file("large", "c = x\n")
+    (result, _) = sim.pause_at_file_operation(
+      each(1..=3),
+      1m,
+      () => {
+        process = start_command("large -o large")
+
+        // It changes again while the run waits for its result to reach the disk.
+        wait_for(1m, () => process.exit_code() is not none or is_saved_beside("a = y\nb = y\n"))
+        main_host().edit_disk(disk => disk.write_file("large", "A = new\n"))
+        process.wait_for_exit(1m)
+      },
+      _ => {
+        replace_file("b = y\na = y\n")
+        set_disk_fault(:slow(1s), optional: true)
+      },
+    )
+
+    expect result == 2 and read_file("large") == "A = new\n"
+  })
+}
+
+test "a sort in place that spills keeps a change too" with scenarios {
+  set_time_limit(120s)
+  memory = memories[each(0..2)]
+  with_tool(() => {
+    (command, text) = ("large -m {memory} -o large", large_file("cba"))
+    var operation = 1
+    while check_change_is_kept(command, text, :lengthened, operation) { operation += 40 }
+  })
+}
+
+// As a write through a memory map may, this leaves all of the file's times as they were.
+fn set_byte_unseen(at: Size, byte: u8) {
+  main_host().edit_disk(disk => { disk.files["large"][at] = byte })
+}
+
+// Returns false if the run had fewer file operations. No read can see what's written behind it, so
+// nothing is promised once all of the result is waiting under another name.
+fn check_unseen_edit_is_kept(command: Str, text: Str, at: Size, operation: Int) -> Bool {
+  (changed, stale) = ("{text[..at]}y{text[at + 1..]}", run_command("", input: text).stdout)
+  write_file("large", text)
+  (result, paused) = sim.pause_at_file_operation(
+    operation,
+    1m,
+    () => run_command(command),
+    _ => {
+      is_too_late = is_saved_beside(stale) or read_file("large") != text
+      if not is_too_late { set_byte_unseen(at, 'y') }
+      is_too_late
+    },
+  )
+
+  if paused != false { return false }
+  if read_file("large") == changed {
+    expect result == CommandResult { exit_code: 2, stderr: changed_message }
+  } else {
+    expect result == CommandResult {}
+    expect read_file("large") == run_command("", input: changed).stdout
+  }
+
+  true
+}
+
+test "a sort in place keeps an edit of any text that leaves the file's times alone" with scenarios {
+  set_time_limit(120s)
+  (text, memory, step) = each(
+    ("c = x\nb [\n]\na = x\n", "64M", 1),
+    (large_file("cba"), "4M", 60),
+    (large_file("cba"), "8M", 20),
+  )
+  with_tool(() => {
+    start = each(0, text.size / 2, text.size - 8)
+    at = start + text[start..].find_or_end('x')
+    var operation = 1
+    while check_unseen_edit_is_kept("large -m {memory} -o large", text, at, operation) {
+      operation += step
+    }
+  })
+}
+
+test "an export that changes while it's read fails the comparison" with scenarios {
+  memory = compare_memories[each(0..2)]
+  with_tool(() => {
+    write_file("large", large_file("cba"))
+    change = each(Change.lengthened, Change.backdated, Change.garbled)
+    command = "-m {memory} --compare {each("large in", "in large")} -o report"
+    result = run_with_pause(command, 20, () => change.write(change.applied_to(large_file("cba"))))
+    expect result == CommandResult { exit_code: 2, stderr: changed_message }
+    expect read_file("report") is none
+  })
+}
