@@ -6,7 +6,6 @@ import server/scenarios {
 }
 import ./exports { Misuse }
 import ./main { compare_memories, large_file, sorted, unsorted, with_tool }
-import ./watch { replace_file, run_with_pause }
 
 const edited = "m \{\n  c = 4\n  d = three\n}\nz [\n  a = 2\n  b = 1\n  | more\n]\n"
 const changes = "changed m \{ d\n- 3\n+ three\nreordered z [\n"
@@ -121,7 +120,7 @@ test "whatever fails, a report is saved whole or not at all" with scenarios {
   })
 }
 
-const out_message = "nestsort: --out can't be one of the exports\n"
+pub const out_message = "nestsort: --out can't be one of the exports\n"
 
 test "a report isn't saved over either export, by any name" with scenarios {
   with_tool(() => {
@@ -146,14 +145,5 @@ test "a report isn't saved over either export, by any name" with scenarios {
 
     // `read_file` doesn't see a hard link, but the program does.
     expect run_command("--compare twin", input: edited) == CommandResult {}
-  })
-}
-
-test "nor over one that only arrives while the other is read" with scenarios {
-  with_tool(() => {
-    write_file("first", large_file("a"))
-    result = run_with_pause("--compare first large -o large", 10, () => replace_file(edited))
-    expect result == CommandResult { exit_code: 2, stderr: out_message }
-    expect read_file("large") == edited
   })
 }

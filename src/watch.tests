@@ -6,6 +6,7 @@ import server/scenarios {
   write_file,
 }
 import ./main { compare_memories, large_file, memories, with_tool }
+import ./main_compare { out_message }
 
 // What another program does to the input. Only the last leaves it with a mistake.
 type Change = shortened | lengthened | rewritten | backdated | replaced | garbled
@@ -19,7 +20,7 @@ fn Change.applied_to(self, text: Str) -> Text {
   }
 }
 
-pub fn replace_file(text: Str) {
+fn replace_file(text: Str) {
   write_file("next", text)
   main_host().run_function(() => io.rename("next", "large") catch e { panic("{e}") })
 }
@@ -47,12 +48,56 @@ fn Change.write(self, changed: Str) {
   }
 }
 
+// Where a test stops a run, by the number of the file operation that comes next.
+table Pause   | operation: Int {
+  // The input is open and its version has been noted, but at most a few pages have been read.
+  just_opened | 6
+  // A comparison has read some of a large OLD, and hasn't opened FILE.
+  in_older    | 10
+  // Part of the large file has been read and spilled, and part is still to come.
+  midway      | 20
+}
+
+fn run_with_pause(command: Str, pause: Pause, meanwhile: concurrent fn()) -> CommandResult {
+  run_with_pause_at(command, pause.operation, meanwhile)
+}
+
 // Runs the command, and calls `meanwhile` just before one of its file operations.
-pub fn run_with_pause(command: Str, operation: Int, meanwhile: concurrent fn()) -> CommandResult {
+fn run_with_pause_at(command: Str, operation: Int, meanwhile: concurrent fn()) -> CommandResult {
   (result, paused) =
     sim.pause_at_file_operation(operation, 1m, () => run_command(command), _ => meanwhile())
   expect paused is not none
   result
+}
+
+// As a write through a memory map may, this leaves all of the file's times as they were.
+fn rewrite_unseen(text: Str) {
+  main_host().edit_disk(disk => { disk.files["large"] = copy text.bytes })
+}
+
+// Returns how much of the large file was read before the pause, going by which texts are printed.
+fn percent_read(command: Str, pause: Pause) -> Int {
+  text = large_file("cba")
+  write_file("large", text)
+  result = run_with_pause(command, pause, () => {
+    expect main_host().edit_disk(disk => disk.open_count()) > 0
+    rewrite_unseen(text.replace("x", "y"))
+  })
+
+  expect result.stderr == ""
+  100 * result.stdout.count("x") / text.count("x")
+}
+
+test "each pause comes where its name says" with scenarios {
+  at = each(0..2)
+  (sort, compare) = ("large -m {memories[at]}", "-m {compare_memories[at]} --compare")
+  with_tool(() => {
+    expect percent_read(sort, :just_opened) == 0
+    expect 0 < percent_read("--compare large in", :in_older) < 90
+    for command in [sort, "{compare} large in", "{compare} in large"] {
+      expect 0 < percent_read(command, :midway) < 90
+    }
+  })
 }
 
 const changed_message = "nestsort: \"large\": it has changed since it was read\n"
@@ -63,7 +108,11 @@ test "a file that changes while it's read fails the run, and isn't saved over" w
     write_file("large", large_file("cba"))
     change = each(Change.all)
     changed = change.applied_to(large_file("cba"))
-    result = run_with_pause("large -m {memory} -o large", each(6, 20), () => change.write(changed))
+    result = run_with_pause(
+      "large -m {memory} -o large",
+      each(Pause.just_opened, Pause.midway),
+      () => change.write(changed),
+    )
     expect result == CommandResult { exit_code: 2, stderr: changed_message }
     expect read_file("large") == changed
   })
@@ -75,7 +124,11 @@ test "a file that changes while it's read is printed as it was, or not at all" w
     write_file("large", large_file("cba"))
     change = each(Change.all)
     changed = change.applied_to(large_file("cba"))
-    result = run_with_pause("large -m {memory}", each(6, 20), () => change.write(changed))
+    result = run_with_pause(
+      "large -m {memory}",
+      each(Pause.just_opened, Pause.midway),
+      () => change.write(changed),
+    )
     if change is :replaced {
       expect result == CommandResult { stdout: large_file("abc") }
     } else {
@@ -88,7 +141,7 @@ test "a rewrite that keeps the size and the time doesn't give a mix of two versi
     with scenarios {
   with_tool(() => {
     write_file("large", large_file("cba"))
-    result = run_with_pause("large -m 4M", 20, () => {
+    result = run_with_pause("large -m 4M", :midway, () => {
       wait(1s)
       rewrite_and_backdate(large_file("cba").replace("x", "y"))
     })
@@ -107,7 +160,7 @@ test "a backup's link doesn't hide a rewrite" with scenarios {
   with_tool(() => {
     write_file("large", large_file("cba"))
     changed = large_file("cba").replace("x", "y")
-    result = run_with_pause("large -m 4M -o large", 20, () => {
+    result = run_with_pause("large -m 4M -o large", :midway, () => {
       wait(1s)
       link_file("backup")
       rewrite_and_backdate(changed)
@@ -142,7 +195,7 @@ test "whatever happens to a file's names, a rewrite fails the run" with scenario
     link_file("twin")
     changed = each(Change.rewritten, Change.garbled).applied_to(large_file("cba"))
     (first, is_then_replaced) = (each(Naming.all), each(false, true))
-    result = run_with_pause(command, 20, () => {
+    result = run_with_pause(command, :midway, () => {
       wait(1s)
       rewrite_and_backdate(changed)
       first.apply()
@@ -159,7 +212,7 @@ test "a file that's only replaced gets its own answer, even if it has a backup" 
     write_file("large", large_file("cba") + each("", "}\n"))
     if each(false, true) { link_file("twin") }
     undisturbed = run_command("large -m {memory}")
-    expect run_with_pause("large -m {memory}", 20, () => Change.replaced.write("A = new\n"))
+    expect run_with_pause("large -m {memory}", :midway, () => Change.replaced.write("A = new\n"))
       == undisturbed
   })
 }
@@ -168,6 +221,8 @@ test "whenever a small file changes, the result is all of one version or nothing
   with_tool(() => {
     (first, second) = (large_file("c")[..9100] + "\n]\n", "b=\na=\n" + "#\n".repeat(each(0, 9000)))
     write_file("large", first)
+
+    // That's every operation, since the run has fewer than 12.
     operation = each(1..=12)
     (result, paused) = sim.pause_at_file_operation(
       operation,
@@ -190,7 +245,9 @@ test "a file that's replaced as the run starts is sorted whole, old or new" with
   with_tool(() => {
     (first, second) = (large_file("cba"), "A = new\n" + large_file("cba"))
     write_file("large", first)
-    result = run_with_pause("large -m 8M", each(1..=8), () => replace_file(second))
+
+    // These operations go from before the opening to the first reads.
+    result = run_with_pause_at("large -m 8M", each(1..=8), () => replace_file(second))
     expect result == CommandResult { stdout: large_file("abc") }
       or result == CommandResult { stdout: "A = new\n" + large_file("abc") }
   })
@@ -199,7 +256,7 @@ test "a file that's replaced as the run starts is sorted whole, old or new" with
 test "a new export that arrives during a sort in place isn't saved over" with scenarios {
   with_tool(() => {
     write_file("large", large_file("cba"))
-    result = run_with_pause("large -m 8M -o large", 20, () => replace_file("A = new\n"))
+    result = run_with_pause("large -m 8M -o large", :midway, () => replace_file("A = new\n"))
     expect result == CommandResult { exit_code: 2, stderr: changed_message }
     expect read_file("large") == "A = new\n"
   })
@@ -254,6 +311,8 @@ test "whenever and however a file changes, a sort in place keeps the change" wit
 test "a file that's replaced as a sort in place starts is still watched" with scenarios {
   with_tool(() => {
     write_file("large", "c = x\n")
+
+    // These are the first look at `-o`, the opening, and the look at what was opened.
     (result, _) = sim.pause_at_file_operation(
       each(1..=3),
       1m,
@@ -285,7 +344,6 @@ test "a sort in place that spills keeps a change too" with scenarios {
   })
 }
 
-// As a write through a memory map may, this leaves all of the file's times as they were.
 fn set_byte_unseen(at: Size, byte: u8) {
   main_host().edit_disk(disk => { disk.files["large"][at] = byte })
 }
@@ -340,8 +398,20 @@ test "an export that changes while it's read fails the comparison" with scenario
     write_file("large", large_file("cba"))
     change = each(Change.lengthened, Change.backdated, Change.garbled)
     command = "-m {memory} --compare {each("large in", "in large")} -o report"
-    result = run_with_pause(command, 20, () => change.write(change.applied_to(large_file("cba"))))
+    result =
+      run_with_pause(command, :midway, () => change.write(change.applied_to(large_file("cba"))))
     expect result == CommandResult { exit_code: 2, stderr: changed_message }
     expect read_file("report") is none
+  })
+}
+
+test "a report isn't saved over an export that only arrives while the other is read"
+    with scenarios {
+  with_tool(() => {
+    write_file("first", large_file("a"))
+    result =
+      run_with_pause("--compare first large -o large", :in_older, () => replace_file("A = new\n"))
+    expect result == CommandResult { exit_code: 2, stderr: out_message }
+    expect read_file("large") == "A = new\n"
   })
 }
