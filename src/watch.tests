@@ -100,7 +100,9 @@ test "each pause comes where its name says" with scenarios {
   })
 }
 
-const changed_message = "nestsort: \"large\": it has changed since it was read\n"
+fn changed_result(name: Str = "large") -> CommandResult {
+  CommandResult { exit_code: 2, stderr: "nestsort: \"{name}\": it has changed since it was read\n" }
+}
 
 test "a file that changes while it's read fails the run, and isn't saved over" with scenarios {
   memory = memories[each(0..2)]
@@ -113,7 +115,7 @@ test "a file that changes while it's read fails the run, and isn't saved over" w
       each(Pause.just_opened, Pause.midway),
       () => change.write(changed),
     )
-    expect result == CommandResult { exit_code: 2, stderr: changed_message }
+    expect result == changed_result()
     expect read_file("large") == changed
   })
 }
@@ -132,7 +134,7 @@ test "a file that changes while it's read is printed as it was, or not at all" w
     if change is :replaced {
       expect result == CommandResult { stdout: large_file("abc") }
     } else {
-      expect result == CommandResult { exit_code: 2, stderr: changed_message }
+      expect result == changed_result()
     }
   })
 }
@@ -146,7 +148,7 @@ test "a rewrite that keeps the size and the time doesn't give a mix of two versi
       rewrite_and_backdate(large_file("cba").replace("x", "y"))
     })
 
-    expect result == CommandResult { exit_code: 2, stderr: changed_message }
+    expect result == changed_result()
   })
 }
 
@@ -166,7 +168,7 @@ test "a backup's link doesn't hide a rewrite" with scenarios {
       rewrite_and_backdate(changed)
     })
 
-    expect result == CommandResult { exit_code: 2, stderr: changed_message }
+    expect result == changed_result()
     expect run_command("large").stdout == large_file("abc").replace("x", "y")
   })
 }
@@ -202,7 +204,7 @@ test "whatever happens to a file's names, a rewrite fails the run" with scenario
       if is_then_replaced { Naming.replaced.apply() }
     })
 
-    expect result == CommandResult { exit_code: 2, stderr: changed_message }
+    expect result == changed_result()
   })
 }
 
@@ -237,7 +239,7 @@ test "whenever a small file changes, the result is all of one version or nothing
     if operation == 12 { expect paused is none }
     expect result == CommandResult { stdout: first }
       or result == CommandResult { stdout: second.replace("b=\na=", "a=\nb=") }
-      or result == CommandResult { exit_code: 2, stderr: changed_message }
+      or result == changed_result()
   })
 }
 
@@ -257,7 +259,7 @@ test "a new export that arrives during a sort in place isn't saved over" with sc
   with_tool(() => {
     write_file("large", large_file("cba"))
     result = run_with_pause("large -m 8M -o large", :midway, () => replace_file("A = new\n"))
-    expect result == CommandResult { exit_code: 2, stderr: changed_message }
+    expect result == changed_result()
     expect read_file("large") == "A = new\n"
   })
 }
@@ -267,31 +269,50 @@ fn is_saved_beside(result: Str) -> Bool {
     .edit_disk(disk => disk.files.any((name, bytes) => name != "large" and bytes == result.bytes))
 }
 
-// Makes the change just before this file operation, and returns false if the run had fewer. No
-// program can look at a file and replace it in one step, so nothing is promised for the last few,
-// when all of the result is waiting under another name.
-fn check_change_is_kept(command: Str, text: Str, change: Change, operation: Int) -> Bool {
-  (changed, stale) = (change.applied_to(text), run_command("", input: text).stdout)
-  write_file("large", text)
-  (result, paused) = sim.pause_at_file_operation(
-    operation,
-    1m,
-    () => run_command(command),
-    _ => {
-      is_too_late = is_saved_beside(stale)
-      change.write(changed)
-      is_too_late
-    },
-  )
+// How far a sort in place has got. All of its result waits under another name before it's saved.
+type Stage = sorting | result_waiting | saved
 
-  is_too_late = paused else return false
-  if read_file("large") != changed and not is_too_late {
-    expect result == CommandResult {}
-    expect read_file("large") == run_command("", input: changed).stdout
-  }
-
-  true
+fn Stage.now(text: Str, result: Str) -> Stage {
+  if is_saved_beside(result) { return :result_waiting }
+  if read_file("large") == text { :sorting } else { :saved }
 }
+
+// Has `write` change the file from `text` to `changed` during a sort in place. It's tried before
+// every `step`th file operation, in a run of its own.
+fn check_change_is_kept(command: Str, text: Str, changed: Str, step: Int, write: concurrent fn()) {
+  (stale, fresh) = (run_command("", input: text).stdout, run_command("", input: changed))
+  var operation = 1
+  loop {
+    write_file("large", text)
+    (result, paused) = sim.pause_at_file_operation(
+      operation,
+      1m,
+      () => run_command(command),
+      _ => {
+        stage = Stage.now(text, stale)
+        write()
+        stage
+      },
+    )
+
+    match paused else return {
+      // The run either sees only the changed file, or notices the change.
+      :sorting => if read_file("large") != changed {
+        expect result == CommandResult {} and read_file("large") == fresh.stdout
+      } else if fresh.exit_code == 0 or result != fresh {
+        expect command.words().any(name => result == changed_result(name))
+      }
+      // No program can look at a file and replace it in one step, and no read can see what's
+      // written behind it. So nothing is promised for these last few operations.
+      :result_waiting => {}
+      :saved => expect read_file("large") == changed
+    }
+
+    operation += step
+  }
+}
+
+const small_file = "c = x\nb [\n]\na = x\n"
 
 test "whenever and however a file changes, a sort in place keeps the change" with scenarios {
   with_tool(() => {
@@ -301,10 +322,8 @@ test "whenever and however a file changes, a sort in place keeps the change" wit
 
     command = each("large -o large", "link -o large", "large -o link")
     change = each(Change.all)
-    var operation = 1
-    while check_change_is_kept(command, "c = x\nb [\n]\na = x\n", change, operation) {
-      operation += 1
-    }
+    changed = change.applied_to(small_file)
+    check_change_is_kept(command, small_file, changed, 1, () => change.write(changed))
   })
 }
 
@@ -339,56 +358,26 @@ test "a sort in place that spills keeps a change too" with scenarios {
   memory = memories[each(0..2)]
   with_tool(() => {
     (command, text) = ("large -m {memory} -o large", large_file("cba"))
-    var operation = 1
-    while check_change_is_kept(command, text, :lengthened, operation) { operation += 40 }
+    changed = Change.lengthened.applied_to(text)
+    check_change_is_kept(command, text, changed, 40, () => Change.lengthened.write(changed))
   })
-}
-
-fn set_byte_unseen(at: Size, byte: u8) {
-  main_host().edit_disk(disk => { disk.files["large"][at] = byte })
-}
-
-// Returns false if the run had fewer file operations. No read can see what's written behind it, so
-// nothing is promised once all of the result is waiting under another name.
-fn check_unseen_edit_is_kept(command: Str, text: Str, at: Size, operation: Int) -> Bool {
-  (changed, stale) = ("{text[..at]}y{text[at + 1..]}", run_command("", input: text).stdout)
-  write_file("large", text)
-  (result, paused) = sim.pause_at_file_operation(
-    operation,
-    1m,
-    () => run_command(command),
-    _ => {
-      is_too_late = is_saved_beside(stale) or read_file("large") != text
-      if not is_too_late { set_byte_unseen(at, 'y') }
-      is_too_late
-    },
-  )
-
-  if paused != false { return false }
-  if read_file("large") == changed {
-    expect result == CommandResult { exit_code: 2, stderr: changed_message }
-  } else {
-    expect result == CommandResult {}
-    expect read_file("large") == run_command("", input: changed).stdout
-  }
-
-  true
 }
 
 test "a sort in place keeps an edit of any text that leaves the file's times alone" with scenarios {
   set_time_limit(120s)
-  (text, memory, step) = each(
-    ("c = x\nb [\n]\na = x\n", "64M", 1),
-    (large_file("cba"), "4M", 60),
-    (large_file("cba"), "8M", 20),
-  )
+  (text, memory, step) =
+    each((small_file, "64M", 1), (large_file("cba"), "4M", 60), (large_file("cba"), "8M", 20))
   with_tool(() => {
     start = each(0, text.size / 2, text.size - 8)
     at = start + text[start..].find_or_end('x')
-    var operation = 1
-    while check_unseen_edit_is_kept("large -m {memory} -o large", text, at, operation) {
-      operation += step
-    }
+    changed = "{text[..at]}y{text[at + 1..]}"
+    check_change_is_kept(
+      "large -m {memory} -o large",
+      text,
+      changed,
+      step,
+      () => rewrite_unseen(changed),
+    )
   })
 }
 
@@ -400,7 +389,7 @@ test "an export that changes while it's read fails the comparison" with scenario
     command = "-m {memory} --compare {each("large in", "in large")} -o report"
     result =
       run_with_pause(command, :midway, () => change.write(change.applied_to(large_file("cba"))))
-    expect result == CommandResult { exit_code: 2, stderr: changed_message }
+    expect result == changed_result()
     expect read_file("report") is none
   })
 }
