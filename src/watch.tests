@@ -9,13 +9,14 @@ import ./main { compare_memories, large_file, memories, with_tool }
 import ./main_compare { out_message }
 
 // What another program does to the input. Only the last leaves it with a mistake.
-type Change = shortened | lengthened | rewritten | backdated | replaced | garbled
+type Change = shortened | lengthened | rewritten | backdated | replaced | superseded | garbled
 
 fn Change.applied_to(self, text: Str) -> Text {
   match self {
     :shortened => text[text.find_bytes("b [") else panic("it has that section")..]
     :lengthened => "{text}A = new\n"
     :rewritten | :backdated | :replaced => text.replace("x", "y")
+    :superseded => "A = new\n"
     :garbled => text.replace("=", "-")
   }
 }
@@ -40,10 +41,11 @@ fn rewrite_and_backdate(text: Str) {
 }
 
 fn Change.write(self, changed: Str) {
-  wait(1s)
+  // A rewrite only shows once the disk's clock has ticked, but another file has to show at once.
+  if self is not :superseded { wait(1s) }
   match self {
     :backdated => rewrite_and_backdate(changed)
-    :replaced => replace_file(changed)
+    :replaced | :superseded => replace_file(changed)
     else => write_file("large", changed)
   }
 }
@@ -131,24 +133,11 @@ test "a file that changes while it's read is printed as it was, or not at all" w
       each(Pause.just_opened, Pause.midway),
       () => change.write(changed),
     )
-    if change is :replaced {
+    if change is :replaced | :superseded {
       expect result == CommandResult { stdout: large_file("abc") }
     } else {
       expect result == changed_result()
     }
-  })
-}
-
-test "a rewrite that keeps the size and the time doesn't give a mix of two versions"
-    with scenarios {
-  with_tool(() => {
-    write_file("large", large_file("cba"))
-    result = run_with_pause("large -m 4M", :midway, () => {
-      wait(1s)
-      rewrite_and_backdate(large_file("cba").replace("x", "y"))
-    })
-
-    expect result == changed_result()
   })
 }
 
@@ -255,15 +244,6 @@ test "a file that's replaced as the run starts is sorted whole, old or new" with
   })
 }
 
-test "a new export that arrives during a sort in place isn't saved over" with scenarios {
-  with_tool(() => {
-    write_file("large", large_file("cba"))
-    result = run_with_pause("large -m 8M -o large", :midway, () => replace_file("A = new\n"))
-    expect result == changed_result()
-    expect read_file("large") == "A = new\n"
-  })
-}
-
 fn is_saved_beside(result: Str) -> Bool {
   main_host()
     .edit_disk(disk => disk.files.any((name, bytes) => name != "large" and bytes == result.bytes))
@@ -296,11 +276,13 @@ fn check_change_is_kept(command: Str, text: Str, changed: Str, step: Int, write:
     )
 
     match paused else return {
-      // The run either sees only the changed file, or notices the change.
-      :sorting => if read_file("large") != changed {
-        expect result == CommandResult {} and read_file("large") == fresh.stdout
-      } else if fresh.exit_code == 0 or result != fresh {
+      // The run either notices the change, or only ever sees the changed file.
+      :sorting => if result.exit_code == 2 {
         expect command.words().any(name => result == changed_result(name))
+        expect read_file("large") == changed
+      } else {
+        expect result == CommandResult { ..fresh, stdout: "" }
+        expect read_file("large") == if fresh.exit_code == 0 { fresh.stdout } else { changed }
       }
       // No program can look at a file and replace it in one step, and no read can see what's
       // written behind it. So nothing is promised for these last few operations.
