@@ -65,6 +65,21 @@ test "a file that nobody changes is sorted in place, and then stays as it is" wi
   })
 }
 
+test "a blank line moves with the section below, and last comments stay last" with scenarios {
+  with_tool(() => {
+    input = "! v1\nb \{\n  y = 2\n  x = 1\n  # The end of b\n}\n\n# About a\na \{\n}\n# The end\n"
+    stdout = "! v1\n\n# About a\na \{\n}\nb \{\n  x = 1\n  y = 2\n  # The end of b\n}\n# The end\n"
+    expect run_command("", input: input) == CommandResult { stdout }
+  })
+}
+
+test "a byte-order mark stays at the top, and a last line gets an ending" with scenarios {
+  with_tool(() => {
+    expect run_command("", input: "\u{feff}b = 2\r\na = 1")
+      == CommandResult { stdout: "\u{feff}a = 1\r\nb = 2\r\n" }
+  })
+}
+
 test "long keys that start alike are sorted by how they end" with scenarios {
   with_tool(() => {
     start = "7".repeat(300)
@@ -94,6 +109,17 @@ test "duplicates are reported on standard error" with scenarios {
   })
 }
 
+test "an entry and a section with one key are duplicates, even in an ordered section"
+    with scenarios {
+  with_tool(() => {
+    top = "talk [\n  z = 1\n  a = 2\n  z \{\n"
+    expect run_command("", input: "{top}    y = 3\n    x = 4\n  }\n]\n") == CommandResult {
+      stdout: "{top}    x = 4\n    y = 3\n  }\n]\n",
+      stderr: "nestsort: line 4: duplicate key \"z\", first on line 2\n",
+    }
+  })
+}
+
 test "a missing file or a wrong option exits with 2" with scenarios {
   with_tool(() => {
     expect run_command("x")
@@ -120,6 +146,15 @@ test "a mistake in the input exits with 1, and writes nothing" with scenarios {
     expect run_command("", input: "a=\nb \{\n") == refused
     expect run_command("-o in", input: "a=\nb \{\n") == refused
     expect read_file("in") == unsorted
+  })
+}
+
+test "a file with the wrong closing bracket isn't sorted in place" with scenarios {
+  with_tool(() => {
+    check_refused(
+      "talk [\n  b = 1\n}\n",
+      refusal(3, "this bracket doesn't match the one that opened the section"),
+    )
   })
 }
 

@@ -4,7 +4,6 @@ import server/scenarios {
   CommandResult, check_all_or_nothing, main_host, read_file, run_command, set_disk_fault,
   write_file,
 }
-import ./exports { Misuse }
 import ./main { compare_memories, large_file, sorted, unsorted, with_tool }
 
 const edited = "m \{\n  c = 4\n  d = three\n}\nz [\n  a = 2\n  b = 1\n  | more\n]\n"
@@ -21,6 +20,14 @@ test "it compares files or standard input, and exits with 3 if they differ" with
     expect run_command("--compare - new", input: unsorted) == differs
     expect run_command("--compare in in") == CommandResult {}
     expect run_command("--compare in", input: sorted) == CommandResult {}
+  })
+}
+
+test "what looks like a key that starts with # is a comment, and isn't compared" with scenarios {
+  with_tool(() => {
+    write_file("old.txt", "#1 = First\nrank = Rank\n")
+    write_file("new.txt", "#1 = Winner\nrank = Rank\n")
+    expect run_command("--compare old.txt new.txt") == CommandResult {}
   })
 }
 
@@ -88,6 +95,17 @@ test "a refused line in either export gives no report, and the old one's is name
   })
 }
 
+test "a mistake at an export's end gives no report of the changes above it" with scenarios {
+  with_tool(() => {
+    write_file("old.txt", "a = 1\n")
+    write_file("new.txt", "a = 2\nmenu \{\n  b = 1\n")
+    expect run_command("--compare old.txt new.txt") == CommandResult {
+      exit_code: 1,
+      stderr: "nestsort: new.txt: line 2: this section is never closed\n",
+    }
+  })
+}
+
 test "a missing export, or both from standard input, exits with 2" with scenarios {
   with_tool(() => {
     for exports in ["x in", "in x"] {
@@ -95,7 +113,7 @@ test "a missing export, or both from standard input, exits with 2" with scenario
         == CommandResult { exit_code: 2, stderr: "nestsort: \"x\": no such file or folder\n" }
     }
 
-    stderr = "nestsort: {Misuse.one_input.message}\n"
+    stderr = "nestsort: the two exports can't both come from standard input, or from one pipe\n"
     for exports in ["-", "- -", "/dev/stdin", "- /dev/fd/0"] {
       expect run_command("--compare {exports}", input: sorted)
         == CommandResult { exit_code: 2, stderr }

@@ -97,3 +97,11 @@ test "--natural puts a comparison's changes in turn" with scenarios {
       == CommandResult { exit_code: 3, stdout }
   })
 }
+
+test "--natural doesn't pair keys that differ only in their zeros" with scenarios {
+  with_tool(() => {
+    write_file("old.txt", "take7 = a\ntake10 = b\n")
+    expect run_command("--natural --compare old.txt", input: "take10 = b\ntake007 = a\n")
+      == CommandResult { exit_code: 3, stdout: "added take007\n+ a\nremoved take7\n- a\n" }
+  })
+}
