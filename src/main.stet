@@ -1,22 +1,17 @@
 // The command: its options, its files and its exit codes.
 import cli
-import cores
 import io
 import settings
 import system
 import ./budget { Budget, CompareBudget }
-import ./compare { Side }
+import ./compare
 import ./duplicates { Duplicates, Report }
 import ./exports { Export, Exports, Misuse }
+import ./jobs { Refused }
 import ./keys { Collation }
-import ./outline { Outline }
 import ./output { Sorted }
-import ./pairing { Outlines }
-import ./sorter { Sorter }
 import ./spill { TempFiles }
-import ./stripes
 import ./syntax { BadLine }
-import ./watch { Input }
 
 // Sorts every level of a nested translation file, or compares two.
 data Options {
@@ -32,125 +27,48 @@ Options is cli.Cli {
   file as "FILE", out as "-o --out FILE", memory as "-m --memory SIZE", compare as "--compare OLD"
 }
 
-// A file that doesn't fit in memory is shared out among the cores. A smaller one is read in order.
-fn sort(edit input: Input, memory: Budget, collation: Collation) -> Sorted {
-  input.while_unchanged((edit source) => {
-    if source.file is some(file)
-        and edit source.watch is some(watch)
-        and memory.suits_stripes(watch.size()) {
-      return stripes.sort(file, watch.size(), edit watch.digest, memory, collation)
-    }
+// Returns whether a comparison found any difference.
+fn do_job(options: Options, memory: Int) -> Bool {
+  require memory >= budget.min_memory
 
-    var whole = Sorter.new(memory, collation)
-    whole.read((edit into) => source.read(edit into))
-    whole.finish()
-  })
-}
-
-fn run(options: Options, memory: Budget, collation: Collation) -> u8 {
-  // Exit code 0 means that all of the result was written, and all of the report.
-  claim if result == 0 {
-    Sorted.save_or_print returned _ and Duplicates.finish returned true
-  }
-
-  cores.at_most(max(memory.stripes.workers, 1))
+  collation: Collation = if options.natural { :natural } else { :bytewise }
   out = options.out?.path()
-  {
-    var input = Input.open(options.file?.path(), out)
-    sorted = sort(edit input, memory, collation)
-    sorted.save_or_print(out, input.close())
-  } catch e {
+  if options.compare is none {
+    jobs.sort_export(options.file?.path(), out, Budget.of(memory), collation)
+    return false
+  }
+
+  both = Exports { older: Export.of(options.compare), newer: Export.of(options.file) }
+  jobs.compare_exports(both, out, CompareBudget.of(memory), collation)
+}
+
+// Does the job, says what went wrong if anything did, and returns the exit code.
+fn run(options: Options, memory: Int) -> u8 {
+  require memory >= budget.min_memory
+
+  // Exit codes 0 and 3 mean that all of the result was written, and all of the duplicates.
+  claim if result is 0 | 3 { Duplicates.finish returned true }
+  claim if result == 0 and options.compare is none { Sorted.save_or_print returned _ }
+  claim if result == 0 and options.compare is not none { jobs.compare_exports returned false }
+  claim if result == 3 { jobs.compare_exports returned true }
+
+  differs = do_job(options, memory) catch e {
     _ = Duplicates.finish()
     return match e {
-      BadLine(bad) => {
-        io.report(1, "nestsort: line {bad.line}: {system.unquoted_line(bad.mistake.message)}")
-      }
-      io.Error(failure) => io.report(2, "nestsort: {failure}")
-    }
-  }
-
-  // Standard error itself has failed, so there's nowhere to say why.
-  if Duplicates.finish() { 0 } else { 2 }
-}
-
-fn outline_of(export: Export, side: Side, memory: CompareBudget, collation: Collation) -> Outline {
-  Duplicates.name_file(export.name)
-  sorted = {
-    var input = Input.open(export.path)
-    sort(edit input, memory.sort, collation)
-  } catch BadLine(bad) {
-    fail Refused { name: export.name, bad }
-  }
-
-  outliner = side.outliner(memory.sort.max_part, memory.limits)
-  sorted.outline(outliner).finish(memory.limits.buffer_size)
-}
-
-// A mistake in one of the exports.
-data Refused { name: Text, bad: BadLine }
-
-// Returns whether anything differs.
-fn compare_exports(
-  exports: Exports,
-  out: Path?,
-  memory: CompareBudget,
-  collation: Collation,
-) -> Bool {
-  // No report is begun until both exports have been accepted, and `out` has been found to be
-  // neither.
-  claim before io.save_or_print(_, _) {
-    outline_of(side: :older) returned _ and outline_of(side: :newer) returned _
-  }
-
-  claim before io.save_or_print(saved, _) { Exports.check_output(out: saved) returned _ }
-  claim if succeeds { io.save_or_print returned _ }
-
-  exports.check_inputs()
-  exports.check_output(out)
-  outlines = Outlines {
-    older: outline_of(exports.older, :older, memory, collation),
-    newer: outline_of(exports.newer, :newer, memory, collation),
-  }
-
-  // The duplicates come before the report, and a name may have moved during the sorts.
-  _ = Duplicates.finish()
-  exports.check_output(out)
-  var rest: Outlines? = outlines, differs = false
-  io.save_or_print(out, add => {
-    differs =
-      compare.report(rest.take() else panic("it's written once"), collation, memory.limits, add)
-  })
-
-  differs
-}
-
-fn run_comparison(exports: Exports, out: Path?, memory: CompareBudget, collation: Collation) -> u8 {
-  // Exit codes 0 and 3 mean that all of the report was written, and all of the duplicates.
-  claim if result == 0 {
-    compare_exports returned false and Duplicates.finish returned true
-  }
-
-  claim if result == 3 {
-    compare_exports returned true and Duplicates.finish returned true
-  }
-
-  cores.at_most(max(memory.sort.stripes.workers, 1))
-  differs = compare_exports(exports, out, memory, collation) catch e {
-    _ = Duplicates.finish()
-    return match e {
-      Refused(refused) => {
-        (name, message) = (refused.name, refused.bad.mistake.message)
-        io.report(
-          1,
-          "nestsort: {system.unquoted_line("{name}: line {refused.bad.line}: {message}")}",
-        )
-      }
+      BadLine(bad) => refuse("", bad)
+      Refused(refused) => refuse("{refused.name}: ", refused.bad)
       Misuse(misuse) => io.report(2, "nestsort: {misuse.message}")
       io.Error(failure) => io.report(2, "nestsort: {failure}")
     }
   }
 
+  // If standard error itself has failed, there's nowhere to say why.
   if not Duplicates.finish() { 2 } else if differs { 3 } else { 0 }
+}
+
+fn refuse(prefix: Str, bad: BadLine) -> u8 {
+  message = "{prefix}line {bad.line}: {bad.mistake.message}"
+  io.report(1, "nestsort: {system.unquoted_line(message)}")
 }
 
 fn main() -> u8 {
@@ -160,11 +78,6 @@ fn main() -> u8 {
     return cli.report(cli.invalid("nestsort", "--memory has to be a size of at least 4M"))
   }
 
-  collation: Collation = if options.natural { :natural } else { :bytewise }
   temp_files = spill.temp_files(compare.file_count, io.temp_folder())
-  with Duplicates = Report.new(), TempFiles = temp_files {
-    if options.compare is none { return run(options, Budget.of(bytes), collation) }
-    both = Exports { older: Export.of(options.compare), newer: Export.of(options.file) }
-    run_comparison(both, options.out?.path(), CompareBudget.of(bytes), collation)
-  }
+  with Duplicates = Report.new(), TempFiles = temp_files { run(options, bytes) }
 }
