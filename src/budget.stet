@@ -3,7 +3,7 @@
 import ./blocks { StitchLimits }
 import ./compare { CompareLimits }
 import ./pairing
-import ./records { RecordLimits }
+import ./record_sorter { RecordLimits }
 import ./runs { MergeLimits }
 import ./syntax
 import ./tree { Capacity }

@@ -6,7 +6,7 @@ import io
 import ./keys { Collation }
 import ./outline { Child, Outliner }
 import ./pairing { Outlines, Pairer, Sides, nothing }
-import ./records { RecordLimits }
+import ./record_sorter { RecordLimits }
 import ./sorter
 import ./spill { Extent, Reader, Spill }
 

@@ -2,7 +2,7 @@
 // Each side's keys are sorted, the two are joined, and the result is sorted into the report's
 // order.
 import ./outline { Outline }
-import ./records { RecordLimits, RecordSorter }
+import ./record_sorter { RecordLimits, RecordSorter }
 import ./runs { Record, RunReader }
 import ./spill { Extent, Spill }
 
