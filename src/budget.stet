@@ -2,9 +2,10 @@
 
 import ./blocks { StitchLimits }
 import ./compare { CompareLimits }
+import ./merge { MergeLimits }
 import ./pairing
 import ./record_sorter { RecordLimits }
-import ./runs { MergeLimits }
+import ./records
 import ./syntax
 import ./tree { Capacity }
 
@@ -79,7 +80,7 @@ pub fn Budget.of(memory: Int) -> Budget {
   claim result.max_part <= result.stripes.tree.text / 2 and result.stripes.tree.text < 1 << 32
 
   // A merge can always hold two of the longest records.
-  claim 2 * (result.max_part + runs.head_size + runs.cursor_overhead) <= result.merge.memory
+  claim 2 * (result.max_part + records.head_size + merge.cursor_overhead) <= result.merge.memory
 
   // The last pass always has room for some output.
   claim result.stitch.size >= 4 << 10 and result.stitch.pieces > 0
@@ -110,13 +111,13 @@ pub fn CompareBudget.of(memory: Int) -> CompareBudget {
   claim result.sort.max_part <= result.sort.tree.text / 2 and result.sort.tree.text < 1 << 32
   claim result.sort.max_part <= result.sort.stripes.tree.text / 2
     and result.sort.stripes.tree.text < 1 << 32
-  claim 2 * (result.sort.max_part + runs.head_size + runs.cursor_overhead)
+  claim 2 * (result.sort.max_part + records.head_size + merge.cursor_overhead)
     <= result.sort.merge.memory
   claim result.sort.stitch.size >= 4 << 10 and result.sort.stitch.pieces > 0
 
   // Pairing can hold the longest key, and merge two of the longest records.
   claim pairing.order_key_size <= result.sort.max_part <= result.limits.records.text < 1 << 31
-  claim 2 * (result.sort.max_part + runs.head_size + runs.cursor_overhead)
+  claim 2 * (result.sort.max_part + records.head_size + merge.cursor_overhead)
     <= result.limits.records.merge.memory
   claim result.limits.records.count > 0 and result.limits.buffer_size >= 4 << 10
 

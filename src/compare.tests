@@ -1,13 +1,13 @@
 import system { FakeDisk }
 import ./budget { Budget }
 import ./digests { Digest }
-import ./runs { MergeLimits }
+import ./merge { MergeLimits }
+import ./model
+import ./output
 import ./sorter { Sorter }
 import ./spill { TempFiles }
 import ./stripes
 import ./tiny { any_budget, tiny_budget }
-import ./model
-import ./output
 
 with Fs, Disk, FileInfo, FileControl = FakeDisk.new()
 with TempFiles = spill.temp_files(file_count, ".")
@@ -18,7 +18,7 @@ const tiny_limits = CompareLimits {
   records: RecordLimits {
     text: 64,
     count: 3,
-    merge: MergeLimits { memory: 3 * (72 + runs.cursor_overhead), min_buffer: 16, max_buffer: 72 },
+    merge: MergeLimits { memory: 3 * (72 + merge.cursor_overhead), min_buffer: 16, max_buffer: 72 },
   },
 }
 

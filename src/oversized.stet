@@ -8,7 +8,9 @@ import ./budget { Budget }
 import ./duplicates { Duplicates }
 import ./events { Event }
 import ./keys { Collation }
-import ./runs { Merger, Record, Run, Runs }
+import ./merge { Merger }
+import ./records { Record }
+import ./runs { Run, Runs }
 import ./spill { Extent, Pile, Spill }
 import ./syntax { BadLine, Order }
 
@@ -51,7 +53,7 @@ pub fn Oversized.handle(edit self, edit index: Spill, event: Event) {
       piece = Piece.block(@merge(edit index, section, bottom))
       start = index.end()
       size =
-        runs.add_lone_record(edit index, Record { key: section.key, line: section.line, piece })
+        records.add_lone_record(edit index, Record { key: section.key, line: section.line, piece })
       @add_run(edit index, Run { records: index.since(start) }, size)
     }
     :ended(bottom) => {
@@ -81,7 +83,7 @@ fn Oversized.add_run(edit self, edit index: Spill, run: Run, longest: Size) {
   if section.order is :kept {
     start = index.end()
     blocks.add_piece(edit index, section.top)
-    runs.add_pieces_by_line(edit index, run.records, @budget.merge)
+    runs.add_pieces_by_line(edit index, run.records, @budget.merge.max_buffer)
     section.top = :block(index.since(start))
   }
 }

@@ -3,7 +3,8 @@
 // order.
 import ./outline { Outline }
 import ./record_sorter { RecordLimits, RecordSorter }
-import ./runs { Record, RunReader }
+import ./records { Record }
+import ./runs { RunReader }
 import ./spill { Extent, Spill }
 
 pub data Outlines { older: Outline, newer: Outline }

@@ -1,6 +1,6 @@
 import system { FakeDisk }
+import ./merge { MergeLimits }
 import ./outline { Outliner }
-import ./runs { MergeLimits }
 import ./spill { TempFiles }
 
 with Fs, Disk, FileInfo, FileControl = FakeDisk.new()
@@ -33,7 +33,7 @@ fn paired(older: Str, newer: Str) -> Text {
   children = Sides { older: outlines.older.top(), newer: outlines.newer.top() }
   expect outlines.are_in_step(children) == (older == newer)
 
-  merge = MergeLimits { memory: 2 * (72 + runs.cursor_overhead), min_buffer: 16, max_buffer: 72 }
+  merge = MergeLimits { memory: 2 * (72 + merge.cursor_overhead), min_buffer: 16, max_buffer: 72 }
   var pairer = Pairer.new(Spill.new(3, 256), RecordLimits { text: 64, count: 2, merge })
   var found = List<Sides>(), shown = List<Text>()
   if pairer.pair(edit outlines, children, sides => found.push(sides)) { shown.push("reordered") }

@@ -1,14 +1,16 @@
 // Sorts any number of records into one run, by their keys' bytes and then their lines.
 import ./blocks { Piece }
 import ./keys { Keyed, Place, Ranking }
-import ./runs { MergeLimits, Merger, Record, Run, RunReader, Runs }
+import ./merge { MergeLimits, Merger }
+import ./records { Record }
+import ./runs { Run, RunReader, Runs }
 import ./spill { Extent, Spill }
 
 // How many bytes of keys and how many records are sorted in memory at once. `text` has to be enough
 // for the longest key.
 pub data RecordLimits { text: Size, count: Size, merge: MergeLimits }
 
-// `runs.add_record` needs this many bytes after any key.
+// `records.add_record` needs this many bytes after any key.
 const padding = 64
 
 data Held { key: Place, piece: Piece }
@@ -63,7 +65,7 @@ pub fn RecordSorter.finish(edit self, edit spill: Spill) -> RunReader {
     @merger.write_run(edit spill)
   }
 
-  RunReader.new(spill, sorted, @limits.merge)
+  RunReader.new(spill, sorted, @limits.merge.max_buffer)
 }
 
 fn RecordSorter.add_run(edit self, edit spill: Spill) {
@@ -83,7 +85,7 @@ fn RecordSorter.write_held(edit self, edit spill: Spill) -> (Extent, Size) {
   var longest = 0
   for rank in 0..@held.size {
     record = @held[@ranking.index(rank)]
-    longest = max(longest, runs.add_record(edit spill, @text, record.key, record.piece))
+    longest = max(longest, records.add_record(edit spill, @text, record.key, record.piece))
   }
 
   @text.clear()

@@ -4,7 +4,8 @@ import ./events { Event }
 import ./keys { Keyed }
 import ./lines
 import ./oversized { Oversized }
-import ./runs { Record, Run }
+import ./records { Record }
+import ./runs { Run }
 import ./spill { Extent, Spill }
 import ./syntax { Order }
 import ./tree { Node, Tree }
@@ -90,7 +91,7 @@ simd fn store_children(
     tree.prefetch_after(start, end, rank)
     child = tree.sorted_child(start, rank)
     piece = Piece.text(store_node(edit text, tree, child))
-    longest = max(longest, runs.add_record(edit index, tree.text(), child.place(), piece))
+    longest = max(longest, records.add_record(edit index, tree.text(), child.place(), piece))
   }
 
   longest
@@ -106,7 +107,7 @@ inline fn store_node(edit spill: Spill, tree: Tree, node: Node) -> Extent {
 pub fn Spiller.add_long_entry(edit self, edit tree: Tree, key: [u8], line: Int) {
   piece = Piece.text(@end_pending(edit tree))
   start = @index.end()
-  size = runs.add_lone_record(edit @index, Record { key, line, piece })
+  size = records.add_lone_record(edit @index, Record { key, line, piece })
   @tell(:run(Run { records: @index.since(start) }, size))
 }
 

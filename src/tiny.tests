@@ -2,7 +2,7 @@
 import random
 import ./blocks { StitchLimits }
 import ./budget { Budget, StripeLimits }
-import ./runs { MergeLimits }
+import ./merge { MergeLimits }
 import ./tree { Capacity }
 
 // With budgets this small, a few lines go through every path that a huge file does.
@@ -16,7 +16,7 @@ pub fn tiny_budget(
   Budget {
     stripes: StripeLimits { workers: 4, tree, size: text / 2, window: 60 },
     tree,
-    merge: MergeLimits { memory: 3 * (72 + runs.cursor_overhead), min_buffer: 16, max_buffer: 72 },
+    merge: MergeLimits { memory: 3 * (72 + merge.cursor_overhead), min_buffer: 16, max_buffer: 72 },
     max_run: 7,
     max_part: 32,
     stitch: StitchLimits { size: 300, pieces: 7, buffer_size: 40, page_size: 2 },

@@ -1,6 +1,7 @@
 import random
 import system { FakeDisk }
 import ./model
+import ./records { add_lone_record }
 import ./spill { TempFiles }
 
 with Fs, Disk, FileInfo, FileControl = FakeDisk.new()

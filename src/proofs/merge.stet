@@ -1,5 +1,5 @@
 // Facts about the records in a merge's buffer.
-part of runs
+part of merge
 
 // The records from any one of them on are the rest of the list.
 proof fn records_resume(buffer: [u8], at: Int, end: Int, lines_above: Int, count: Int) {
