@@ -88,7 +88,11 @@ pub fn Merger.start(edit self, edit spill: Spill, runs: Runs) {
 
 // How much of a run to buffer, at the least. Picking a batch compares keys from every run, and may
 // take just one buffer's records. So a merge of hundreds of runs that each held a record or two
-// would be far slower than a further pass. This keeps it to about 16 runs for each buffered record.
+// would be far slower than a further pass.
+//
+// If the memory fits `fitting` records and each buffer holds n, there are fitting / n runs. A batch
+// of n then looks at fitting / n² runs for each record. To keep that to about 16, n is the square
+// root of fitting / 16, which is a quarter of the root of `fitting`.
 fn room_for_records(memory: Size, longest: Size) -> Int {
   // Wherever the longest records could be merged one at a time, they still can be.
   claim result >= longest
@@ -164,8 +168,7 @@ pub fn Merger.finish(edit self, edit spill: Spill, order: Order) {
 inline fn Merger.key(self, rank: Size) -> Place { @batch[@ranking.index(rank)].key }
 
 inline fn Merger.piece(self, rank: Size) -> Piece {
-  head = Int(@key(rank).start) - head_size
-  Piece.load(@buffer[head..head + piece_size])
+  records.piece_of(@buffer, Int(@key(rank).start) - head_size)
 }
 
 fn Merger.record(self, rank: Size) -> Record {
@@ -306,7 +309,8 @@ inline fn least_last_key(collation: Collation, cursors: [Cursor], buffer: [u8]) 
   bound
 }
 
-// The key and line of the record that starts here, if its numbers are in range.
+// The key and line of the record that starts here, if its numbers are in range. This spells out
+// the layout for itself, so that the claims don't share a slip in records.stet's readers.
 spec fn key_of_record(buffer: [u8], at: Int, lines_above: Int) -> Place? {
   opaque
 
@@ -320,17 +324,17 @@ spec fn key_of_record(buffer: [u8], at: Int, lines_above: Int) -> Place? {
   Place { start: u32(at + head_size), end: u32(end), line }
 }
 
-spec fn records(buffer: [u8], at: Int, end: Int, lines_above: Int) -> [Buffered] {
+spec fn records_between(buffer: [u8], at: Int, end: Int, lines_above: Int) -> [Buffered] {
   decreases max(end - at, 0)
 
   if at >= end { return [] }
   key = key_of_record(buffer, at, lines_above) else return []
-  [Buffered { key }] + records(buffer, key.end, end, lines_above)
+  [Buffered { key }] + records_between(buffer, key.end, end, lines_above)
 }
 
 // The run's records that are in the buffer, and haven't been taken.
 spec fn Cursor.waiting(self, buffer: [u8]) -> [Buffered] {
-  records(buffer, @at, @end, @lines_above)
+  records_between(buffer, @at, @end, @lines_above)
 }
 
 spec fn all_waiting(cursors: [Cursor], buffer: [u8]) -> [Buffered] {
@@ -360,8 +364,8 @@ inline fn Cursor.key_at(self, buffer: [u8], record: Size) -> Place {
   start = u32(record + head_size)
   Place {
     start,
-    end: start + head.load_le32(piece_size + 8),
-    line: @lines_above + Int(head.load_le64(piece_size)),
+    end: start + records.key_size_of(head),
+    line: @lines_above + records.line_of(head),
   }
 }
 
@@ -376,7 +380,7 @@ fn Cursor.refill(edit self, index: Spill, edit buffer: [u8]) {
   filled = @start + kept + more
   var last = @start, end = @start
   while end + head_size <= filled {
-    next = end + head_size + buffer.load_le32(end + piece_size + 8)
+    next = end + head_size + records.key_size_of(buffer, end)
     if next > filled { break }
     (last, end) = (end, next)
   }
@@ -418,7 +422,7 @@ fn Cursor.take_up_to(
     var at = @at
     while at < @end and batch.size < first + step {
       invariant batch == earlier + run[..batch.size - earlier.size]
-      invariant records(buffer, at, @end, @lines_above) == run[batch.size - earlier.size..]
+      invariant records_between(buffer, at, @end, @lines_above) == run[batch.size - earlier.size..]
 
       key = @key_at(buffer, at)
       batch.push(Buffered { key })

@@ -7,7 +7,24 @@ import ./spill { Spill }
 // A child of the section. No two have the same line, so the order of the runs doesn't matter.
 pub data Record { key: [u8], line: Int, piece: Piece }
 
-pub const head_size = piece_size + 12
+// Where each part of a head starts, after the piece.
+const line_at = piece_size
+const key_size_at = line_at + 8
+
+pub const head_size = key_size_at + 4
+
+// Each of these reads one part of the head that starts at `record`. A merge seldom needs them all.
+pub inline fn piece_of(bytes: [u8], record: Int = 0) -> Piece {
+  Piece.load(bytes[record..record + piece_size])
+}
+
+pub inline fn line_of(bytes: [u8], record: Int = 0) -> Int {
+  Int(bytes.load_le64(record + line_at))
+}
+
+pub inline fn key_size_of(bytes: [u8], record: Int = 0) -> u32 {
+  bytes.load_le32(record + key_size_at)
+}
 
 // Adds a record to the run that's being written, and returns its size. The caller supplies them in
 // order.
@@ -16,8 +33,8 @@ pub inline fn add_record(edit spill: Spill, text: [u8], key: Place, piece: Piece
 
   edit head = spill.spare()
   piece.store(edit head)
-  head.store_le64(piece_size, u64(key.line))
-  head.store_le32(piece_size + 8, key.end - key.start)
+  head.store_le64(line_at, u64(key.line))
+  head.store_le32(key_size_at, key.end - key.start)
   spill.keep(head_size)
   spill.add_range<64>(text, key.start, key.end)
   head_size + key.end - key.start

@@ -1,7 +1,7 @@
 // The children of a section that doesn't fit in memory are written out in runs, each of which is a
 // series of records in sorted order. merge.stet puts them together.
 import bytes { Bytes }
-import ./blocks { Piece, piece_size }
+import ./blocks { Piece }
 import ./records { Record, head_size }
 import ./spill { Extent, Pile, Reader, Spill }
 
@@ -22,27 +22,13 @@ pub fn Runs.add(edit self, edit spill: Spill, run: Run, longest: Size) {
   @longest = max(@longest, longest)
 }
 
-// Adds one run's pieces to a block in the input's order, for an ordered section.
-pub fn add_pieces_by_line(edit spill: Spill, run: Extent, buffer_size: Size) {
-  var reader = Reader.new(run, min(run.size(), buffer_size)), pieces = List<(Int, Piece)>()
-  while not reader.is_finished() {
-    reader.advance(spill, head_size)
-    head = reader.last(head_size)
-    pieces.push((Int(head.load_le64(piece_size)), Piece.load(head)))
-    reader.advance(spill, head.load_le32(piece_size + 8))
-  }
-
-  pieces.sort_by_int(piece => piece.0)
-  for (_, piece) in pieces { blocks.add_piece(edit spill, piece) }
-}
-
 // Reads one run, a record at a time.
 pub type RunReader { reader: Reader, head: (Piece, Int, Size)? = none }
 
 pub fn RunReader.new(spill: Spill, run: Extent, buffer_size: Size) -> RunReader {
-  var records = RunReader { reader: Reader.new(run, min(run.size(), buffer_size)) }
-  records.advance(spill)
-  records
+  var opened = RunReader { reader: Reader.new(run, min(run.size(), buffer_size)) }
+  opened.advance(spill)
+  opened
 }
 
 // Returns none after the last.
@@ -56,7 +42,19 @@ pub fn RunReader.advance(edit self, spill: Spill) {
   if @reader.is_finished() { return }
   @reader.advance(spill, head_size)
   head = @reader.last(head_size)
-  key_size = Size(head.load_le32(piece_size + 8))
-  @head = (Piece.load(head), Int(head.load_le64(piece_size)), key_size)
+  key_size = Size(records.key_size_of(head))
+  @head = (records.piece_of(head), records.line_of(head), key_size)
   @reader.advance(spill, key_size)
+}
+
+// Adds one run's pieces to a block in the input's order, for an ordered section.
+pub fn add_pieces_by_line(edit spill: Spill, run: Extent, buffer_size: Size) {
+  var reader = RunReader.new(spill, run, buffer_size), pieces = List<(Int, Piece)>()
+  while reader.record() is some(record) {
+    pieces.push((record.line, record.piece))
+    reader.advance(spill)
+  }
+
+  pieces.sort_by_int(piece => piece.0)
+  for (_, piece) in pieces { blocks.add_piece(edit spill, piece) }
 }

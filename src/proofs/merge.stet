@@ -3,19 +3,19 @@ part of merge
 
 // The records from any one of them on are the rest of the list.
 proof fn records_resume(buffer: [u8], at: Int, end: Int, lines_above: Int, count: Int) {
-  require 0 <= count < records(buffer, at, end, lines_above).size
+  require 0 <= count < records_between(buffer, at, end, lines_above).size
   decreases count
-  claim records(
+  claim records_between(
     buffer,
-    records(buffer, at, end, lines_above)[count].key.start - head_size,
+    records_between(buffer, at, end, lines_above)[count].key.start - head_size,
     end,
     lines_above,
-  ) == records(buffer, at, end, lines_above)[count..]
+  ) == records_between(buffer, at, end, lines_above)[count..]
 
   if count > 0 {
     records_resume(
       buffer,
-      records(buffer, at, end, lines_above)[0].key.end,
+      records_between(buffer, at, end, lines_above)[0].key.end,
       end,
       lines_above,
       count - 1,
