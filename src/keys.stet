@@ -5,14 +5,14 @@ part proofs/keys
 import sorted/numbers
 import ./natural
 
-// The text needs this many bytes after any key.
-pub const padding = 8
+// A sort loads whole words of a key, so the text needs this many bytes after any key.
+pub const sort_padding = 8
 
 // Where a key is in the text. Items with equal keys are sorted by their lines.
 pub data Place { start: u32, end: u32, line: Int }
 
 // Whether the text has all of this key, and the padding after it.
-inline fn Place.lies_in(self, text: [u8]) -> Bool { @start <= @end <= text.size - padding }
+inline fn Place.lies_in(self, text: [u8]) -> Bool { @start <= @end <= text.size - sort_padding }
 
 pub trait Keyed { place(self) -> Place }
 

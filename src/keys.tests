@@ -19,7 +19,7 @@ fn check_sort(keys: [List<u8>], edit rng: random.Rng, collation: Collation = :by
     text.extend(key)
   }
 
-  text.grow_by(padding, 0xff)
+  text.grow_by(sort_padding, 0xff)
   width = keys.map(key => key.size).max() else 0
   ranks = keys.map(key => model.rank(key, is_natural: collation is :natural, width: width))
   expected = List.filled_by(keys.size, at => at).sorted_by(at => (ranks[at], lines[at]))

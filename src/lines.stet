@@ -4,7 +4,7 @@ import ./syntax { Mistake, byte_order_mark }
 
 // Vector code may load this many bytes from anywhere in the input, so the text ends with spare
 // ones.
-pub const padding = 192
+pub const text_padding = 192
 
 // Input is read and then searched in amounts that are still in the cache when they're used.
 const read_size = 128 * 1024
@@ -43,7 +43,7 @@ pub fn Lines.new(capacity: Size, max_part: Size) -> Lines {
   require byte_order_mark.size < max_part <= capacity
 
   var text = List<u8>()
-  text.reserve_exact(capacity + "\r\n".size + padding)
+  text.reserve_exact(capacity + "\r\n".size + text_padding)
   Lines { capacity, max_part, text, ends: List.filled(min(capacity, scan_size) + 64, u32(0)) }
 }
 
@@ -66,7 +66,7 @@ pub fn Lines.read<E>(edit self, source: fn(edit [u8]) -> Size fails E) -> Bool {
 
   // A small input touches little memory.
   room = min(min(@capacity - @filled, read_size), @text.size + scan_size)
-  @text.grow_to(@filled + room + padding, 0)
+  @text.grow_to(@filled + room + text_padding, 0)
   size = source(edit @text[@filled..@filled + room])
   if size == 0 { @end_last_line() } else { @note_input(size) }
   size > 0
@@ -77,7 +77,7 @@ fn Lines.end_last_line(edit self) {
   if @at == @filled and @place is not :long_line { return }
   if @flaw is none and @endings is :cr_alone { @flaw = Flaw { at: @filled, mistake: :cr_endings } }
   ending: [u8] = if @last_ending_was_crlf and @last_byte != '\r' { "\r\n" } else { "\n" }
-  @text.grow_to(@filled + ending.size + padding, 0)
+  @text.grow_to(@filled + ending.size + text_padding, 0)
   @text[@filled..@filled + ending.size].copy_from(ending)
   @note_input(ending.size)
 }

@@ -7,7 +7,7 @@ import ./duplicates { Duplicates }
 import ./keys { Collation, Keyed, Place, Ranking, precedes }
 import ./records { Record, add_record, head_size }
 import ./runs { Run, Runs }
-import ./spill { Extent, Pile, Spill }
+import ./spill { Extent, Pile, Spill, key_padding }
 import ./syntax { Order }
 
 // How much memory a merge's buffers may take, and the sizes that suit one of them. Sorting what's
@@ -54,7 +54,7 @@ pub fn Merger.new(limits: MergeLimits, collation: Collation) -> Merger {
   most_records = limits.memory / head_size
   ranking = Ranking.new(most_records, collation)
   var merger = Merger { limits, buffer: [], batch: [], ranking }
-  merger.buffer.reserve_exact(limits.memory + keys.padding + 64)
+  merger.buffer.reserve_exact(limits.memory + key_padding)
   merger.batch.reserve_exact(most_records)
   merger
 }
@@ -128,7 +128,7 @@ fn Merger.open(edit self, runs: [Run], smallest_buffer: Size) {
     start = limit
   }
 
-  @buffer.grow_to(start + keys.padding + 64, 0)
+  @buffer.grow_to(start + key_padding, 0)
 }
 
 // Merges the runs that it was started on into one.

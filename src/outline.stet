@@ -101,7 +101,7 @@ inline fn Outliner.start_child(edit self, kind: Kind, key: Key) -> Int {
   start = @spill.end()
   @spill.spare().store_le32(8, u32(4 * (key.end - key.start) + Int(kind)))
   @spill.keep(head_size)
-  @spill.add_range<64>(@input.text, @taken + key.start, @taken + key.end)
+  @spill.add_key(@input.text, @taken + key.start, @taken + key.end)
   start
 }
 
@@ -127,7 +127,7 @@ inline fn Outliner.add_text(edit self, end: Size) {
   has_ended = text.last() == '\n'
   var size = text.size - Int(has_ended)
   if size > 0 and text[size - 1] == '\r' { size -= 1 }
-  @spill.add_range<lines.padding>(@input.text, @taken, @taken + size)
+  @spill.add_range<lines.text_padding>(@input.text, @taken, @taken + size)
   if has_ended {
     @spill.spare()[0] = '\n'
     @spill.keep(1)

@@ -4,14 +4,11 @@ import ./keys { Keyed, Place, Ranking }
 import ./merge { MergeLimits, Merger }
 import ./records { Record }
 import ./runs { Run, RunReader, Runs }
-import ./spill { Extent, Spill }
+import ./spill { Extent, Spill, key_padding }
 
 // How many bytes of keys and how many records are sorted in memory at once. `text` has to be enough
 // for the longest key.
 pub data RecordLimits { text: Size, count: Size, merge: MergeLimits }
-
-// `records.add_record` needs this many bytes after any key.
-const padding = 64
 
 data Held { key: Place, piece: Piece }
 
@@ -36,7 +33,7 @@ pub fn RecordSorter.new(limits: RecordLimits) -> RecordSorter {
     merger: Merger.new(limits.merge, :bytewise),
   }
 
-  sorter.text.reserve_exact(limits.text + padding)
+  sorter.text.reserve_exact(limits.text + key_padding)
   sorter.held.reserve_exact(limits.count)
   sorter
 }
@@ -77,7 +74,7 @@ fn RecordSorter.add_run(edit self, edit spill: Spill) {
 
 // Also returns the size of the longest record.
 fn RecordSorter.write_held(edit self, edit spill: Spill) -> (Extent, Size) {
-  @text.grow_by(padding, 0)
+  @text.grow_by(key_padding, 0)
 
   // allow(slow-guard): one pass over the records is little beside sorting them.
   @ranking.sort(@text, @held)

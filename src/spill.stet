@@ -111,6 +111,15 @@ pub inline fn Spill.add_range<n>(edit self, text: [u8], start: Size, end: Size) 
   @keep(end - start)
 }
 
+// `add_key` needs this many bytes after any key in its text. Nearly all keys are shorter.
+pub const key_padding = 64
+
+pub inline fn Spill.add_key(edit self, text: [u8], start: Size, end: Size) {
+  require start <= end <= text.size, start + key_padding <= text.size
+
+  @add_range<key_padding>(text, start, end)
+}
+
 // Makes all that has been added readable by others.
 pub fn Spill.flush(edit self) { @write_up_to(@used) }
 

@@ -99,7 +99,7 @@ simd fn store_children(
 
 inline fn store_node(edit spill: Spill, tree: Tree, node: Node) -> Extent {
   start = spill.end()
-  tree.each_range(node, (from, to) => spill.add_range<lines.padding>(tree.text(), from, to))
+  tree.each_range(node, (from, to) => spill.add_range<lines.text_padding>(tree.text(), from, to))
   spill.since(start)
 }
 

@@ -259,7 +259,7 @@ fn Tree.report_duplicates<E>(self, children: [Node], found: fn([u8], Int, Int) f
   }
 }
 
-// The text that `each_range` and a node's `place` refer to. It ends with `lines.padding`.
+// The text that `each_range` and a node's `place` refer to. It ends with `lines.text_padding`.
 pub fn Tree.text(self) -> [u8] { @input.text }
 
 // Says where all of a node's text is, in its final order.
