@@ -9,7 +9,7 @@ pub port Duplicates {
   // The duplicates that are found from now on are said to be in this file.
   name_file(name: Str)
 
-  // Returns whether the whole report was written.
+  // Returns whether all of the messages were written.
   finish() -> Bool
 }
 
@@ -17,11 +17,15 @@ const max_shown_key = 200
 const max_buffered = 16 * 1024
 
 // A file that was exported twice has millions of duplicates, so their lines are written in batches.
-pub locked type Report { prefix: Text = "nestsort", buffer: Text = "", is_incomplete: Bool = false }
+pub locked type DuplicateMessages {
+  prefix: Text = "nestsort",
+  buffer: Text = "",
+  is_incomplete: Bool = false,
+}
 
-pub fn Report.new() -> Report { Report {} }
+pub fn DuplicateMessages.new() -> DuplicateMessages { DuplicateMessages {} }
 
-pub Report is Duplicates {
+pub DuplicateMessages is Duplicates {
   fn found(edit self, key: [u8], line: Int, first_line: Int) {
     @buffer.add(
       "{@prefix}: line {line}: duplicate key \"{shown(key)}\", first on line {first_line}\n"
@@ -37,7 +41,7 @@ pub Report is Duplicates {
   }
 }
 
-fn Report.flush(edit self) {
+fn DuplicateMessages.flush(edit self) {
   if @buffer.is_empty() { return }
   if Stderr.write(@buffer) is :failed(_) { @is_incomplete = true }
   @buffer.clear()

@@ -10,7 +10,7 @@ pub const text_padding = 192
 const read_size = 128 * 1024
 const scan_size = 4096
 
-type Place = file_start | line_start | long_line
+type Position = file_start | line_start | long_line
 
 // How the file's lines end, going by what has been read. One LF anywhere settles it.
 type Endings = unknown | cr_alone | line_feeds
@@ -28,7 +28,7 @@ pub type Lines {
   ends: List<u32>,            // where the lines that the latest search found end
   next_end: Size = 0,
   end_count: Size = 0,
-  place: Place = :file_start,
+  position: Position = :file_start,
   last_byte: u8 = '\n',
   last_ending_was_crlf: Bool = false,
   endings: Endings = :unknown,
@@ -51,7 +51,7 @@ pub fn Lines.new(capacity: Size, max_part: Size) -> Lines {
 // and there was a line feed before it.
 pub fn Lines.restart(edit self, is_file_start: Bool) {
   (@filled, @at, @scanned, @next_end, @end_count) = (0, 0, 0, 0, 0)
-  @place = if is_file_start { :file_start } else { :line_start }
+  @position = if is_file_start { :file_start } else { :line_start }
   (@last_byte, @last_ending_was_crlf) = ('\n', false)
   @endings = if is_file_start { :unknown } else { :line_feeds }
   @flaw = none
@@ -74,7 +74,7 @@ pub fn Lines.read<E>(edit self, source: fn(edit [u8]) -> Size fails E) -> Bool {
 
 // An unfinished last line may be sorted above others, so it's ended as the line before it was.
 fn Lines.end_last_line(edit self) {
-  if @at == @filled and @place is not :long_line { return }
+  if @at == @filled and @position is not :long_line { return }
   if @flaw is none and @endings is :cr_alone { @flaw = Flaw { at: @filled, mistake: :cr_endings } }
   ending: [u8] = if @last_ending_was_crlf and @last_byte != '\r' { "\r\n" } else { "\n" }
   @text.grow_to(@filled + ending.size + text_padding, 0)
@@ -103,28 +103,28 @@ fn Lines.note_input(edit self, size: Size) {
 // It also moves past the file's byte-order mark and the rest of a long line, which aren't returned.
 // It fails if the line that it found last time has a flaw.
 pub fn Lines.next(edit self) -> Size? fails Mistake {
-  if @place is :file_start and not @skip_mark() { return none }
+  if @position is :file_start and not @skip_mark() { return none }
   if not @finish_line() { return none }
   start = @at
   if @move_to_line_end() { return start }
   if @filled - start < @max_part { return none }
-  (@at, @place) = (@filled, :long_line)
+  (@at, @position) = (@filled, :long_line)
   start
 }
 
 // Moves past the rest of the line that `next` found, and fails if it has a flaw. Returns false if
 // the line goes on after what has been read.
 fn Lines.finish_line(edit self) -> Bool fails Mistake {
-  if @place is :long_line and not @move_to_line_end() { @at = @filled }
+  if @position is :long_line and not @move_to_line_end() { @at = @filled }
   if @flaw is some(flaw) and flaw.at < @at { fail flaw.mistake }
-  @place is not :long_line
+  @position is not :long_line
 }
 
 // Returns false, and doesn't move, if no further line feed has been read.
 inline fn Lines.move_to_line_end(edit self) -> Bool {
   while @next_end == @end_count and @scanned < @filled { @scan() }
   if @next_end == @end_count { return false }
-  (@at, @place) = (@ends[@next_end], :line_start)
+  (@at, @position) = (@ends[@next_end], :line_start)
   @next_end += 1
   true
 }
@@ -143,7 +143,7 @@ pub fn Lines.find_flaw<E>(edit self, source: fn(edit [u8]) -> Size fails E) -> M
 // Returns the ends of some whole lines that come next, for a caller that takes many at once. Once a
 // flaw has been read, the lines up to it are left to `next`.
 pub fn Lines.coming_ends(self) -> [u32] {
-  if @place is :line_start and @flaw is none { @ends[@next_end..@end_count] } else { @ends[..0] }
+  if @position is :line_start and @flaw is none { @ends[@next_end..@end_count] } else { @ends[..0] }
 }
 
 // Moves past that many of those lines.
@@ -166,7 +166,7 @@ fn Lines.skip_mark(edit self) -> Bool {
     return false
   }
 
-  @place = :line_start
+  @position = :line_start
   true
 }
 

@@ -5,7 +5,7 @@ import settings
 import system
 import ./budget { Budget, CompareBudget }
 import ./compare
-import ./duplicates { Duplicates, Report }
+import ./duplicates { Duplicates, DuplicateMessages }
 import ./exports { Export, Exports, Misuse }
 import ./jobs { Refused }
 import ./keys { Collation }
@@ -79,5 +79,5 @@ fn main() -> u8 {
   }
 
   temp_files = spill.temp_files(compare.file_count, io.temp_folder())
-  with Duplicates = Report.new(), TempFiles = temp_files { run(options, bytes) }
+  with Duplicates = DuplicateMessages.new(), TempFiles = temp_files { run(options, bytes) }
 }

@@ -80,7 +80,7 @@ fn Oversized.pop(edit self, index: Spill) -> Section {
 fn Oversized.add_run(edit self, edit index: Spill, run: Run, longest: Size) {
   edit section = @innermost else panic("a child has a parent")
   section.runs.add(edit index, run, longest)
-  if section.order is :kept {
+  if section.order is :ordered {
     start = index.end()
     blocks.add_piece(edit index, section.top)
     runs.add_pieces_by_line(edit index, run.records, @budget.merge.max_buffer)

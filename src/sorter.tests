@@ -115,14 +115,14 @@ fn reported() -> List<model.Duplicate> {
   })
 }
 
-test "the output and the report match a plain model's, whatever the budget" (seed: Int) {
+test "the output and the duplicates match a plain model's, whatever the budget" (seed: Int) {
   file = model.made_up_file(seed, 300)
   memory = each(Budget.of(budget.min_memory), any_budget(seed))
   expect sort(model.text(file), memory) == model.text(model.sorted(file))
   expect reported() == model.duplicates(file)
 }
 
-test "workers that share a file give the plain model's output and report" (seed: Int) {
+test "workers that share a file give the plain model's output and duplicates" (seed: Int) {
   file = model.made_up_file(seed, 300)
   if model.text(file).is_empty() { return }
   expect sort_stripes(model.text(file), any_budget(seed)) == model.text(model.sorted(file)).bytes
@@ -161,7 +161,7 @@ fn Reading.sort(self, input: [u8], memory: Budget, collation: Collation = :bytew
   }
 }
 
-test "in natural order too, the output and the report match the model's" (seed: Int) {
+test "in natural order too, the output and the duplicates match the model's" (seed: Int) {
   file = model.made_up_file(seed, 100, is_numbered: true)
   if model.text(file).is_empty() { return }
   (reading, memory) = each(

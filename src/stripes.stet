@@ -17,7 +17,7 @@ import ./syntax { BadLine }
 data Stripe { start: Size, end: Size }
 
 // The events count lines from the stripe's start, and stop at its mistake.
-data Report { log: Extent, line_count: Int, mistake: BadLine?, digest: Digest }
+data SpilledStripe { log: Extent, line_count: Int, mistake: BadLine?, digest: Digest }
 
 locked port Workers = IdleWorkers { borrow, give_back }
 
@@ -71,7 +71,7 @@ fn spill_and_replay(file: io.File, size: Size, memory: Budget, collation: Collat
         index: Spill.new(0, memory.buffer_size),
       },
       stripe => spill_stripe(file, stripe, stripe.end == size),
-      (edit replay, take report) => replay.add(report),
+      (edit replay, take spilled) => replay.add(spilled),
     )
 
     spill.discard(List.filled_by(cores.count(), number => sorter.run_file(number)))
@@ -79,7 +79,7 @@ fn spill_and_replay(file: io.File, size: Size, memory: Budget, collation: Collat
   }
 }
 
-fn spill_stripe(file: io.File, stripe: Stripe, is_last: Bool) -> Report {
+fn spill_stripe(file: io.File, stripe: Stripe, is_last: Bool) -> SpilledStripe {
   var worker = Workers.borrow(), at = stripe.start, mistake: BadLine? = none, digest = Digest {}
   worker.start_stripe(is_first: stripe.start == 0)
   {
@@ -102,9 +102,9 @@ fn spill_stripe(file: io.File, stripe: Stripe, is_last: Bool) -> Report {
     mistake = bad
   }
 
-  report = Report { log: worker.flush(), line_count: worker.line, mistake, digest }
+  spilled = SpilledStripe { log: worker.flush(), line_count: worker.line, mistake, digest }
   Workers.give_back(worker)
-  report
+  spilled
 }
 
 // A file that has become shorter fails as it does for an `io.Reader`.
@@ -112,14 +112,14 @@ fn read_exactly(file: io.File, at: Size, edit into: [u8]) {
   if not into.is_empty() and file.read_at(at, edit into) < into.size { fail file.error(:busy) }
 }
 
-fn Replay.add(edit self, report: Report) {
-  Replayed.append(report.digest)
-  events.replay(report.log, @lines_above, edit @index, (edit index, event) => {
+fn Replay.add(edit self, spilled: SpilledStripe) {
+  Replayed.append(spilled.digest)
+  events.replay(spilled.log, @lines_above, edit @index, (edit index, event) => {
     @oversized.handle(edit index, event)
   })
 
-  if report.mistake is some(bad) { fail BadLine { ..bad, line: @lines_above + bad.line } }
-  @lines_above += report.line_count
+  if spilled.mistake is some(bad) { fail BadLine { ..bad, line: @lines_above + bad.line } }
+  @lines_above += spilled.line_count
 }
 
 // A stripe goes on for longer if there's nowhere to cut it, as in a huge entry.

@@ -10,7 +10,7 @@ const blanks = ascii_set(" \t\r")
 const key_enders = ascii_set("=\{}[]\n")
 
 // What happens to a section's children.
-pub type Order = sorted | kept
+pub type Order = sorted | ordered
 
 pub Order is Bytes
 
@@ -80,7 +80,7 @@ pub fn classify(line: [u8]) -> Line fails Mistake {
 
   after = line.get(line.skip(stop + 1, blanks)) else fail :long_key
   if after != '\n' { fail :text_by_bracket }
-  order: Order = if sign is '{' | '}' { :sorted } else { :kept }
+  order: Order = if sign is '{' | '}' { :sorted } else { :ordered }
   if sign is '{' | '[' { return :opener(key_between(line, start, stop), order) }
   if stop > start { fail :text_by_bracket }
   :closer(order)

@@ -7,9 +7,9 @@ test classify {
   "a=\n"             => :entry(Key { start: 0, end: 1 })
   "  a b\t= c = [\n" => :entry(Key { start: 2, end: 5 })
   "menu \{\n"        => :opener(Key { start: 0, end: 4 }, :sorted)
-  "\tscene[ \r\n"    => :opener(Key { start: 1, end: 6 }, :kept)
+  "\tscene[ \r\n"    => :opener(Key { start: 1, end: 6 }, :ordered)
   "  }\r\n"          => :closer(:sorted)
-  "]\n"              => :closer(:kept)
+  "]\n"              => :closer(:ordered)
 }
 
 test "a line that is none of the kinds is refused" {

@@ -5,7 +5,7 @@ fn add_words(edit tree: Tree, words: Str) {
     add_line(edit tree, "{word}\n")
     match word[word.size - 1] {
       '{' => tree.open_section(label, :sorted)
-      '[' => tree.open_section(label, :kept)
+      '[' => tree.open_section(label, :ordered)
       '}' | ']' => tree.close_section((_, _, _) => {})
       else => tree.add_entry(label)
     }

@@ -5,7 +5,7 @@ import os
 import subprocess
 import time
 
-# The duplicates' report is more than a pipe holds, so a run waits there until it has been read.
+# The duplicates' messages are more than a pipe holds, so a run waits until they've been read.
 FIRST = b"z = old\n"
 REPEATS = b"repeats {\n" + b"r = old\n" * 5000 + b"}\n"
 ENTRIES = [b"k%05d = %s old\n" % (n, b"x" * 400) for n in range(20_000)]

@@ -115,7 +115,7 @@ def check(name, budget_mib, given, is_piped, expected, duplicates, options):
     run = run_within(name, budget_mib, given, is_piped, options)
     assert run.returncode == 0, (name, run.stderr[-500:])
     assert run.stdout == expected, f"{name}: wrong output"
-    assert run.stderr.count(b"\n") == duplicates, f"{name}: wrong report"
+    assert run.stderr.count(b"\n") == duplicates, f"{name}: wrong duplicates"
 
 
 def check_refused(name, given, message):
