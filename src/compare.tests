@@ -1,13 +1,10 @@
 import system { FakeDisk }
 import ./budget { Budget }
-import ./digests { Digest }
-import ./merge { MergeLimits }
 import ./model
-import ./output
-import ./sorter { Sorter }
+import ./outline { Outline }
 import ./spill { TempFiles }
-import ./stripes
-import ./tiny { any_budget, tiny_budget }
+import ./tiny { any_budget, tiny_budget, tiny_merge }
+import ./ways { Way }
 
 with Fs, Disk, FileInfo, FileControl = FakeDisk.new()
 with TempFiles = spill.temp_files(file_count, ".")
@@ -15,30 +12,20 @@ with TempFiles = spill.temp_files(file_count, ".")
 // With limits this small, a few lines go through every path that a huge file does.
 const tiny_limits = CompareLimits {
   buffer_size: 24,
-  records: RecordLimits {
-    text: 64,
-    count: 3,
-    merge: MergeLimits { memory: 3 * (72 + merge.cursor_overhead), min_buffer: 16, max_buffer: 72 },
-  },
+  records: RecordLimits { text: 64, count: 3, merge: tiny_merge(width: 3) },
 }
 
-// Returns the export sorted by workers, if the budget has any, and otherwise in order.
-fn sort(export: [u8], memory: Budget, collation: Collation) -> output.Sorted {
-  io.save("in", export, durable: false)
-  file = io.open("in")
-  var digest = Digest {}
-  if memory.suits_stripes(export.size) {
-    return stripes.sort(file, export.size, edit digest, memory, collation)
-  }
-
-  var sorter = Sorter.new(memory, collation), at = 0
-  sorter.read((edit into) => {
-    size = file.read_at(at, edit into)
-    at += size
-    size
-  })
-
-  sorter.finish()
+// Workers sort an export if the budget has any, and it's too large for one tree.
+fn outline_of(
+  export: [u8],
+  side: Side,
+  memory: Budget,
+  limits: CompareLimits,
+  collation: Collation,
+) -> Outline {
+  way: Way = if memory.suits_stripes(export.size) { :in_stripes } else { :in_order }
+  sorted = way.sort(export, memory, collation, chunk_size: export.size)
+  sorted.outline(side.outliner(memory.max_part, limits)).finish(limits.buffer_size)
 }
 
 fn compare(
@@ -48,11 +35,9 @@ fn compare(
   limits: CompareLimits = tiny_limits,
   collation: Collation = :bytewise,
 ) -> Text {
-  first = sort(older, memory, collation).outline(Side.older.outliner(memory.max_part, limits))
-  second = sort(newer, memory, collation).outline(Side.newer.outliner(memory.max_part, limits))
   outlines = Outlines {
-    older: first.finish(limits.buffer_size),
-    newer: second.finish(limits.buffer_size),
+    older: outline_of(older, :older, memory, limits, collation),
+    newer: outline_of(newer, :newer, memory, limits, collation),
   }
 
   var text = List<u8>()
@@ -156,9 +141,7 @@ test "two exports that have nothing to do with each other match the model too" (
 }
 
 fn sorted_text(export: [u8], collation: Collation = :bytewise) -> List<u8> {
-  var sorted = sort(export, Budget.of(budget.min_memory), collation), text = List<u8>()
-  sorted.each_text(bytes => text.extend(bytes))
-  text
+  Way.in_order.output(export, Budget.of(budget.min_memory), collation)
 }
 
 test "sorting either export first never changes the report" (seed: Int) {

@@ -1,7 +1,7 @@
 import system { FakeDisk }
-import ./merge { MergeLimits }
 import ./outline { Outliner }
 import ./spill { TempFiles }
+import ./tiny { tiny_merge }
 
 with Fs, Disk, FileInfo, FileControl = FakeDisk.new()
 with TempFiles = spill.temp_files(5, ".")
@@ -33,7 +33,7 @@ fn paired(older: Str, newer: Str) -> Text {
   children = Sides { older: outlines.older.top(), newer: outlines.newer.top() }
   expect outlines.are_in_step(children) == (older == newer)
 
-  merge = MergeLimits { memory: 2 * (72 + merge.cursor_overhead), min_buffer: 16, max_buffer: 72 }
+  merge = tiny_merge(width: 2)
   var pairer = Pairer.new(Spill.new(3, 256), RecordLimits { text: 64, count: 2, merge })
   var found = List<Sides>(), shown = List<Text>()
   if pairer.pair(edit outlines, children, sides => found.push(sides)) { shown.push("reordered") }

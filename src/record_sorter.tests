@@ -1,11 +1,12 @@
 import system { FakeDisk }
 import ./spill { TempFiles }
+import ./tiny { tiny_merge }
 
 with Fs, Disk, FileInfo, FileControl = FakeDisk.new()
 with TempFiles = spill.temp_files(1, ".")
 
 test "records come back in order, however few are held at once" (lists: List<List<List<u8>>>) {
-  merge = MergeLimits { memory: 2 * (72 + merge.cursor_overhead), min_buffer: 16, max_buffer: 72 }
+  merge = tiny_merge(width: 2)
   var sorter = RecordSorter.new(RecordLimits { text: 40, count: each(1, 3, 100), merge })
   var spill = Spill.new(0, 256)
   for list in lists {

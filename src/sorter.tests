@@ -1,50 +1,17 @@
 import io
 import random
 import system { FakeDisk }
-import ./digests
 import ./duplicates { Duplicates }
 import ./model
 import ./spill { TempFiles }
-import ./stripes
 import ./tiny { any_budget, tiny_budget }
+import ./ways { Way }
 
 with Fs, Disk, FileInfo, FileControl = FakeDisk.new()
 with TempFiles = spill.temp_files(file_count, ".")
 
-fn Sorter.feed(edit self, input: [u8], chunk_size: Size = 1000) {
-  var at = 0
-  @read((edit into) => {
-    chunk = input[at..].first_items(min(chunk_size, into.size))
-    into[..chunk.size].copy_from(chunk)
-    at += chunk.size
-    chunk.size
-  })
-}
-
-fn sort_bytes(
-  input: [u8],
-  memory: Budget,
-  chunk_size: Size = 1000,
-  collation: Collation = :bytewise,
-) -> List<u8> {
-  var sorter = Sorter.new(memory, collation), output = List<u8>()
-  sorter.feed(input, chunk_size)
-  var sorted = sorter.finish()
-  sorted.each_text(bytes => output.extend(bytes))
-  output
-}
-
-fn sort_stripes(input: [u8], memory: Budget, collation: Collation = :bytewise) -> List<u8> {
-  io.save("in", input, durable: false)
-  var digest = digests.Digest {}
-  var sorted = stripes.sort(io.open("in"), input.size, edit digest, memory, collation)
-  var output = List<u8>()
-  sorted.each_text(bytes => output.extend(bytes))
-  output
-}
-
 fn sort(input: [u8], memory: Budget = Budget.of(budget.min_memory)) -> Text {
-  sort_bytes(input, memory).utf8_lossy()
+  Way.in_order.output(input, memory).utf8_lossy()
 }
 
 test "every level is sorted, by the bytes of its keys" {
@@ -85,7 +52,7 @@ test "the header and the blank lines below it may each be larger than the budget
   b = each("b=\n", "b \{\nc=\n}\n")
   (input, expected) = ("{header}{blanks}{b}a=\n", "{header}a=\n{blanks}{b}")
   expect sort(input, tiny_budget()) == expected
-  expect sort_stripes(input, tiny_budget()) == expected.bytes
+  expect Way.in_stripes.output(input, tiny_budget()) == expected.bytes
   expect sort(header + blanks, tiny_budget()) == header + blanks
 }
 
@@ -125,7 +92,8 @@ test "the output and the duplicates match a plain model's, whatever the budget" 
 test "workers that share a file give the plain model's output and duplicates" (seed: Int) {
   file = model.made_up_file(seed, 300)
   if model.text(file).is_empty() { return }
-  expect sort_stripes(model.text(file), any_budget(seed)) == model.text(model.sorted(file)).bytes
+  expect Way.in_stripes.output(model.text(file), any_budget(seed))
+    == model.text(model.sorted(file)).bytes
   expect reported() == model.duplicates(file)
 }
 
@@ -152,24 +120,15 @@ test "a key that doesn't fit its share of the budget is refused" {
   expect sort("a=\n{key}k=\n", tiny_budget()) fails BadLine { line: 2, mistake: :long_key }
 }
 
-type Reading = in_order | in_stripes
-
-fn Reading.sort(self, input: [u8], memory: Budget, collation: Collation = :bytewise) -> List<u8> {
-  match self {
-    :in_order => sort_bytes(input, memory, collation: collation)
-    :in_stripes => sort_stripes(input, memory, collation)
-  }
-}
-
 test "in natural order too, the output and the duplicates match the model's" (seed: Int) {
   file = model.made_up_file(seed, 100, is_numbered: true)
   if model.text(file).is_empty() { return }
-  (reading, memory) = each(
-    (Reading.in_order, Budget.of(budget.min_memory)),
-    (Reading.in_order, any_budget(seed)),
-    (Reading.in_stripes, any_budget(seed)),
+  (way, memory) = each(
+    (Way.in_order, Budget.of(budget.min_memory)),
+    (Way.in_order, any_budget(seed)),
+    (Way.in_stripes, any_budget(seed)),
   )
-  expect reading.sort(model.text(file), memory, :natural)
+  expect way.output(model.text(file), memory, :natural)
     == model.text(model.sorted(file, is_natural: true)).bytes
   expect reported() == model.duplicates(file, is_natural: true)
 }
@@ -177,15 +136,15 @@ test "in natural order too, the output and the duplicates match the model's" (se
 test "in natural order too, two exports sort to one file, which stays sorted" (seed: Int) {
   var rng = random.new(seed)
   file = model.made_up_file(seed, 100, is_numbered: true)
-  output = sort_bytes(model.text(file), any_budget(seed), collation: :natural)
+  output = Way.in_order.output(model.text(file), any_budget(seed), :natural)
   other = model.text(model.shuffled(file, edit rng))
-  expect sort_bytes(other, Budget.of(budget.min_memory), collation: :natural) == output
-  expect sort_bytes(output, tiny_budget(), collation: :natural) == output
+  expect Way.in_order.output(other, Budget.of(budget.min_memory), :natural) == output
+  expect Way.in_order.output(output, tiny_budget(), :natural) == output
 }
 
 test "keys that differ in leading zeros aren't duplicates, and don't hide one" {
   memory = each(Budget.of(budget.min_memory), tiny_budget(spans: 4, children: 4))
-  expect each(Reading.all).sort("t7=1\nt10=\nt007=\nt7=2\nt07=\n", memory, :natural)
+  expect each(Way.all).output("t7=1\nt10=\nt007=\nt7=2\nt07=\n", memory, :natural)
     == "t007=\nt07=\nt7=1\nt7=2\nt10=\n".bytes
   expect reported() == [model.Duplicate { key: "t7", line: 4, first_line: 1 }]
 }
@@ -208,7 +167,7 @@ test "only oversized sections are spilled" {
   // Wherever the tree fills, the small section that's being read stays in it.
   var sorter = Sorter.new(memory, :bytewise)
   for line in small.repeat(100).lines() {
-    sorter.feed("{line}\n")
+    ways.feed(edit sorter, "{line}\n")
     expect sorter.spiller.listener is :direct(oversized) and (oversized.innermost?.line else 0) == 0
   }
 
@@ -219,19 +178,19 @@ test "deep text is spilled once, and not again at each level" {
   text = "m = {"x".repeat(50_000)}\n"
   (opener, closer) = each(("m \{\n", "}\n"), ("m [\n", "]\n"))
   around = "{opener}a=\n".repeat(100) + text + "z=\n{closer}".repeat(100)
-  reading = each(Reading.all)
-  expect reading.sort(around, tiny_budget()) == around.bytes
+  way = each(Way.all)
+  expect way.output(around, tiny_budget()) == around.bytes
   expect count_spilled("x".repeat(10)) == 5000
 
   // The rest is records and references, a few for each level. Workers also log each level's events.
-  expect written_bytes() < text.size + 100 * if reading is :in_order { 500 } else { 700 }
+  expect written_bytes() < text.size + 100 * if way is :in_order { 500 } else { 700 }
 }
 
 test "workers spill all text just once, however it's nested and cut" (seed: Int) {
   // No key has an x, though a number in a record may look like one.
   input = model.text(model.made_up_file(seed, 100)).replace("x", "xxxx")
   if input.is_empty() { return }
-  _ = sort_stripes(input, any_budget(seed))
+  _ = Way.in_stripes.output(input, any_budget(seed))
   expect count_spilled("xxxx") == input.count("xxxx")
 }
 
@@ -244,14 +203,14 @@ test "workers sort a small section in memory, wherever the stripes end" (seed: I
     input.add("s \{\nb=\nt \{\nd=\nc=\n}\na=\n}\n")
   }
 
-  _ = sort_stripes(input, tiny_budget(text: 256, spans: 100, children: 100, open: 100))
+  _ = Way.in_stripes.output(input, tiny_budget(text: 256, spans: 100, children: 100, open: 100))
   expect count_spilled("s \{\na=\nb=\nt \{\nc=\nd=\n}\n}\n") == 40
 }
 
 test "a last line with no ending is ended like the one before it, wherever the stripes end" {
   entries = List.filled_by(each(20..60), number => "{number.zero_pad(2)}=\r\n").join("")
   last = "z={"x".repeat(each(0, 100))}"
-  expect sort_stripes(entries + last, tiny_budget()) == "{entries}{last}\r\n".bytes
+  expect Way.in_stripes.output(entries + last, tiny_budget()) == "{entries}{last}\r\n".bytes
 }
 
 // The byte-order mark belongs to the file, and not to the line that happens to come first.
@@ -270,29 +229,32 @@ test "whatever is accepted keeps all of its lines, and stays sorted" (
   input[Int(position) % (input.size - 1)] = "\n\r =#|!\{}[]k"[Int(byte) % 12]
   tiny = any_budget(seed)
   roomy = Budget { ..Budget.of(budget.min_memory), max_part: tiny.max_part }
-  output = sort_bytes(input, roomy) catch BadLine(bad) {
-    expect sort_bytes(input, tiny) fails BadLine { line: bad.line, mistake: bad.mistake }
-    expect sort_stripes(input, tiny) fails BadLine { line: bad.line, mistake: bad.mistake }
+  output = Way.in_order.output(input, roomy) catch BadLine(bad) {
+    expect Way.in_order.output(input, tiny) fails BadLine { line: bad.line, mistake: bad.mistake }
+    expect Way.in_stripes.output(input, tiny) fails BadLine { line: bad.line, mistake: bad.mistake }
     return
   }
 
   expect mark_and_lines(output) == mark_and_lines(input)
-  expect sort_bytes(input, tiny) == output
-  expect sort_stripes(input, tiny) == output
-  expect sort_bytes(output, tiny) == output
+  expect Way.in_order.output(input, tiny) == output
+  expect Way.in_stripes.output(input, tiny) == output
+  expect Way.in_order.output(output, tiny) == output
 }
 
 // However the input arrives, it's refused in the same way.
 fn check_refused(input: [u8], memory: Budget, line: Int, mistake: Mistake) {
   for chunk_size in [1, 7, 1000] {
-    expect sort_bytes(input, memory, chunk_size) fails BadLine { line: line, mistake: mistake }
+    expect Way.in_order.output(input, memory, chunk_size: chunk_size) fails BadLine {
+      line: line,
+      mistake: mistake,
+    }
   }
 
-  expect sort_stripes(input, memory) fails BadLine { line: line, mistake: mistake }
+  expect Way.in_stripes.output(input, memory) fails BadLine { line: line, mistake: mistake }
 }
 
 fn refusal(input: [u8], memory: Budget) -> BadLine? {
-  _ = sort_bytes(input, memory) catch BadLine(bad) { return bad }
+  _ = Way.in_order.output(input, memory) catch BadLine(bad) { return bad }
   none
 }
 
@@ -355,15 +317,15 @@ test "only a file that has no LF, and a CR before its last byte, is refused for 
     return check_refused(input, tiny_budget(), 1, :cr_endings)
   }
 
-  output = sort_stripes(input, tiny_budget())
+  output = Way.in_stripes.output(input, tiny_budget())
   expect output.strip_prefix(input) is some(ending) and (ending == "\n" or ending == "\r\n")
-  expect sort_bytes(input, tiny_budget(), each(1, 1000)) == output
+  expect Way.in_order.output(input, tiny_budget(), chunk_size: each(1, 1000)) == output
 }
 
 test "a stray CR is kept in a last line that has no LF, wherever the stripes end" {
   entries = List.filled_by(each(20..60), number => "{number.zero_pad(2)}=\n").join("")
   last = "z=\r{"x".repeat(each(1, 200))}"
-  expect sort_stripes(entries + last, tiny_budget()) == "{entries}{last}\n".bytes
+  expect Way.in_stripes.output(entries + last, tiny_budget()) == "{entries}{last}\n".bytes
 }
 
 test "a failing disk gives a failure, and never a wrong result" {
@@ -383,7 +345,7 @@ test "a failing disk doesn't give workers a wrong result either" {
   expected = model.text(model.sorted(file))
   memory = Budget { ..tiny_budget(text: 1024), buffer_size: 2048 }
   simulate(() => with TempFiles = spill.temp_files(file_count, ".") {
-    output = sort_stripes(input, memory) catch io.Error(_) { return }
+    output = Way.in_stripes.output(input, memory) catch io.Error(_) { return }
     expect output == expected.bytes
   })
 }

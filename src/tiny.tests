@@ -5,6 +5,11 @@ import ./budget { Budget, StripeLimits }
 import ./merge { MergeLimits }
 import ./tree { Capacity }
 
+// It has room for `width` runs, each with a buffer for one or two short records.
+pub fn tiny_merge(width: Size) -> MergeLimits {
+  MergeLimits { memory: width * (72 + merge.cursor_overhead), min_buffer: 16, max_buffer: 72 }
+}
+
 // With budgets this small, a few lines go through every path that a huge file does.
 pub fn tiny_budget(
   text: Size = 128,
@@ -16,7 +21,7 @@ pub fn tiny_budget(
   Budget {
     stripes: StripeLimits { workers: 4, tree, size: text / 2, window: 60 },
     tree,
-    merge: MergeLimits { memory: 3 * (72 + merge.cursor_overhead), min_buffer: 16, max_buffer: 72 },
+    merge: tiny_merge(width: 3),
     max_run: 7,
     max_part: 32,
     stitch: StitchLimits { size: 300, pieces: 7, buffer_size: 40, page_size: 2 },
