@@ -120,16 +120,18 @@ fn without_workers(memory: Budget) -> Budget {
   Budget { ..memory, stripes: budget.StripeLimits { ..memory.stripes, workers: 0 } }
 }
 
-test "the report matches a plain model's, whatever the budget" (seed: Int) {
-  older = model.made_up_file(seed, 300)
-  newer = model.edited(older, seed, 300)
+test "the report matches a plain model's, whatever the budget and the order" (seed: Int) {
+  collation = each(Collation.all)
+  is_natural = collation is :natural
+  older = model.made_up_file(seed, 300, is_numbered: is_natural)
+  newer = model.edited(older, seed, 300, is_numbered: is_natural)
   (memory, limits) = each(
     (Budget.of(budget.min_memory), roomy_limits),
     (any_budget(seed), tiny_limits),
     (without_workers(any_budget(seed)), tiny_limits),
   )
-  expect compare(model.text(older), model.text(newer), memory, limits)
-    == model.changes(older, newer)
+  expect compare(model.text(older), model.text(newer), memory, limits, collation)
+    == model.changes(older, newer, is_natural: is_natural)
 }
 
 test "two exports that have nothing to do with each other match the model too" (
@@ -152,15 +154,6 @@ test "sorting either export first never changes the report" (seed: Int) {
   expect compare(sorted_text(older), newer) == expected
   expect compare(older, sorted_text(newer)) == expected
   expect compare(older, sorted_text(older)) == ""
-}
-
-test "in natural order too, the report matches the model's" (seed: Int) {
-  older = model.made_up_file(seed, 50, is_numbered: true)
-  newer = model.edited(older, seed, 50, is_numbered: true)
-  (memory, limits) =
-    each((Budget.of(budget.min_memory), roomy_limits), (any_budget(seed), tiny_limits))
-  expect compare(model.text(older), model.text(newer), memory, limits, :natural)
-    == model.changes(older, newer, is_natural: true)
 }
 
 test "sorting an export in one order never changes a report in the other" (seed: Int) {

@@ -82,27 +82,56 @@ fn reported() -> List<model.Duplicate> {
   })
 }
 
+// These are called from a test for each order, since one test of both would get half as many seeds.
+fn check_against_model(seed: Int, way: Way, memory: Budget, collation: Collation) {
+  file = made_up_file(seed, collation)
+  if way is :in_stripes and model.text(file).is_empty() { return }
+  is_natural = collation is :natural
+  expect way.output(model.text(file), memory, collation)
+    == model.text(model.sorted(file, is_natural)).bytes
+  expect reported() == model.duplicates(file, is_natural: is_natural)
+}
+
+fn check_one_sorted_form(seed: Int, collation: Collation) {
+  var rng = random.new(seed)
+  file = made_up_file(seed, collation)
+  output = Way.in_order.output(model.text(file), any_budget(seed), collation)
+  other = model.text(model.shuffled(file, edit rng))
+  expect Way.in_order.output(other, Budget.of(budget.min_memory), collation) == output
+  expect Way.in_order.output(output, tiny_budget(), collation) == output
+}
+
+fn made_up_file(seed: Int, collation: Collation) -> model.Item {
+  match collation {
+    :bytewise => model.made_up_file(seed, 300)
+    :natural => model.made_up_file(seed, 100, is_numbered: true)
+  }
+}
+
 test "the output and the duplicates match a plain model's, whatever the budget" (seed: Int) {
-  file = model.made_up_file(seed, 300)
   memory = each(Budget.of(budget.min_memory), any_budget(seed))
-  expect sort(model.text(file), memory) == model.text(model.sorted(file))
-  expect reported() == model.duplicates(file)
+  check_against_model(seed, :in_order, memory, :bytewise)
 }
 
 test "workers that share a file give the plain model's output and duplicates" (seed: Int) {
-  file = model.made_up_file(seed, 300)
-  if model.text(file).is_empty() { return }
-  expect Way.in_stripes.output(model.text(file), any_budget(seed))
-    == model.text(model.sorted(file)).bytes
-  expect reported() == model.duplicates(file)
+  check_against_model(seed, :in_stripes, any_budget(seed), :bytewise)
+}
+
+test "in natural order too, the output and the duplicates match the model's" (seed: Int) {
+  (way, memory) = each(
+    (Way.in_order, Budget.of(budget.min_memory)),
+    (Way.in_order, any_budget(seed)),
+    (Way.in_stripes, any_budget(seed)),
+  )
+  check_against_model(seed, way, memory, :natural)
 }
 
 test "two exports sort to the same file, which a further sort leaves alone" (seed: Int) {
-  var rng = random.new(seed)
-  file = model.made_up_file(seed, 300)
-  output = sort(model.text(file), any_budget(seed))
-  expect sort(model.text(model.shuffled(file, edit rng))) == output
-  expect sort(output, tiny_budget()) == output
+  check_one_sorted_form(seed, :bytewise)
+}
+
+test "in natural order too, two exports sort to one file, which stays sorted" (seed: Int) {
+  check_one_sorted_form(seed, :natural)
 }
 
 test "any text or comment may be larger than the budget" {
@@ -118,28 +147,6 @@ test "a key that doesn't fit its share of the budget is refused" {
   key = "k".repeat(31)
   expect sort("{key}=\na=\n", tiny_budget()) == "a=\n{key}=\n"
   expect sort("a=\n{key}k=\n", tiny_budget()) fails BadLine { line: 2, mistake: :long_key }
-}
-
-test "in natural order too, the output and the duplicates match the model's" (seed: Int) {
-  file = model.made_up_file(seed, 100, is_numbered: true)
-  if model.text(file).is_empty() { return }
-  (way, memory) = each(
-    (Way.in_order, Budget.of(budget.min_memory)),
-    (Way.in_order, any_budget(seed)),
-    (Way.in_stripes, any_budget(seed)),
-  )
-  expect way.output(model.text(file), memory, :natural)
-    == model.text(model.sorted(file, is_natural: true)).bytes
-  expect reported() == model.duplicates(file, is_natural: true)
-}
-
-test "in natural order too, two exports sort to one file, which stays sorted" (seed: Int) {
-  var rng = random.new(seed)
-  file = model.made_up_file(seed, 100, is_numbered: true)
-  output = Way.in_order.output(model.text(file), any_budget(seed), :natural)
-  other = model.text(model.shuffled(file, edit rng))
-  expect Way.in_order.output(other, Budget.of(budget.min_memory), :natural) == output
-  expect Way.in_order.output(output, tiny_budget(), :natural) == output
 }
 
 test "keys that differ in leading zeros aren't duplicates, and don't hide one" {
