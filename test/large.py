@@ -4,10 +4,10 @@
 Checks the output, the number of duplicates, the peak memory, and that no temporary file is left.
 Large files that have to be refused are held to the same budgets.
 """
-import os
 import random
-import subprocess
 from concurrent.futures import ThreadPoolExecutor
+
+from measured import run_within
 
 rng = random.Random(1)
 
@@ -89,30 +89,15 @@ def numbered(levels=30_000):
     return in_sections([steps(), long_numbers(), deep, nested(), dialogue()])
 
 
-def run_within(name, budget_mib, given, is_piped, options=()):
-    """Runs the program, and checks its memory, and that it leaves its input and no temporary file."""
-    os.makedirs(f"{name}/temp")
-    with open(f"{name}/in", "wb") as file:
-        file.write(given)
-    run = subprocess.run(
-        ["/usr/bin/time", "-qf", "%M", "-o", f"{name}/peak", os.environ["PROGRAM"], "-m", f"{budget_mib}M"]
-        + [*options]
-        + ([] if is_piped else [f"{name}/in"]),
-        input=given if is_piped else None,
-        capture_output=True,
-        env={**os.environ, "TMPDIR": os.path.abspath(f"{name}/temp")},
-    )
-    assert open(f"{name}/in", "rb").read() == given, f"{name}: the input has changed"
-    os.remove(f"{name}/in")
-    peak_kib = int(open(f"{name}/peak").read())
-    assert peak_kib <= budget_mib * 1024, f"{name}: took {peak_kib} KiB"
-    assert os.listdir(f"{name}/temp") == []
-    print(f"{name}: {len(given) >> 20} MiB in {peak_kib} KiB")
-    return run
+def sort(name, budget_mib, given, is_piped, options):
+    """The file is there even if its text is piped, for `-o` to name."""
+    path = f"{name}/in"
+    arguments = [*options] if is_piped else [*options, path]
+    return run_within(name, budget_mib, arguments, {path: given}, given if is_piped else None)
 
 
 def check(name, budget_mib, given, is_piped, expected, duplicates, options):
-    run = run_within(name, budget_mib, given, is_piped, options)
+    run = sort(name, budget_mib, given, is_piped, options)
     assert run.returncode == 0, (name, run.stderr[-500:])
     assert run.stdout == expected, f"{name}: wrong output"
     assert run.stderr.count(b"\n") == duplicates, f"{name}: wrong duplicates"
@@ -121,7 +106,7 @@ def check(name, budget_mib, given, is_piped, expected, duplicates, options):
 def check_refused(name, given, message):
     for budget_mib, is_piped in [(4, False), (12, False), (12, True)]:
         folder = f"{name}-{budget_mib}-{is_piped}"
-        run = run_within(folder, budget_mib, given, is_piped, ["-o", f"{folder}/in"])
+        run = sort(folder, budget_mib, given, is_piped, ["-o", f"{folder}/in"])
         answer = (run.returncode, run.stdout, run.stderr.decode())
         assert answer == (1, b"", f"nestsort: {message}\n"), (folder, answer)
 

@@ -3,10 +3,10 @@
 
 Checks the report, the number of duplicates, the peak memory, and that no temporary file is left.
 """
-import os
 import random
-import subprocess
 from concurrent.futures import ThreadPoolExecutor
+
+from measured import run_within
 
 rng = random.Random(1)
 
@@ -80,27 +80,12 @@ def check(budget_mib, piped, *options):
     parts = shapes + [long_keys(longest_key), long_path(longest_key), steps("--natural" in options)]
     parts.sort(key=lambda part: part[0][:20])
     exports = {"old": "".join(part[0] for part in parts), "new": "".join(part[1] for part in parts[::-1])}
-    os.makedirs(f"{name}/temp")
-    for side, text in exports.items():
-        if side != piped:
-            with open(f"{name}/{side}", "wb") as file:
-                file.write(text.encode())
-    run = subprocess.run(
-        ["/usr/bin/time", "-qf", "%M", "-o", f"{name}/peak", os.environ["PROGRAM"], "-m", f"{budget_mib}M"]
-        + [*options, "--compare", *("-" if side == piped else f"{name}/{side}" for side in exports)],
-        input=exports.get(piped, "").encode(),
-        capture_output=True,
-        env={**os.environ, "TMPDIR": os.path.abspath(f"{name}/temp")},
-    )
-    for side in exports.keys() - {piped}:
-        os.remove(f"{name}/{side}")
+    files = {f"{name}/{side}": text.encode() for side, text in exports.items() if side != piped}
+    arguments = [*options, "--compare", *("-" if side == piped else f"{name}/{side}" for side in exports)]
+    run = run_within(name, budget_mib, arguments, files, exports.get(piped, "").encode())
     assert run.returncode == 3, (name, run.stderr[-500:])
     assert run.stdout == "".join(part[2] for part in parts).encode(), f"{name}: wrong report"
     assert run.stderr.count(b"\n") == sum(part[3] for part in parts), f"{name}: wrong duplicates"
-    peak_kib = int(open(f"{name}/peak").read())
-    assert peak_kib <= budget_mib * 1024, f"{name}: took {peak_kib} KiB"
-    assert os.listdir(f"{name}/temp") == []
-    print(f"{name}: {sum(map(len, exports.values())) >> 20} MiB in {peak_kib} KiB")
 
 
 shapes = [deep(), dialogue(), flat(), long_texts(), repeats()]
