@@ -38,21 +38,27 @@ pub inline fn RunReader.record(self) -> Record? {
 }
 
 pub fn RunReader.advance(edit self, spill: Spill) {
-  @head = none
-  if @reader.is_finished() { return }
-  @reader.advance(spill, head_size)
-  head = @reader.last(head_size)
-  key_size = Size(records.key_size_of(head))
-  @head = (records.piece_of(head), records.line_of(head), key_size)
-  @reader.advance(spill, key_size)
+  @head = if @reader.is_finished() { none } else { pass_record(edit @reader, spill) }
 }
 
-// Adds one run's pieces to a block in the input's order, for an ordered section.
+// Moves past a record, and returns its piece, its line and its key's size. The key is then the last
+// that has been read.
+inline fn pass_record(edit reader: Reader, spill: Spill) -> (Piece, Int, Size) {
+  reader.advance(spill, head_size)
+  head = reader.last(head_size)
+  (piece, line, key_size) =
+    (records.piece_of(head), records.line_of(head), Size(records.key_size_of(head)))
+  reader.advance(spill, key_size)
+  (piece, line, key_size)
+}
+
+// Adds one run's pieces to a block in the input's order, for an ordered section. A `RunReader`
+// would make this slower, by holding each record.
 pub fn add_pieces_by_line(edit spill: Spill, run: Extent, buffer_size: Size) {
-  var reader = RunReader.new(spill, run, buffer_size), pieces = List<(Int, Piece)>()
-  while reader.record() is some(record) {
-    pieces.push((record.line, record.piece))
-    reader.advance(spill)
+  var reader = Reader.new(run, min(run.size(), buffer_size)), pieces = List<(Int, Piece)>()
+  while not reader.is_finished() {
+    (piece, line, _) = pass_record(edit reader, spill)
+    pieces.push((line, piece))
   }
 
   pieces.sort_by_int(piece => piece.0)
