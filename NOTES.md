@@ -60,4 +60,3 @@ None.
 - A report has keys and texts byte for byte, with nothing escaped.
 - `/dev/stdin` counts as standard input, and one pipe can't be both exports.
 - `-o` can't name the file that standard input is redirected from, if that's an export.
-  `cat f | nestsort --compare old -o f` can't be noticed, and saves the report over f.
